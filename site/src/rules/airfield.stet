@@ -154,7 +154,7 @@ pub fn Airfield.flush(edit self, flushed: Int) -> List<Hop> {
       is_fair(hop, @flocks, old @ranks, @ranks) and @flocks[flier].size < @flocks[hop.flock].size
     }
 
-    invariant is_chain(hops, @flocks)
+    invariant is_chain(hops, @flocks) and hops.size + @flocks[flier].size <= @flocks[flushed].size
     invariant every i in 0..@flocks.size {
       @ranks[i] == (old @ranks)[i] or hops.any(hop => hop.flock == i)
     }

@@ -12,8 +12,12 @@ pub table Species | label: Str {
   little          | "Little gulls"
 }
 
+// Every gull is drawn, and a resting place has room for twelve.
+pub type GullCount = Int where 1 <= it <= 12
+
 // A flock's favorite places are in order, and the first of them is its home.
-pub data Flock { species: Species, size: Size, favorites: List<Place> } where favorites.size > 0
+pub data Flock { species: Species, size: GullCount, favorites: List<Place> }
+  where favorites.size > 0
 
 // A rank is a position on a flock's list of favorites.
 pub const home_rank = 0
