@@ -25,7 +25,7 @@ spec fn played(start: Airfield, plan: [Int]) -> Airfield {
   after(played(start, plan[..plan.size - 1]), plan[plan.size - 1])
 }
 
-spec fn clears(start: Airfield, plan: [Int]) -> Bool {
+pub spec fn clears(start: Airfield, plan: [Int]) -> Bool {
   is_plan(start, plan) and played(start, plan).is_clear()
 }
 
