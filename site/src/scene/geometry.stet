@@ -1,0 +1,49 @@
+// Where things are in the picture.
+import ../rules/places { Place }
+
+pub const width = 1000
+pub const height = 720
+
+pub data Point { x: F64, y: F64 }
+
+pub fn point(x: F64, y: F64) -> Point { Point { x, y } }
+
+pub fn Point.plus(self, other: Point) -> Point { point(@x + other.x, @y + other.y) }
+
+pub fn Point.svg(self) -> Text { "{@x.to_fixed(1)} {@y.to_fixed(1)}" }
+
+pub fn Point.translation(self) -> Text { "translate({@svg()})" }
+
+// The middle of the ground that a flock stands on.
+pub table spot(place: Place) -> Point {
+  :runway_a => point(270, 410)
+  :runway_b => point(400, 410)
+  :runway_c => point(530, 410)
+  :runway_d => point(660, 410)
+  :runway_e => point(790, 410)
+  :runway_f => point(920, 410)
+  :hangar   => point(140, 158)
+  :tower    => point(380, 98)
+  :terminal => point(605, 168)
+  :cafe     => point(870, 176)
+  :windsock => point(335, 306)
+  :radar    => point(725, 306)
+  :clover   => point(335, 530)
+  :hay      => point(725, 530)
+  :dunes    => point(170, 642)
+  :jetty    => point(520, 658)
+  :rocks    => point(860, 652)
+}
+
+// Where each gull stands in its flock. The middle fills up first, so a small flock stays together.
+const stands: List<Point> = [
+  point(-10, 1), point(13, 3), point(2, -9), point(0, 13), point(-23, -8), point(26, -7),
+  point(-24, 12), point(24, 13), point(-34, 2), point(37, 3), point(-45, -5), point(47, -4),
+]
+
+// The stands of a flock, from back to front, which is the order to draw them in.
+pub fn formation(size: Int) -> List<Point> {
+  var taken: List<Point> = stands[..size]
+  taken.sort_with((a, b) => a.y < b.y)
+  taken
+}
