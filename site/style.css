@@ -7,8 +7,16 @@
   --ink: #1c2233;
   --night: #141a2b;
   --panel: #1e263c;
-  --rule: #36415f;
+  --raised: #2b3553;
+  --rule: #3b4769;
   --runway: #ffd95e;
 }
 
-body { background: var(--night); }
+html, body { background: var(--night); }
+
+h1, h2, h3 { font-family: var(--font-heading); }
+
+/* A second tap on a button is a move in the game, and mustn't zoom the page. */
+button { touch-action: manipulation; }
+button:not(.plain, .primary, .ghost) { background: var(--raised); }
+button:not(.plain, .primary, .ghost):enabled:hover { background: var(--rule); }

@@ -1,6 +1,11 @@
+import ./play/board { Board }
 import ./rules/season
-import ./scene/map { AirfieldMap }
 
 view Page() {
-  <main class="dark"><AirfieldMap field={season.mornings[17].puzzle.start}/></main>
+  <div class="page dark">
+    <header>
+      <h1><img src="/icon.svg" alt=""/>"The Airfield Falconer"</h1>
+    </header>
+    <Board morning={season.mornings[0]}/>
+  </div>
 }

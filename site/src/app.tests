@@ -1,7 +1,41 @@
 import test_tabs { css, open_tab }
 
-test "every gull is drawn, under its flock's size" with test_tabs {
+with test_tabs
+
+test "every gull is drawn, under its flock's size" {
   tab = open_tab("/")
-  expect tab.texts(css(".size-badge")) == ["12", "11", "10", "9", "8", "7", "4", "2"]
-  expect tab.count(css(".gull")) == 63
+  expect tab.texts(css(".size-badge")) == ["9", "6", "3"]
+  expect tab.count(css(".gull")) == 18
+}
+
+test "the roster has each flock's list, where it is, and who holds its other places" {
+  tab = open_tab("/")
+  expect tab.texts(css(".name")) == ["Herring gulls on the runway", "Common gulls", "Kittiwakes"]
+  expect tab.texts(css(".favorite")) == [
+    "now at Runway C", "Terminal held by 6", "Rocks",
+    "Runway A", "now at Terminal", "Hay held by 3",
+    "Runway E", "now at Hay", "Jetty",
+  ]
+}
+
+test "one click on the picture starts a chain that clears the first morning" {
+  tab = open_tab("/")
+  tab.click(css("[data-target=herring]"))
+  expect tab.texts(css(".here")) == ["now at Terminal", "now at Hay", "now at Jetty"]
+  expect tab.is_visible("1 sortie. It can't be done in fewer.")
+
+  tab.click(css("[data-target=kittiwake]"))
+  expect tab.texts(css(".score dd")) == ["1", "1"]
+}
+
+test "Undo takes back one sortie, and Restart takes back all of them" {
+  tab = open_tab("/")
+  expect tab.is_disabled("Undo") and tab.is_disabled("Restart")
+  for _ in 0..3 { tab.click("Flush the Kittiwakes") }
+  tab.click("Undo")
+  expect tab.texts(css(".score dd")) == ["2", "1"]
+  expect tab.texts(css(".here"))[2] == "now at Runway E"
+  tab.click("Restart")
+  expect tab.texts(css(".score dd")) == ["0", "1"]
+  expect tab.texts(css(".here"))[2] == "now at Hay" and tab.is_disabled("Undo")
 }

@@ -195,3 +195,7 @@ pub fn Airfield.is_clear(self) -> Bool {
 
   every i in 0..@flocks.size { not @place_of(i).is_runway() }
 }
+
+pub fn Airfield.runway_count(self) -> Int {
+  Place.all.count(place => place.is_runway() and @flock_at(place) is not none)
+}

@@ -2,14 +2,16 @@
 import ./puzzle { Puzzle }
 import ./setup { Entry, airfield_of, flock }
 
-pub data Morning { title: Text, brief: Text, puzzle: Puzzle }
+pub data Morning { title: Text, brief: Text, entries: List<Entry> }
 
-fn morning(title: Str, brief: Str, entries: [Entry]) -> Morning {
-  puzzle = Puzzle.of(airfield_of(entries)) else panic("a morning can't be cleared")
-  Morning { title, brief, puzzle }
+pub fn Morning.puzzle(self) -> Puzzle {
+  Puzzle.of(airfield_of(@entries)) else panic("a morning can't be cleared")
 }
 
-// This is worked out as the page is built, so a morning that can't be cleared stops the build.
+fn morning(title: Str, brief: Str, take entries: List<Entry>) -> Morning {
+  Morning { title, brief, entries }
+}
+
 pub const mornings: List<Morning> = [
   morning(
     "First light",

@@ -1,8 +1,8 @@
 // Where things are in the picture.
 import ../rules/places { Place }
 
-pub const width = 1000
-pub const height = 720
+pub const width = 1000.0
+pub const height = 720.0
 
 pub data Point { x: F64, y: F64 }
 

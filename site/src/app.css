@@ -1,0 +1,16 @@
+.page {
+  --gutter: clamp(10px, 2vw, 20px);
+  --board-gap: 20px;
+  --desk-width: 26.5rem;
+  --strip-height: 5rem;
+  --picture-width: max(34rem, (100dvh - 4.5rem - var(--strip-height)) * 1000 / 720);
+
+  max-width: calc(var(--picture-width) + var(--board-gap) + var(--desk-width) + 2 * var(--gutter));
+  margin-inline: auto;
+  padding: 0 var(--gutter) 12px;
+  background: none;
+}
+
+header { display: flex; align-items: center; gap: 4px; min-height: 3.5rem; }
+h1 { display: flex; align-items: center; gap: 10px; margin-right: auto; font-size: clamp(1.05rem, 3vw, 1.4rem); font-weight: 400; }
+img { width: 1.35em; }

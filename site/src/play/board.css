@@ -1,0 +1,55 @@
+/* The picture is as large as it can be while it, and the strip under it, fit the window's height. */
+.board {
+  display: grid;
+  grid-template: "stage title" auto "stage desk" 1fr / minmax(0, var(--picture-width)) var(--desk-width);
+  gap: 10px var(--board-gap);
+}
+
+hgroup { grid-area: title; display: grid; gap: 2px; margin: 0; }
+h2 { font-size: 1.9rem; font-weight: 400; line-height: 1.15; }
+.brief { min-height: 2.7em; margin: 0; color: #b9c2dd; font-size: 0.95rem; line-height: 1.35; }
+
+.stage { grid-area: stage; align-self: start; overflow: hidden; border-radius: 14px; background: var(--panel); }
+.picture { position: relative; }
+.on-map { position: absolute; width: 13%; height: 14.5%; min-height: 0; translate: -50% -58%; background: none; }
+
+.desk { grid-area: desk; display: grid; gap: 10px; align-content: start; }
+.controls { display: flex; flex-wrap: wrap; align-items: center; gap: 6px; }
+.score { display: flex; gap: 16px; margin: 0 auto 0 0; }
+dt { color: #9ba7c9; font-size: 0.68rem; letter-spacing: 0.08em; text-transform: uppercase; }
+dd { margin: 0; font-size: 1.5rem; font-weight: 700; line-height: 1; }
+dd.over { color: #ff9d8f; }
+
+.clearance {
+  display: flex;
+  flex-wrap: wrap;
+  align-items: center;
+  justify-content: center;
+  gap: 8px 18px;
+  min-height: var(--strip-height);
+  padding: 10px 18px;
+  background: linear-gradient(100deg, #23544a, var(--panel) 80%);
+}
+
+.award { display: flex; font-size: 2rem; }
+.verdict { flex: 1 1 11rem; }
+h3 { margin: 0; font-size: 1.45rem; font-weight: 400; }
+.verdict p { margin: 0; color: #cfe0df; }
+
+@media (prefers-reduced-motion: no-preference) {
+  .award { animation: award 0.7s cubic-bezier(0.3, 1.8, 0.5, 1); }
+}
+
+@keyframes award { from { scale: 0; rotate: -30deg; } }
+
+@media (max-width: 900px) {
+  .board { grid-template: "title" "stage" "desk" / minmax(0, 1fr); }
+  h2 { font-size: 1.5rem; }
+  .stage { margin-inline: calc(-1 * var(--gutter)); border-radius: 0; }
+  .controls button { padding-inline: 9px; }
+}
+
+/* On a phone, the picture stays in sight while the roster scrolls under it. */
+@media (max-width: 600px) and (min-height: 640px) {
+  .stage { position: sticky; top: 0; z-index: 1; }
+}

@@ -1,0 +1,86 @@
+// One puzzle, with its picture, its score and its controls.
+import icons { Icon }
+import ../rules/puzzle { Puzzle }
+import ../rules/season { Morning }
+import ../scene/geometry { spot }
+import ../scene/map { AirfieldMap }
+import ./parts { Feathers, Target }
+import ./roster { Roster }
+import ./session { session }
+
+pub view Board(morning: Morning) {
+  live challenge = morning.puzzle()
+  live game = session(@challenge.start)
+
+  <main class="board">
+    <hgroup>
+      <h2>{morning.title}</h2>
+      <p class="brief">{morning.brief}</p>
+    </hgroup>
+    <div class="stage">
+      <div class="picture">
+        <AirfieldMap field={@game.field}/>
+        <MapTargets game={@game}/>
+      </div>
+      if @game.is_won { <Clearance game={@game} challenge={@challenge}/> }
+    </div>
+    <div class="desk">
+      <Controls game={@game} par={@challenge.par()}/>
+      <Roster game={@game}/>
+    </div>
+  </main>
+}
+
+// These lie over the flocks in the picture. The keyboard and screen readers use the roster instead.
+view MapTargets(game: session) {
+  for i, flock in game.field.flocks key i {
+    center = spot(game.field.place_of(i))
+    <Target
+      game={game}
+      flock={i}
+      class="on-map"
+      data-target={flock.species.name}
+      tabindex="-1"
+      aria-hidden="true"
+      style.left="{100.0 * center.x / geometry.width}%"
+      style.top="{100.0 * center.y / geometry.height}%"
+    ></Target>
+  }
+}
+
+view Controls(game: session, par: Int) {
+  <div class="controls">
+    <dl class="score">
+      <div>
+        <dt>"Sorties"</dt>
+        <dd class.over={game.attempt.sorties() > par}>{game.attempt.sorties()}</dd>
+      </div>
+      <div><dt>"Par"</dt><dd>{par}</dd></div>
+    </dl>
+    <button disabled={not game.can_undo} on.click={game.take_back()}>
+      <Icon name={icons.undo_2}/>"Undo"
+    </button>
+    <button disabled={not game.can_undo} on.click={game.start_over()}>
+      <Icon name={icons.rotate_ccw}/>"Restart"
+    </button>
+  </div>
+}
+
+view Clearance(game: session, challenge: Puzzle) {
+  live sorties = game.attempt.sorties()
+  live over_par = @sorties - challenge.par()
+
+  <section class="clearance" role="status">
+    <div class="award"><Feathers count={challenge.feathers(@sorties)}/></div>
+    <div class="verdict">
+      <h3>"Cleared for takeoff"</h3>
+      <p>
+        "{@sorties.with_noun("sortie", "sorties")}. "
+        if @over_par == 0 { "It can't be done in fewer." } else { "That's {@over_par} over par." }
+      </p>
+    </div>
+    <div class="row">
+      <button on.click={game.start_over()}>"Play again"</button>
+    </div>
+  </section>
+}
