@@ -4,6 +4,7 @@ import ../rules/puzzle { Puzzle }
 import ../rules/season { Morning }
 import ../scene/geometry { spot }
 import ../scene/map { AirfieldMap }
+import ./commentary { Commentary }
 import ./parts { Feathers, Target }
 import ./roster { Roster }
 import ./session { session }
@@ -19,10 +20,16 @@ pub view Board(morning: Morning) {
     </hgroup>
     <div class="stage">
       <div class="picture">
-        <AirfieldMap field={@game.field}/>
+        <AirfieldMap field={@game.field} forecast={@game.forecast_hops}/>
         <MapTargets game={@game}/>
       </div>
-      if @game.is_won { <Clearance game={@game} challenge={@challenge}/> }
+      <div role="status">
+        if @game.is_won {
+          <Clearance game={@game} challenge={@challenge}/>
+        } else {
+          <Commentary game={@game}/>
+        }
+      </div>
     </div>
     <div class="desk">
       <Controls game={@game} par={@challenge.par()}/>
@@ -70,7 +77,7 @@ view Clearance(game: session, challenge: Puzzle) {
   live sorties = game.attempt.sorties()
   live over_par = @sorties - challenge.par()
 
-  <section class="clearance" role="status">
+  <section class="clearance">
     <div class="award"><Feathers count={challenge.feathers(@sorties)}/></div>
     <div class="verdict">
       <h3>"Cleared for takeoff"</h3>

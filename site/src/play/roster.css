@@ -14,6 +14,8 @@ li { margin: 0; }
   line-height: 1.3;
 }
 
+.aimed .entry { border-color: var(--flock); background: var(--raised); }
+
 .size { grid-row: span 2; font-size: 1.05rem; }
 .name { display: flex; justify-content: space-between; font-size: 0.9rem; font-weight: 600; }
 em { color: var(--runway); font-size: 0.75rem; font-style: normal; font-weight: 400; }
@@ -24,4 +26,5 @@ em { color: var(--runway); font-size: 0.75rem; font-style: normal; font-weight: 
 .favorite { display: inline-flex; align-items: center; gap: 3px; min-height: 1.6em; padding: 0 4px; border-radius: 5px; color: #d5dbee; }
 .favorite.runway { color: var(--runway); }
 .favorite.here { background: var(--flock); color: var(--ink); font-weight: 700; }
+.favorite.next { outline: 1.5px dashed var(--flock); }
 .holder { display: flex; font-size: 0.8em; }

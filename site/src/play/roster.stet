@@ -1,6 +1,6 @@
 // Each flock, with its list of favorite places and who holds them now.
 import icons { Icon }
-import ../rules/airfield { Airfield }
+import ../rules/airfield { Airfield, Hop }
 import ../rules/flocks { home_rank }
 import ../scene/colors { color_of }
 import ./parts { Target, Token }
@@ -9,7 +9,10 @@ import ./session { session }
 pub view Roster(game: session) {
   <ul class="roster" aria-label="The flocks and their favorite places">
     for i, flock in game.field.flocks key i {
-      <li style.--flock={color_of(flock.species)}>
+      <li
+        class.aimed={game.forecast_hops.first()?.flock == i}
+        style.--flock={color_of(flock.species)}
+      >
         <Target game={game} flock={i} class="entry" aria-describedby="size-{i} list-{i}">
           <span class="size" id="size-{i}"><Token flock={flock}/></span>
           <span class="name">
@@ -18,7 +21,7 @@ pub view Roster(game: session) {
           </span>
           <span class="favorites" id="list-{i}">
             for rank in 0..flock.favorites.size {
-              <Favorite field={game.field} flock={i} rank={rank}/>
+              <Favorite field={game.field} flock={i} rank={rank} forecast={game.forecast_hops}/>
             }
           </span>
         </Target>
@@ -27,12 +30,18 @@ pub view Roster(game: session) {
   </ul>
 }
 
-view Favorite(field: Airfield, flock: Int, rank: Int) {
+view Favorite(field: Airfield, flock: Int, rank: Int, forecast: [Hop]) {
   live place = field.flocks[flock].favorites[rank]
   live is_here = field.ranks[flock] == rank
+  live is_next = forecast.any(hop => hop.flock == flock and hop.to == @place)
 
   if rank != home_rank { <Icon name={icons.chevron_right}/> }
-  <span class="favorite" class.here={@is_here} class.runway={@place.is_runway()}>
+  <span
+    class="favorite"
+    class.here={@is_here}
+    class.next={@is_next}
+    class.runway={@place.is_runway()}
+  >
     if rank == home_rank { <Icon name={icons.house}/> }
     if @is_here { <span class="sr-only">"now at "</span> }
     {@place.label}

@@ -9,6 +9,8 @@ pub fn Round.new(take start: Airfield) -> Round { Round { field: start, chains: 
 
 pub fn Round.sorties(self) -> Int { @chains.size }
 
+pub fn Round.last_chain(self) -> List<Hop> { @chains.last() else [] }
+
 // Once the runway is clear, the falcon stays on the glove.
 pub fn Round.fly(edit self, flock: Int) {
   require 0 <= flock < @field.flocks.size

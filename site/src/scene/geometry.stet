@@ -1,4 +1,5 @@
 // Where things are in the picture.
+import math { tau }
 import ../rules/places { Place }
 
 pub const width = 1000.0
@@ -9,6 +10,18 @@ pub data Point { x: F64, y: F64 }
 pub fn point(x: F64, y: F64) -> Point { Point { x, y } }
 
 pub fn Point.plus(self, other: Point) -> Point { point(@x + other.x, @y + other.y) }
+
+pub fn Point.toward(self, other: Point, share: F64) -> Point {
+  point(@x + (other.x - @x) * share, @y + (other.y - @y) * share)
+}
+
+pub fn Point.distance_to(self, other: Point) -> F64 { (other.x - @x).hypot(other.y - @y) }
+
+pub fn Point.degrees_to(self, other: Point) -> F64 {
+  (other.y - @y).atan2(other.x - @x) * 360.0 / tau
+}
+
+pub fn Point.in_frame(self) -> Point { point(@x.clamp(0.0, width), @y.clamp(0.0, height)) }
 
 pub fn Point.svg(self) -> Text { "{@x.to_fixed(1)} {@y.to_fixed(1)}" }
 

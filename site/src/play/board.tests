@@ -1,0 +1,38 @@
+import test_tabs { css, open_blank_tab, open_tab }
+
+with test_tabs
+
+test "pointing at a flock forecasts its chain, and moves nothing" {
+  tab = open_tab("/")
+  tab.hover(css("[data-target=herring]"))
+  expect tab.texts(css(".chain li"))
+    == ["9 Herring gulls to Terminal", "bumps 6 Common gulls to Hay", "bumps 3 Kittiwakes to Jetty"]
+  expect tab.count(css(".arrow")) == 3 and tab.texts(css(".tally")) == ["Runway clear"]
+  expect tab.texts(css(".sign.listed")) == ["Runway C", "Terminal", "Rocks"]
+  expect tab.texts(css(".favorite.next")) == ["Terminal held by 6", "Hay held by 3", "Jetty"]
+  expect tab.texts(css(".score dd")) == ["0", "1"]
+
+  tab.hover(css("h1"))
+  expect tab.count(css(".arrow")) == 0 and tab.texts(css(".tally")) == ["1 flock on the runway"]
+}
+
+test "the keyboard gets a forecast too, before each sortie" {
+  tab = open_tab("/")
+  tab.focus("Flush the Kittiwakes")
+  expect tab.texts(css(".chain li")) == ["3 Kittiwakes to Jetty"]
+  tab.press("enter")
+  expect tab.texts(css(".chain li")) == ["3 Kittiwakes home to Runway E"]
+  expect tab.texts(css(".tally")) == ["2 flocks on the runway"]
+}
+
+test "a finger's first tap on a flock forecasts, and its second flies" {
+  tab = open_blank_tab()
+  tab.add_touch_screen()
+  tab.visit("/")
+  tab.tap("Flush the Kittiwakes")
+  tab.tap(css("[data-target=common]"))
+  expect tab.is_visible("If you flush the Common gulls")
+  expect tab.texts(css(".score dd")) == ["0", "1"]
+  tab.tap(css("[data-target=common]"))
+  expect tab.texts(css(".score dd")) == ["1", "1"]
+}
