@@ -1,4 +1,4 @@
-import test_tabs { css, open_tab }
+import test_tabs { css, open_tab, wait }
 
 with test_tabs
 
@@ -21,6 +21,7 @@ test "the roster has each flock's list, where it is, and who holds its other pla
 test "one click on the picture starts a chain that clears the first morning" {
   tab = open_tab("/")
   tab.click(css("[data-target=herring]"))
+  wait(4s)
   expect tab.texts(css(".here")) == ["now at Terminal", "now at Hay", "now at Jetty"]
   expect tab.is_visible("1 sortie. It can't be done in fewer.")
 
@@ -31,7 +32,11 @@ test "one click on the picture starts a chain that clears the first morning" {
 test "Undo takes back one sortie, and Restart takes back all of them" {
   tab = open_tab("/")
   expect tab.is_disabled("Undo") and tab.is_disabled("Restart")
-  for _ in 0..3 { tab.click("Flush the Kittiwakes") }
+  for _ in 0..3 {
+    tab.click("Flush the Kittiwakes")
+    wait(2s)
+  }
+
   tab.click("Undo")
   expect tab.texts(css(".score dd")) == ["2", "1"]
   expect tab.texts(css(".here"))[2] == "now at Runway E"

@@ -20,7 +20,7 @@ pub view Board(morning: Morning) {
     </hgroup>
     <div class="stage">
       <div class="picture">
-        <AirfieldMap field={@game.field} forecast={@game.forecast_hops}/>
+        <AirfieldMap field={@game.field} forecast={@game.forecast_hops} sortie={@game.sortie}/>
         <MapTargets game={@game}/>
       </div>
       <div role="status">

@@ -1,4 +1,4 @@
-import test_tabs { css, open_blank_tab, open_tab }
+import test_tabs { css, open_blank_tab, open_tab, wait }
 
 with test_tabs
 
@@ -21,6 +21,7 @@ test "the keyboard gets a forecast too, before each sortie" {
   tab.focus("Flush the Kittiwakes")
   expect tab.texts(css(".chain li")) == ["3 Kittiwakes to Jetty"]
   tab.press("enter")
+  wait(2s)
   expect tab.texts(css(".chain li")) == ["3 Kittiwakes home to Runway E"]
   expect tab.texts(css(".tally")) == ["2 flocks on the runway"]
 }

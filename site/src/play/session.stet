@@ -1,7 +1,10 @@
 // The state of the puzzle that's being played.
 import extra/undo
-import ../rules/airfield { Airfield }
+import ../rules/airfield { Airfield, Hop }
 import ../rules/round { Round }
+import ../scene/playback { Playback }
+
+const hurried_speed = 4.0
 
 pub helper session(start: Airfield) {
   pub var attempt = Round(start)
@@ -10,12 +13,17 @@ pub helper session(start: Airfield) {
   // The flock that the player is thinking of flushing.
   pub var aim: Int? = none
 
+  // The sortie that's being shown. The attempt already has its outcome, so it's safe to cut short.
+  pub var sortie: Playback? = none
+  var speed = 1.0
+
   pub live field = @attempt.field
   pub live can_undo = @history.can_undo()
-  pub live is_won = @field.is_clear()
+  pub live is_won = @field.is_clear() and @sortie is none
+  pub live can_fly = not @field.is_clear() and @sortie is none
 
   // How the round would stand after a sortie at that flock.
-  pub live forecast = if @is_won { none } else { @aim.map(flock => imagine(flock)) }
+  pub live forecast = if @can_fly { @aim.map(flock => imagine(flock)) } else { none }
   pub live forecast_hops = @forecast?.last_chain() else []
 
   fn imagine(flock: Int) -> Round {
@@ -30,19 +38,51 @@ pub helper session(start: Airfield) {
     if @aim == flock { @aim = none }
   }
 
+  // While birds are in the air, this only hurries them, so a double click isn't two sorties.
   pub fn fly(flock: Int) {
-    @aim = none
+    if not @can_fly {
+      @speed = hurried_speed
+      return
+    }
+
+    calm_down()
     @history.change(edit @attempt, it => it.fly(flock))
+    if not Window.matches_media("(prefers-reduced-motion: reduce)") {
+      play_out(@attempt.last_chain())
+    }
   }
 
   pub fn take_back() {
-    @aim = none
+    calm_down()
     @history.undo(edit @attempt)
   }
 
   pub fn start_over() {
-    @aim = none
+    calm_down()
     @attempt = Round(start)
     @history.clear()
+  }
+
+  // Drops everything that was about the position that's being left.
+  fn calm_down() {
+    play_out.stop()
+    @sortie = none
+    @aim = none
+  }
+
+  action play_out(chain: List<Hop>) {
+    restart if running
+
+    @speed = 1.0
+    @sortie = Playback { chain, seconds: 0.0 }
+    var seconds = 0.0, last_frame = await Window.next_frame()
+    while seconds < playback.duration(chain) {
+      now = await Window.next_frame()
+      seconds += @speed * (now - last_frame) / 1000.0
+      last_frame = now
+      @sortie = Playback { chain, seconds }
+    }
+
+    @sortie = none
   }
 }

@@ -1,5 +1,4 @@
 // The things that move. Each is drawn at the origin, facing right.
-import ../rules/flocks { Flock }
 
 // A gull's wings take their color from the flock that it's drawn in.
 pub view StandingGull() {
@@ -10,10 +9,25 @@ pub view StandingGull() {
   <circle cx="7.8" cy="-17.4" r="0.9" fill="#222838"/>
 }
 
-pub view SizeBadge(flock: Flock) {
-  <g class="size-badge">
-    <circle r="14"/>
-    <text y="6">{flock.size}</text>
+// `wingbeat` runs from -1, with the wings down, to 1.
+pub view FlyingGull(wingbeat: F64) {
+  <g transform="translate(0 -12)">
+    <path class="wing" d="M-1 0l4-12-2-11q12 9 6 23z" transform="scale(1 {wingbeat})"/>
+    <path d="M13-3l6 2-6 1.5z" fill="#f5b02e"/>
+    <path class="plumage" d="M-16-2L6-3q7-4 8 2Q8 8-8 3l-8 1z"/>
+    <path class="wing" d="M-5 0l-1-12-9-13Q5-18 5 0z" transform="scale(1 {wingbeat})"/>
+  </g>
+}
+
+// This is seen from above, so it looks right whichever way it's turned.
+pub view FlyingFalcon(wingbeat: F64) {
+  <g fill="#8a5430" stroke="#f3e3c6" stroke-width="1.2" stroke-linejoin="round">
+    <path
+      d="M8 0q4-24-30-40Q-6-18-8 0q2 18-14 40Q12 24 8 0z"
+      transform="scale(1 {0.8 + 0.25 * wingbeat})"
+    />
+    <path d="M19-2l6 2-6 2z" fill="#f5b02e" stroke="none"/>
+    <path d="M-30-6l16 3Q20-11 21 0 20 11-14 3l-16 3z"/>
   </g>
 }
 
@@ -45,7 +59,7 @@ pub view Falconer(has_falcon: Bool) {
   if has_falcon {
     <g class="perched-falcon" transform="translate(38 -56)">
       <path d="M-2-22q10-4 10 6 0 12-9 16z" fill="#f3e3c6"/>
-      <path d="M-12 7l5-22q1-13 8-13 6 0 7 6l-5 3q1 11-5 17z" fill="#39425c"/>
+      <path d="M-12 7l5-22q1-13 8-13 6 0 7 6l-5 3q1 11-5 17z" fill="#8a5430"/>
       <path d="M7-25q5 1 3 5l-3-1z" fill="#f5b02e"/>
       <circle cx="3.5" cy="-24" r="1.2" fill="#ffe09a"/>
     </g>

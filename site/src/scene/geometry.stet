@@ -27,6 +27,10 @@ pub fn Point.svg(self) -> Text { "{@x.to_fixed(1)} {@y.to_fixed(1)}" }
 
 pub fn Point.translation(self) -> Text { "translate({@svg()})" }
 
+pub const falconer = point(110, 556)
+pub const glove = falconer.plus(point(38, -66))
+pub const plane = point(105, 424)
+
 // The middle of the ground that a flock stands on.
 pub table spot(place: Place) -> Point {
   :runway_a => point(270, 410)

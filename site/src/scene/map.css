@@ -1,7 +1,5 @@
 svg { display: block; width: 100%; user-select: none; --lettering: 1; }
 
-.ground { fill: var(--flock); fill-opacity: 0.4; stroke: var(--flock); stroke-width: 2.5; }
-
 .sign { scale: var(--lettering); }
 .sign rect { fill: #fbf6ea; }
 .sign text { fill: var(--ink); font-size: 14px; font-weight: 700; text-anchor: middle; }
@@ -15,3 +13,12 @@ svg { display: block; width: 100%; user-select: none; --lettering: 1; }
 @media (max-width: 600px) {
   svg { --lettering: 1.5; }
 }
+
+@media (prefers-reduced-motion: no-preference) {
+  .departing {
+    offset-path: path("M0 0H330Q640 0 1080-330");
+    animation: depart 3.6s 0.3s cubic-bezier(0.5, 0, 0.8, 0.7) both;
+  }
+}
+
+@keyframes depart { to { offset-distance: 100%; } }

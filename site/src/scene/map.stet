@@ -3,43 +3,52 @@ import ../rules/airfield { Airfield, Hop }
 import ../rules/flocks { Flock }
 import ../rules/places { Place }
 import ./arrows { Arrow }
+import ./birds { FlyingFlock, RestingFlock }
 import ./colors { color_of }
 import ./figures
-import ./geometry { formation, spot }
+import ./geometry { spot }
 import ./landscape { Landscape }
+import ./playback { Playback, Pose }
 
-pub view AirfieldMap(field: Airfield, forecast: [Hop]) {
+pub view AirfieldMap(field: Airfield, forecast: [Hop], sortie: Playback?) {
+  live is_cleared = field.is_clear() and sortie is none
   live aimed = forecast.first().map(hop => field.flocks[hop.flock])
 
   <svg viewBox="0 0 {geometry.width} {geometry.height}" role="img" aria-label="The airfield">
-    <Landscape is_sun_up={field.is_clear()}/>
-    <g transform="translate(110 556)"><figures.Falconer has_falcon={true}/></g>
-    for i, flock in field.flocks key flock.species {
-      <RestingFlock flock={flock} place={field.place_of(i)}/>
+    <Landscape is_sun_up={@is_cleared}/>
+    <g transform={geometry.falconer.translation()}>
+      <figures.Falconer has_falcon={sortie?.falcon() is none}/>
+    </g>
+    for i, flock in field.flocks key i {
+      settled = field.place_of(i)
+      pose = sortie?.pose(i, settled) else Pose.resting(settled)
+      if pose is :resting(place) { <RestingFlock flock={flock} place={place}/> }
     }
     for place in Place.all if field.flocks.any(flock => flock.favorites.has(place)) {
       <Sign place={place} aimed={@aimed}/>
     }
-    <g transform="translate(105 424)"><figures.Plane/></g>
+    <g transform={geometry.plane.translation()}>
+      <g class.departing={@is_cleared}><figures.Plane/></g>
+    </g>
+    if sortie is some(playing) { <InTheAir field={field} sortie={playing}/> }
     for hop in forecast key hop.flock {
       <Arrow hop={hop} color={color_of(field.flocks[hop.flock].species)}/>
     }
   </svg>
 }
 
-view RestingFlock(flock: Flock, place: Place) {
-  <g
-    class="flock"
-    data-flock={flock.species.name}
-    style.--flock={color_of(flock.species)}
-    transform={spot(place).translation()}
-  >
-    <ellipse class="ground" rx="60" ry="20"/>
-    for i, stand in formation(flock.size) key i {
-      <g class="gull" transform={stand.translation()}><figures.StandingGull/></g>
+// Whatever is flying, which is drawn over everything else.
+view InTheAir(field: Airfield, sortie: Playback) {
+  for i, flock in field.flocks key i {
+    if sortie.pose(i, field.place_of(i)) is :flying(hop, share) {
+      <FlyingFlock flock={flock} hop={hop} share={share}/>
     }
-    <g transform="translate(0 -46)"><figures.SizeBadge flock={flock}/></g>
-  </g>
+  }
+  if sortie.falcon() is some((position, heading)) {
+    <g class="falcon" transform="{position.translation()} rotate({heading})">
+      <figures.FlyingFalcon wingbeat={(sortie.seconds * 30.0).sin()}/>
+    </g>
+  }
 }
 
 // A place's name, which takes the color of the flock that's aimed at if it's on that flock's list.
