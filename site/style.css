@@ -20,3 +20,7 @@ h1, h2, h3 { font-family: var(--font-heading); }
 button { touch-action: manipulation; }
 button:not(.plain, .primary, .ghost) { background: var(--raised); }
 button:not(.plain, .primary, .ghost):enabled:hover { background: var(--rule); }
+
+dialog { border: 1px solid var(--rule); background: var(--panel); }
+dialog header { display: flex; align-items: center; gap: 12px; }
+dialog h2 { margin: 0 auto 0 0; font-size: 1.7rem; font-weight: 400; }

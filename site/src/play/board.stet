@@ -1,6 +1,6 @@
 // One puzzle, with its picture, its score and its controls.
 import icons { Icon }
-import ../rules/puzzle { Puzzle }
+import ../rules/puzzle { FeatherCount, Puzzle }
 import ../rules/season { Morning }
 import ../scene/geometry { spot }
 import ../scene/map { AirfieldMap }
@@ -9,13 +9,15 @@ import ./parts { Feathers, Target }
 import ./roster { Roster }
 import ./session { session }
 
-pub view Board(morning: Morning) {
+// The children say where to go next, and are shown once the runway is clear.
+pub view Board(morning: Morning, caption: Str, on.clear: FeatherCount, children: view()) {
   live challenge = morning.puzzle()
-  live game = session(@challenge.start)
+  live game = session(@challenge.start, on.clear: on.clear(@challenge.feathers(value)))
 
   <main class="board">
     <hgroup>
       <h2>{morning.title}</h2>
+      <p class="caption">{caption}</p>
       <p class="brief">{morning.brief}</p>
     </hgroup>
     <div class="stage">
@@ -25,7 +27,7 @@ pub view Board(morning: Morning) {
       </div>
       <div role="status">
         if @game.is_won {
-          <Clearance game={@game} challenge={@challenge}/>
+          <Clearance game={@game} challenge={@challenge}>children()</Clearance>
         } else {
           <Commentary game={@game}/>
         }
@@ -73,7 +75,7 @@ view Controls(game: session, par: Int) {
   </div>
 }
 
-view Clearance(game: session, challenge: Puzzle) {
+view Clearance(game: session, challenge: Puzzle, children: view()) {
   live sorties = game.attempt.sorties()
   live over_par = @sorties - challenge.par()
 
@@ -88,6 +90,7 @@ view Clearance(game: session, challenge: Puzzle) {
     </div>
     <div class="row">
       <button on.click={game.start_over()}>"Play again"</button>
+      children()
     </div>
   </section>
 }

@@ -6,7 +6,8 @@ import ../scene/playback { Playback }
 
 const hurried_speed = 4.0
 
-pub helper session(start: Airfield) {
+// `on.clear` is told the number of sorties as soon as the last one is launched.
+pub helper session(start: Airfield, on.clear: Int) {
   pub var attempt = Round(start)
   var history = undo.History<Round>.new()
 
@@ -47,6 +48,7 @@ pub helper session(start: Airfield) {
 
     calm_down()
     @history.change(edit @attempt, it => it.fly(flock))
+    if @field.is_clear() { on.clear(@attempt.sorties()) }
     if not Window.matches_media("(prefers-reduced-motion: reduce)") {
       play_out(@attempt.last_chain())
     }

@@ -19,6 +19,8 @@ pub fn Puzzle.par(self) -> Int { @solution.size }
 
 pub const max_feathers = 3
 
-pub fn Puzzle.feathers(self, sorties: Int) -> Int {
+pub type FeatherCount = Int where 0 <= it <= max_feathers
+
+pub fn Puzzle.feathers(self, sorties: Int) -> FeatherCount {
   if sorties <= @par() { max_feathers } else if sorties <= @par() + 2 { 2 } else { 1 }
 }

@@ -2,6 +2,14 @@
 import ./puzzle { Puzzle }
 import ./setup { Entry, airfield_of, flock }
 
+pub const length = 18
+
+pub type Number = Int where 1 <= it <= length
+
+pub const numbers: List<Number> = List.filled_by(length, i => Number(i + 1))
+
+pub fn numbered(number: Number) -> Morning { mornings[number - 1] }
+
 pub data Morning { title: Text, brief: Text, entries: List<Entry> }
 
 pub fn Morning.puzzle(self) -> Puzzle {
@@ -12,7 +20,7 @@ fn morning(title: Str, brief: Str, take entries: List<Entry>) -> Morning {
   Morning { title, brief, entries }
 }
 
-pub const mornings: List<Morning> = [
+const mornings: List<Morning> = [
   morning(
     "First light",
     "One flock is dozing on the runway. Send the falcon at it, and watch who gets bumped.",

@@ -1,3 +1,5 @@
+expect mornings.size == length
+
 // These pars were worked out by a separate program, which shares no code with the solver.
 expect mornings.map(it => it.puzzle().par())
   == [1, 3, 3, 2, 3, 4, 3, 3, 3, 5, 4, 3, 5, 7, 4, 5, 5, 7]

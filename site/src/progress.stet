@@ -1,0 +1,12 @@
+// The player's logbook, which is kept in the browser.
+import storage
+import ./rules/logbook { Choice, Logbook }
+import ./rules/puzzle { FeatherCount }
+
+live saved = storage.slot("falconer-logbook", Logbook {})
+
+pub live book = @saved.value
+
+pub fn record(choice: Choice, feathers: FeatherCount) {
+  @saved.change(it => it.record(choice, feathers))
+}

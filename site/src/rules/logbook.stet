@@ -1,0 +1,40 @@
+// The most feathers that the player has won on each puzzle. This is all that the page saves of
+// play.
+import json { Json }
+import ./puzzle { FeatherCount }
+import ./season
+
+// Which puzzle is meant.
+pub type Choice = morning(season.Number)
+
+fn Choice.saved_name(self) -> Text {
+  match self {
+    :morning(number) => "morning {number}"
+  }
+}
+
+pub data Logbook { best: Map<Text, FeatherCount> = Map() }
+pub Logbook is Json
+
+pub fn Logbook.feathers(self, choice: Choice) -> FeatherCount {
+  @best.get(choice.saved_name()) else 0
+}
+
+pub fn Logbook.record(edit self, choice: Choice, feathers: FeatherCount) {
+  claim @feathers(choice) == max(feathers, old @feathers(choice))
+
+  // Playing never costs a feather that was already won.
+  claim every name, won in old @best { (@best.get(name) else 0) >= won }
+
+  @best[choice.saved_name()] = max(feathers, @feathers(choice))
+}
+
+pub fn Logbook.season_total(self) -> Int {
+  season.numbers.sum(number => @feathers(:morning(number)))
+}
+
+// The first morning that hasn't been cleared, or once they all have, the first with fewest
+// feathers.
+pub fn Logbook.morning_to_play(self) -> season.Number {
+  season.numbers.min_by(number => @feathers(:morning(number))) else 1
+}
