@@ -5,6 +5,7 @@ import ../rules/season { Morning }
 import ../scene/geometry { spot }
 import ../scene/map { AirfieldMap }
 import ./commentary { Commentary }
+import ./hint { Hint }
 import ./parts { Feathers, Target }
 import ./roster { Roster }
 import ./session { session }
@@ -34,7 +35,10 @@ pub view Board(morning: Morning, caption: Str, on.clear: FeatherCount, children:
       </div>
     </div>
     <div class="desk">
-      <Controls game={@game} par={@challenge.par()}/>
+      <div>
+        <Controls game={@game} par={@challenge.par()}/>
+        <Hint game={@game} par={@challenge.par()}/>
+      </div>
       <Roster game={@game}/>
     </div>
   </main>
@@ -66,6 +70,9 @@ view Controls(game: session, par: Int) {
       </div>
       <div><dt>"Par"</dt><dd>{par}</dd></div>
     </dl>
+    <button disabled={game.field.is_clear()} on.click={game.ask_for_hint()}>
+      <Icon name={icons.lightbulb}/>"Hint"
+    </button>
     <button disabled={not game.can_undo} on.click={game.take_back()}>
       <Icon name={icons.undo_2}/>"Undo"
     </button>

@@ -2,6 +2,7 @@
 import extra/undo
 import ../rules/airfield { Airfield, Hop }
 import ../rules/round { Round }
+import ../rules/solver { Plan }
 import ../scene/playback { Playback }
 
 const hurried_speed = 4.0
@@ -13,6 +14,9 @@ pub helper session(start: Airfield, on.clear: Int) {
 
   // The flock that the player is thinking of flushing.
   pub var aim: Int? = none
+
+  // A shortest way to finish from here, if the player has asked for it.
+  pub var hint: Plan? = none
 
   // The sortie that's being shown. The attempt already has its outcome, so it's safe to cut short.
   pub var sortie: Playback? = none
@@ -54,6 +58,13 @@ pub helper session(start: Airfield, on.clear: Int) {
     }
   }
 
+  pub fn ask_for_hint() {
+    if @field.is_clear() { return }
+    calm_down()
+    @hint = solver.solve(@field)
+    @aim = @hint?.first()
+  }
+
   pub fn take_back() {
     calm_down()
     @history.undo(edit @attempt)
@@ -70,6 +81,7 @@ pub helper session(start: Airfield, on.clear: Int) {
     play_out.stop()
     @sortie = none
     @aim = none
+    @hint = none
   }
 
   action play_out(chain: List<Hop>) {
