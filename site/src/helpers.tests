@@ -1,4 +1,4 @@
-import test_tabs { BrowserTab, wait }
+import test_tabs { BrowserTab, css, wait }
 
 // Flushes each flock in turn, and waits for the birds to land.
 pub fn fly(tab: BrowserTab, names: [Str]) {
@@ -6,5 +6,13 @@ pub fn fly(tab: BrowserTab, names: [Str]) {
   for name in names {
     tab.click("Flush the {name}")
     wait(8s)
+  }
+}
+
+pub fn follow_hints(tab: BrowserTab) {
+  while not tab.is_disabled("Hint") {
+    tab.click("Hint")
+    advice = tab.texts(css(".hint strong"))[0]
+    fly(tab, [advice.replace("Flush the ", "").replace(".", "")])
   }
 }

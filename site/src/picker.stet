@@ -1,5 +1,7 @@
 // The dialog for choosing a morning.
 import icons { Icon }
+import locale
+import time { Date }
 import widgets/dialog
 import ./play/parts { Feathers }
 import ./progress
@@ -7,7 +9,9 @@ import ./rules/logbook { Choice }
 import ./rules/puzzle { max_feathers }
 import ./rules/season
 
-pub view Picker(current: Choice, on.close) {
+const recent_days = 6
+
+pub view Picker(current: Choice, today: Date, on.close) {
   <dialog.Dialog class="picker" aria-label="Mornings" on.close={on.close()}>
     <header>
       <h2>"Mornings"</h2>
@@ -28,6 +32,23 @@ pub view Picker(current: Choice, on.close) {
           <span class="numeral">{number}</span>
           <Feathers count={progress.book.feathers(:morning(number))}/>
           <span class="title">{season.numbered(number).title}</span>
+        </a>
+      }
+    </div>
+    <h3>"A new morning every day"</h3>
+    <div class="mornings days">
+      for days_ago in 0..recent_days {
+        date = today.plus_days(-days_ago) else continue
+        <a
+          href="?day={date}"
+          aria-current={if current == :day(date) { "page" }}
+          on.click={on.close()}
+        >
+          <span class="numeral">{date.day}</span>
+          <Feathers count={progress.book.feathers(:day(date))}/>
+          <span class="title">
+            if days_ago == 0 { "Today" } else { {locale.date(date)} }
+          </span>
         </a>
       }
     </div>

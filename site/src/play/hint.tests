@@ -1,5 +1,5 @@
 import test_tabs { css, open_tab }
-import ../helpers { fly }
+import ../helpers { fly, follow_hints }
 
 with test_tabs
 
@@ -21,12 +21,7 @@ test "following the hints wins every feather of the season" {
   set_time_limit(120s)
   tab = open_tab("/")
   for number in 1..=18 {
-    while not tab.is_disabled("Hint") {
-      tab.click("Hint")
-      advice = tab.texts(css(".hint strong"))[0]
-      fly(tab, [advice.replace("Flush the ", "").replace(".", "")])
-    }
-
+    follow_hints(tab)
     if number < 18 { tab.click("Next morning") }
   }
 

@@ -1,15 +1,17 @@
 // The most feathers that the player has won on each puzzle. This is all that the page saves of
 // play.
 import json { Json }
+import time { Date }
 import ./puzzle { FeatherCount }
 import ./season
 
 // Which puzzle is meant.
-pub type Choice = morning(season.Number)
+pub type Choice = morning(season.Number) | day(Date)
 
 fn Choice.saved_name(self) -> Text {
   match self {
     :morning(number) => "morning {number}"
+    :day(date) => "day {date}"
   }
 }
 

@@ -1,14 +1,14 @@
 // A short way to write down an airfield.
 import ./airfield { Airfield }
-import ./flocks { Flock, Species }
+import ./flocks { Flock, GullCount, Species }
 import ./places { Place }
 
-pub type Entry { flock: Flock, rank: Int }
+pub data Entry { flock: Flock, rank: Int }
 
 // A flock starts at home, unless `at` names another of its favorites.
 pub fn flock(
   species: Species,
-  size: Size,
+  size: GullCount,
   take favorites: List<Place>,
   at: Place? = none,
 ) -> Entry {

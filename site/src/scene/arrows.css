@@ -4,7 +4,7 @@
 .head { fill: var(--flock); stroke: var(--ink); stroke-width: 2.5; stroke-linejoin: round; }
 
 @media (prefers-reduced-motion: no-preference) {
-  .dashes { animation: march 0.6s linear infinite; }
+  .dashes { animation: march 0.6s linear 10; }
 }
 
 @keyframes march { to { stroke-dashoffset: -22; } }
