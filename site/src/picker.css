@@ -1,5 +1,5 @@
 .picker { width: min(56rem, 100vw - 1.5rem); max-width: none; }
-h3 { margin: 0; font-size: 1.2rem; font-weight: 400; }
+h3 { margin: 18px 0 8px; font-size: 1.2rem; font-weight: 400; }
 .total { margin: 0; color: var(--runway); }
 
 .mornings { display: grid; grid-template-columns: repeat(6, minmax(0, 1fr)); gap: 8px; }

@@ -37,3 +37,15 @@ test "a finger's first tap on a flock forecasts, and its second flies" {
   tab.tap(css("[data-target=common]"))
   expect tab.texts(css(".score dd")) == ["1", "1"]
 }
+
+test "the busiest morning fits a phone, and a long forecast doesn't move the roster" {
+  tab = open_blank_tab()
+  tab.add_touch_screen()
+  tab.resize(375, 800)
+  tab.visit("/?morning=17")
+  before = tab.bounding_box("Flush the Iceland gulls")
+  tab.tap("Flush the Iceland gulls")
+  expect tab.count(css(".chain li")) == 4 and tab.is_visible("Tap them again to fly.")
+  expect tab.bounding_box("Flush the Iceland gulls") == before
+  expect not tab.overflows_horizontally(css("html"))
+}

@@ -12,7 +12,7 @@ strong { color: var(--foreground); }
 
 .touch-only { display: none; }
 
-@media (hover: none) {
+@media (hover: none), (pointer: coarse) {
   .touch-only { display: block; }
   .mouse-only { display: none; }
 }

@@ -20,7 +20,7 @@ li { margin: 0; }
 .name { display: flex; justify-content: space-between; font-size: 0.9rem; font-weight: 600; }
 em { color: var(--runway); font-size: 0.75rem; font-style: normal; font-weight: 400; }
 
-.favorites { display: flex; flex-wrap: wrap; align-items: center; color: #8693b8; font-size: 0.78rem; }
+.favorites { display: flex; flex-wrap: wrap; gap: 2px; align-items: center; color: #8693b8; font-size: 0.78rem; }
 .favorites :global(svg) { width: 0.9em; height: 0.9em; }
 
 .favorite { display: inline-flex; align-items: center; gap: 3px; min-height: 1.6em; padding: 0 4px; border-radius: 5px; color: #d5dbee; }

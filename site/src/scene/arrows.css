@@ -1,6 +1,6 @@
 .edge, .dashes { fill: none; stroke-linecap: round; stroke-linejoin: round; }
-.edge { stroke: var(--ink); stroke-width: 10; opacity: 0.7; }
-.dashes { stroke: var(--flock); stroke-width: 5; stroke-dasharray: 12 10; }
+.edge { stroke: var(--ink); stroke-width: calc(10px * var(--lettering)); opacity: 0.7; }
+.dashes { stroke: var(--flock); stroke-width: calc(5px * var(--lettering)); stroke-dasharray: 12 10; }
 .head { fill: var(--flock); stroke: var(--ink); stroke-width: 2.5; stroke-linejoin: round; }
 
 @media (prefers-reduced-motion: no-preference) {

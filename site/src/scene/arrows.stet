@@ -5,9 +5,10 @@ import ./geometry { Point, point, spot }
 
 const samples = 100
 
-// Whether a point is far enough from a flock's middle to miss its gulls.
+// Whether a point is far enough from a flock's middle to miss its gulls and its badge.
 fn misses(at: Point, middle: Point) -> Bool {
   point((at.x - middle.x) / 56.0, (at.y - middle.y + 4.0) / 34.0).distance_to(point(0, 0)) > 1.0
+    and at.distance_to(middle.plus(geometry.badge)) > 24.0
 }
 
 // The line of a hop, without the ends that would cover a flock.

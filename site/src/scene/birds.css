@@ -1,7 +1,7 @@
 .ground { fill: var(--flock); fill-opacity: 0.4; stroke: var(--flock); stroke-width: 2.5; }
 .alarm { fill: none; stroke: var(--flock); stroke-width: 3; opacity: 0; }
 
-.size-badge { translate: 0 -46px; scale: var(--lettering); }
+.size-badge { scale: var(--lettering); }
 .size-badge circle { fill: var(--flock); stroke: var(--ink); stroke-width: 2; }
 .size-badge text { fill: var(--ink); font-size: 17px; font-weight: 700; text-anchor: middle; }
 

@@ -45,8 +45,10 @@ pub view FlyingFlock(flock: Flock, hop: Hop, share: F64) {
 }
 
 view SizeBadge(flock: Flock) {
-  <g class="size-badge">
-    <circle r="14"/>
-    <text y="6">{flock.size}</text>
+  <g transform={geometry.badge.translation()}>
+    <g class="size-badge">
+      <circle r="14"/>
+      <text y="6">{flock.size}</text>
+    </g>
   </g>
 }

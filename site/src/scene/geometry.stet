@@ -52,6 +52,9 @@ pub table spot(place: Place) -> Point {
   :rocks    => point(860, 652)
 }
 
+// Where a flock's size is shown, from its middle.
+pub const badge = point(0, -46)
+
 // Where each gull stands in its flock. The middle fills up first, so a small flock stays together.
 const stands: List<Point> = [
   point(-10, 1), point(13, 3), point(2, -9), point(0, 13), point(-23, -8), point(26, -7),

@@ -19,21 +19,21 @@ pub view AirfieldMap(field: Airfield, forecast: [Hop], sortie: Playback?) {
     <g transform={geometry.falconer.translation()}>
       <figures.Falconer has_falcon={sortie?.falcon() is none}/>
     </g>
+    for place in Place.all if field.flocks.any(flock => flock.favorites.has(place)) {
+      <Sign place={place} aimed={@aimed}/>
+    }
+    for hop in forecast key hop.flock {
+      <Arrow hop={hop} color={color_of(field.flocks[hop.flock].species)}/>
+    }
     for i, flock in field.flocks key i {
       settled = field.place_of(i)
       pose = sortie?.pose(i, settled) else Pose.resting(settled)
       if pose is :resting(place) { <RestingFlock flock={flock} place={place}/> }
     }
-    for place in Place.all if field.flocks.any(flock => flock.favorites.has(place)) {
-      <Sign place={place} aimed={@aimed}/>
-    }
     <g transform={geometry.plane.translation()}>
       <g class.departing={@is_cleared}><figures.Plane/></g>
     </g>
     if sortie is some(playing) { <InTheAir field={field} sortie={playing}/> }
-    for hop in forecast key hop.flock {
-      <Arrow hop={hop} color={color_of(field.flocks[hop.flock].species)}/>
-    }
   </svg>
 }
 
