@@ -2,21 +2,21 @@
 import icons { Icon }
 import locale
 import time { Date }
+import ./calendar
 import ./play/board { Board }
-import ./progress
 import ./rules/daily
 import ./rules/season
 
-pub view SeasonMorning(number: season.Number, today: Date) {
+pub view SeasonMorning(number: season.Number) {
   <Board
     morning={season.numbered(number)}
     caption="Morning {number} of {season.length}"
-    on.clear={progress.record(:morning(number), value)}
+    choice={:morning(number)}
   >
     if number < season.length {
       <Onward href="?morning={number + 1}">"Next morning"</Onward>
     } else {
-      <Onward href="?day={today}">"Today's gulls"</Onward>
+      <Onward href="?day={calendar.today}">"Today's gulls"</Onward>
     }
   </Board>
 }
@@ -24,11 +24,7 @@ pub view SeasonMorning(number: season.Number, today: Date) {
 pub view DailyMorning(date: Date) {
   live morning = daily.morning_of(date)
 
-  <Board
-    morning={@morning}
-    caption={locale.date(date)}
-    on.clear={progress.record(:day(date), value)}
-  >
+  <Board morning={@morning} caption={locale.date(date)} choice={:day(date)}>
     if date.plus_days(-1) is some(day_before) {
       <Onward href="?day={day_before}">"The day before"</Onward>
     }

@@ -1,3 +1,21 @@
+.page {
+  --gutter: clamp(10px, 2vw, 20px);
+  --board-gap: 20px;
+  --desk-width: clamp(24rem, 33vw, 26.5rem);
+  --strip-height: 5rem;
+  --picture-width: max(34rem, (100dvh - 4.5rem - var(--strip-height)) * 1000 / 720);
+
+  max-width: calc(var(--picture-width) + var(--board-gap) + var(--desk-width) + 2 * var(--gutter));
+  margin-inline: auto;
+  padding: 0 var(--gutter) 12px;
+  background: none;
+}
+
+/* The strip has room for a long chain, so that the roster doesn't move between two taps. */
+@media (max-width: 600px) {
+  .page { --strip-height: 6.25rem; }
+}
+
 /* The picture is as large as it can be while it, and the strip under it, fit the window's height. */
 .board {
   display: grid;

@@ -1,6 +1,11 @@
 // One puzzle, with its picture, its score and its controls.
 import icons { Icon }
-import ../rules/puzzle { FeatherCount, Puzzle }
+import widgets/shortcuts
+import ../help { Order }
+import ../masthead { Masthead }
+import ../progress
+import ../rules/logbook { Choice }
+import ../rules/puzzle { Puzzle }
 import ../rules/season { Morning }
 import ../scene/geometry { spot }
 import ../scene/map { AirfieldMap }
@@ -10,38 +15,63 @@ import ./parts { Feathers, Target }
 import ./roster { Roster }
 import ./session { session }
 
-// The children say where to go next, and are shown once the runway is clear.
-pub view Board(morning: Morning, caption: Str, on.clear: FeatherCount, children: view()) {
-  live challenge = morning.puzzle()
-  live game = session(@challenge.start, on.clear: on.clear(@challenge.feathers(value)))
+// A roster of up to this many flocks leaves room for the rules beneath it.
+const short_roster = 5
 
-  <main class="board">
-    <hgroup>
-      <h2>{morning.title}</h2>
-      <p class="caption">{caption}</p>
-      <p class="brief">{morning.brief}</p>
-    </hgroup>
-    <div class="stage">
-      <div class="picture">
-        <AirfieldMap field={@game.field} forecast={@game.forecast_hops} sortie={@game.sortie}/>
-        <MapTargets game={@game}/>
+// The children say where to go next, and are shown once the runway is clear.
+pub view Board(choice: Choice, morning: Morning, caption: Str, children: view()) {
+  var keys = shortcuts.Listener()
+
+  live challenge = morning.puzzle()
+  live game =
+    session(@challenge.start, on.clear: progress.record(choice, @challenge.feathers(value)))
+
+  fn obey(order: Order) {
+    match order {
+      :hint => @game.ask_for_hint()
+      :undo => @game.take_back()
+      :restart => @game.start_over()
+    }
+  }
+
+  <div
+    class="page dark"
+    on.keydown={if @keys.press(event, help.commands) is some(order) { obey(order) }}
+  >
+    <Masthead current={choice}/>
+    <main class="board">
+      <hgroup>
+        <h2>{morning.title}</h2>
+        <p class="caption">{caption}</p>
+        <p class="brief">{morning.brief}</p>
+      </hgroup>
+      <Stage game={@game} challenge={@challenge}>children()</Stage>
+      <div class="desk">
+        <div>
+          <Controls game={@game} par={@challenge.par()}/>
+          <Hint game={@game} par={@challenge.par()}/>
+        </div>
+        <Roster game={@game}/>
+        if morning.entries.size <= short_roster { <help.Rules/> }
       </div>
-      <div role="status">
-        if @game.is_won {
-          <Clearance game={@game} challenge={@challenge}>children()</Clearance>
-        } else {
-          <Commentary game={@game}/>
-        }
-      </div>
+    </main>
+  </div>
+}
+
+view Stage(game: session, challenge: Puzzle, children: view()) {
+  <div class="stage">
+    <div class="picture">
+      <AirfieldMap field={game.field} forecast={game.forecast_hops} sortie={game.sortie}/>
+      <MapTargets game={game}/>
     </div>
-    <div class="desk">
-      <div>
-        <Controls game={@game} par={@challenge.par()}/>
-        <Hint game={@game} par={@challenge.par()}/>
-      </div>
-      <Roster game={@game}/>
+    <div role="status">
+      if game.is_won {
+        <Clearance game={game} challenge={challenge}>children()</Clearance>
+      } else {
+        <Commentary game={game}/>
+      }
     </div>
-  </main>
+  </div>
 }
 
 // These lie over the flocks in the picture. The keyboard and screen readers use the roster instead.

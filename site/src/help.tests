@@ -1,0 +1,26 @@
+import test_tabs { css, open_tab }
+import ./helpers { fly }
+
+with test_tabs
+
+test "the keys do what the help says, even when nothing has the focus" {
+  tab = open_tab("/?morning=4")
+  tab.press("h")
+  expect tab.count(css(".hint")) == 1
+  fly(tab, ["Kittiwakes", "Kittiwakes", "Kittiwakes"])
+  tab.press("u")
+  expect tab.texts(css(".score dd")) == ["2", "2"]
+  tab.press("r")
+  tab.press("u")
+  expect tab.texts(css(".score dd")) == ["0", "2"]
+}
+
+test "reading the rules leaves the game as it was" {
+  tab = open_tab("/?morning=18")
+  fly(tab, ["Herring gulls"])
+  tab.click("Rules")
+  expect tab.count(css("dialog .rules li")) == 3
+  tab.press("r")
+  tab.press("escape")
+  expect tab.count(css("dialog")) == 0 and tab.texts(css(".score dd")) == ["1", "7"]
+}

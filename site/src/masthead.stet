@@ -1,0 +1,28 @@
+// The bar along the top of the page, and the dialogs that it opens.
+import icons { Icon }
+import ./calendar
+import ./help { Help }
+import ./picker { Picker }
+import ./rules/logbook { Choice }
+
+pub view Masthead(current: Choice) {
+  var is_picking = false
+  var is_helping = false
+
+  <header>
+    <h1><img src="/icon.svg" alt=""/>"The Airfield Falconer"</h1>
+    <button class="ghost" aria-label="Mornings" on.click={@is_picking = true}>
+      <Icon name={icons.layout_grid}/><span class="wide-only">"Mornings"</span>
+    </button>
+    <a class="button ghost" aria-label="Today" href="?day={calendar.today}">
+      <Icon name={icons.sunrise}/><span class="wide-only">"Today"</span>
+    </a>
+    <button class="ghost" aria-label="Rules" on.click={@is_helping = true}>
+      <Icon name={icons.circle_question_mark}/><span class="wide-only">"Rules"</span>
+    </button>
+  </header>
+  if @is_picking {
+    <Picker current={current} today={calendar.today} on.close={@is_picking = false}/>
+  }
+  if @is_helping { <Help on.close={@is_helping = false}/> }
+}
