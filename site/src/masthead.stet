@@ -4,6 +4,7 @@ import ./calendar
 import ./help { Help }
 import ./picker { Picker }
 import ./rules/logbook { Choice }
+import ./sound
 
 pub view Masthead(current: Choice) {
   var is_picking = false
@@ -19,6 +20,13 @@ pub view Masthead(current: Choice) {
     </a>
     <button class="ghost" aria-label="Rules" on.click={@is_helping = true}>
       <Icon name={icons.circle_question_mark}/><span class="wide-only">"Rules"</span>
+    </button>
+    <button
+      class="ghost"
+      aria-label={if sound.is_on { "Turn sound off" } else { "Turn sound on" }}
+      on.click={sound.toggle()}
+    >
+      <Icon name={if sound.is_on { icons.volume_2 } else { icons.volume_x }}/>
     </button>
   </header>
   if @is_picking {

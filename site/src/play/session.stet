@@ -4,6 +4,7 @@ import ../rules/airfield { Airfield, Hop }
 import ../rules/round { Round }
 import ../rules/solver { Plan }
 import ../scene/playback { Playback }
+import ../sound
 
 const hurried_speed = 4.0
 
@@ -84,17 +85,27 @@ pub helper session(start: Airfield, on.clear: Int) {
     @hint = none
   }
 
+  task announce_clearance {
+    run while @is_won
+
+    sound.chime()
+  }
+
   action play_out(chain: List<Hop>) {
     restart if running
 
     @speed = 1.0
     @sortie = Playback { chain, seconds: 0.0 }
-    var seconds = 0.0, last_frame = await Window.next_frame()
+    var seconds = 0.0, takeoffs = 0, last_frame = await Window.next_frame()
     while seconds < playback.duration(chain) {
       now = await Window.next_frame()
       seconds += @speed * (now - last_frame) / 1000.0
       last_frame = now
       @sortie = Playback { chain, seconds }
+      if takeoffs < chain.size and seconds >= playback.takeoff_time(takeoffs) {
+        sound.takeoff(takeoffs)
+        takeoffs += 1
+      }
     }
 
     @sortie = none
