@@ -44,3 +44,8 @@ test "Undo takes back one sortie, and Restart takes back all of them" {
   expect tab.texts(css(".score dd")) == ["0", "1"]
   expect tab.texts(css(".here"))[2] == "now at Hay" and tab.is_disabled("Undo")
 }
+
+test "clicking about at random never breaks the page" {
+  set_time_limit(120s)
+  open_tab("/?morning={each(1, 8, 18)}").run_random_steps(40)
+}

@@ -1,4 +1,5 @@
 import test_tabs { css, open_blank_tab, open_tab, wait }
+import ../helpers { fly }
 
 with test_tabs
 
@@ -48,4 +49,23 @@ test "the busiest morning fits a phone, and a long forecast doesn't move the ros
   expect tab.count(css(".chain li")) == 4 and tab.is_visible("Tap them again to fly.")
   expect tab.bounding_box("Flush the Iceland gulls") == before
   expect not tab.overflows_horizontally(css("html"))
+}
+
+test "an arrow's head is at the place that the flock would land on" {
+  tab = open_tab("/")
+  tab.hover("Flush the Kittiwakes")
+  transform = tab.attribute(css(".arrow .head"), "transform") else panic("there's no arrow")
+  numbers =
+    transform.replace("(", " ").replace(")", " ").split(' ').list().filter_map(it => it.to_float())
+  [x, y, degrees] = numbers else panic("the transform has another form")
+
+  // The jetty is at (520, 658), down and to the left of the hay.
+  expect (x - 520.0).hypot(y - 658.0) < 70.0 and 90.0 < degrees < 180.0
+}
+
+test "a flock with no room anywhere circles back, and that still costs a sortie" {
+  tab = open_tab("/?morning=16")
+  fly(tab, ["Kittiwakes"])
+  expect tab.texts(css(".chain li")) == ["3 Kittiwakes find no room, and stay at Runway E"]
+  expect tab.texts(css(".score dd")) == ["1", "5"]
 }
