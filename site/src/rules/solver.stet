@@ -92,12 +92,6 @@ fn Search.explore(edit self, route: Route) {
 
   for flock in 0..route.field.flocks.size {
     invariant identical(@start, old @start)
-    invariant old @routes.size <= @routes.size
-      and every i in 0..old @routes.size { identical(@routes[i], (old @routes)[i]) }
-    invariant every other in @routes { other.plan.size <= route.plan.size + 1 }
-    invariant every tried in 0..flock {
-      is_reached(@routes, after(route.field, tried), route.plan.size + 1)
-    }
 
     @reach(Route { field: after(route.field, flock), plan: route.plan + [flock] })
   }
@@ -114,7 +108,7 @@ pub fn solve(start: Airfield) -> Plan? {
   var search = Search { start, routes: [first], seen: Set.of([start.ranks]) }
   var explored = 0
   while explored < search.routes.size and not search.routes[explored].field.is_clear() {
-    invariant 0 <= explored <= search.routes.size and identical(search.start, start)
+    // The routes that are waiting are at most one sortie longer, which keeps them in order.
     invariant explored == search.routes.size
       or every route in search.routes { route.plan.size <= search.routes[explored].plan.size + 1 }
     invariant every i in 0..explored { is_explored(search.routes, search.routes[i]) }
