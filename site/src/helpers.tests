@@ -2,6 +2,8 @@ import test_tabs { BrowserTab, css, wait }
 
 // Flushes each flock in turn, and waits for the birds to land.
 pub fn fly(tab: BrowserTab, names: [Str]) {
+  // Sound needs a real browser, which is slow for a long game. The tests of playback leave it on.
+  if tab.is_visible("Turn sound off") { tab.click("Turn sound off") }
   tab.set_frame_rate(2)
   for name in names {
     tab.click("Flush the {name}")

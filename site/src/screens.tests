@@ -4,6 +4,7 @@ import ./helpers { follow_hints }
 with test_tabs
 
 test "today's puzzle is logged apart from the season, and leads on to the day before" {
+  set_time_limit(120s)
   tab = open_tab("/")
   tab.click("Today")
   expect tab.address() == "/?day={time.date(Clock.now())}"

@@ -23,10 +23,9 @@
   gap: 10px var(--board-gap);
 }
 
-hgroup { grid-area: title; display: flex; flex-flow: row wrap; align-items: baseline; justify-content: space-between; gap: 2px 10px; margin: 0; }
+.heading { grid-area: title; display: flex; flex-flow: row wrap; align-items: baseline; justify-content: space-between; gap: 2px 10px; margin: 0; }
 h2 { font-size: 1.9rem; font-weight: 400; line-height: 1.15; }
 .caption { margin: 0; color: var(--runway); font-size: 0.72rem; letter-spacing: 0.08em; text-transform: uppercase; }
-.brief { width: 100%; min-height: 2.7em; margin: 0; color: #b9c2dd; font-size: 0.95rem; line-height: 1.35; }
 
 .stage { grid-area: stage; align-self: start; overflow: hidden; border-radius: 14px; background: var(--panel); }
 .picture { position: relative; }

@@ -10,7 +10,7 @@ import ../rules/season { Morning }
 import ../scene/geometry { spot }
 import ../scene/map { AirfieldMap }
 import ./commentary { Commentary }
-import ./hint { Hint }
+import ./hint { Advice }
 import ./parts { Feathers, Target }
 import ./roster { Roster }
 import ./session { session }
@@ -40,17 +40,14 @@ pub view Board(choice: Choice, morning: Morning, caption: Str, children: view())
   >
     <Masthead current={choice}/>
     <main class="board">
-      <hgroup>
+      <div class="heading">
         <h2>{morning.title}</h2>
         <p class="caption">{caption}</p>
-        <p class="brief">{morning.brief}</p>
-      </hgroup>
+        <Advice brief={morning.brief} game={@game} par={@challenge.par()}/>
+      </div>
       <Stage game={@game} challenge={@challenge}>children()</Stage>
       <div class="desk">
-        <div>
-          <Controls game={@game} par={@challenge.par()}/>
-          <Hint game={@game} par={@challenge.par()}/>
-        </div>
+        <Controls game={@game} par={@challenge.par()}/>
         <Roster game={@game}/>
         if morning.entries.size <= short_roster { <help.Rules/> }
       </div>

@@ -1,8 +1,10 @@
 import ./session { session }
 
-// The first move of a shortest plan from here, and whether that plan makes par.
-pub view Hint(game: session, par: Int) {
-  <div role="status">
+// The morning's brief, or a hint in its place. A hint is the first move of a shortest plan from
+// here, and says whether that plan makes par.
+pub view Advice(brief: Str, game: session, par: Int) {
+  <div class="advice" role="status">
+    <p class="brief" class.covered={game.hint is not none}>{brief}</p>
     if game.hint is some(plan) {
       over_par = game.attempt.sorties() + plan.size - par
       <p class="hint">

@@ -28,3 +28,10 @@ test "following the hints wins every feather of the season" {
   tab.click("Mornings")
   expect tab.is_visible("54 of 54 feathers")
 }
+
+test "asking for a hint doesn't move the roster" {
+  tab = open_tab("/?morning=18")
+  before = tab.bounding_box(css(".roster"))
+  tab.click("Hint")
+  expect tab.bounding_box(css(".roster")) == before
+}

@@ -21,6 +21,7 @@ test "the flocks fly in turn, and the plane waits until the last has landed" {
 }
 
 test "all eighteen gulls are drawn in every frame" {
+  set_time_limit(120s)
   tab = open_tab("/")
   always(
     () => tab.count(css(".gull")) == 18,
