@@ -24,15 +24,16 @@
 }
 
 .heading { grid-area: title; display: flex; flex-flow: row wrap; align-items: baseline; justify-content: space-between; gap: 2px 10px; margin: 0; }
-h2 { font-size: 1.9rem; font-weight: 400; line-height: 1.15; }
+h2 { margin: 0; font-size: 1.9rem; font-weight: 400; line-height: 1.15; }
 .caption { margin: 0; color: var(--runway); font-size: 0.72rem; letter-spacing: 0.08em; text-transform: uppercase; }
 
 .stage { grid-area: stage; align-self: start; overflow: hidden; border-radius: 14px; background: var(--panel); }
-.picture { position: relative; }
+.picture { position: relative; container-type: inline-size; }
 .on-map { position: absolute; width: 13%; height: 14.5%; min-height: 0; translate: -50% -58%; background: none; }
 
 .desk { grid-area: desk; display: grid; gap: 10px; align-content: start; }
 .controls { display: flex; flex-wrap: wrap; align-items: center; gap: 6px; }
+.controls button { font-size: 0.875rem; }
 .score { display: flex; gap: 16px; margin: 0 auto 0 0; }
 dt { color: #9ba7c9; font-size: 0.68rem; letter-spacing: 0.08em; text-transform: uppercase; }
 dd { margin: 0; font-size: 1.5rem; font-weight: 700; line-height: 1; }
@@ -65,6 +66,12 @@ h3 { margin: 0; font-size: 1.45rem; font-weight: 400; }
   h2 { font-size: 1.5rem; }
   .stage { margin-inline: calc(-1 * var(--gutter)); border-radius: 0; }
   .controls button { padding-inline: 9px; }
+}
+
+@media (max-width: 400px) {
+  .controls :global(svg) { display: none; }
+  .award { font-size: 1.4rem; }
+  .verdict p { font-size: 0.875rem; }
 }
 
 /* On a phone, the picture stays in sight while the roster scrolls under it. */

@@ -9,8 +9,12 @@ svg { display: block; width: 100%; user-select: none; --lettering: 1; }
 .sign.listed rect { fill: var(--flock); stroke: var(--ink); stroke-width: 2; }
 .sign.listed text { fill: var(--ink); }
 
-/* The picture shrinks to fit a phone, so its words and numbers grow to stay legible. */
-@media (max-width: 600px) {
+/* As the picture shrinks, its words and numbers grow to stay legible. */
+@container (max-width: 720px) {
+  svg { --lettering: 1.25; }
+}
+
+@container (max-width: 520px) {
   svg { --lettering: 1.5; }
 }
 
