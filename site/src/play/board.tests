@@ -69,3 +69,22 @@ test "a flock with no room anywhere circles back, and that still costs a sortie"
   expect tab.texts(css(".chain li")) == ["3 Kittiwakes find no room, and stay at Runway E"]
   expect tab.texts(css(".score dd")) == ["1", "5"]
 }
+
+test "each flock's button lies over it in the picture" {
+  tab = open_tab("/?morning=18")
+  for name in ["little", "black_back", "iceland", "kittiwake"] {
+    gulls = tab.bounding_box(css("[data-flock={name}] .ground"))
+    target = tab.bounding_box(css("[data-target={name}]"))
+    expect target.x <= gulls.x and gulls.x + gulls.width <= target.x + target.width
+    expect target.y <= gulls.y and gulls.y + gulls.height <= target.y + target.height
+  }
+}
+
+test "each arrow has the color of the flock that would fly along it" {
+  tab = open_tab("/")
+  tab.hover("Flush the Common gulls")
+  for (arrow, name) in [(".arrow:has(+ .arrow)", "common"), (".arrow + .arrow", "kittiwake")] {
+    color = tab.attribute(css("[data-flock={name}]"), "style") else panic("the flock has no color")
+    expect tab.attribute(css(arrow), "style") == color
+  }
+}
