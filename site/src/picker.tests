@@ -63,3 +63,15 @@ test "the game goes on when nothing can be saved" {
   fly(tab, ["Herring gulls"])
   expect tab.is_visible("Cleared for takeoff")
 }
+
+test "feathers that an earlier visit saved are still found, by number and by date" {
+  tab = open_tab("/")
+
+  // A test's clock starts on 2027-03-01.
+  tab.store(:local, "falconer-logbook", `{"best":{"morning 4":2,"day 2027-02-28":1}}`)
+  tab.reload()
+  tab.click("Mornings")
+  expect tab.count(css("a[href='?morning=4'] .earned")) == 2
+  expect tab.count(css("a[href='?day=2027-02-28'] .earned")) == 1
+  expect tab.count(css(".earned")) == 3
+}

@@ -1,4 +1,4 @@
-import test_tabs { css, open_tab, wait }
+import test_tabs { css, open_blank_tab, open_tab, wait }
 import ./helpers { follow_hints }
 
 with test_tabs
@@ -21,4 +21,30 @@ test "a tab that's left open overnight offers the new day's puzzle" {
   tab = open_tab("/")
   wait(24h + 1m)
   expect tab.attribute("Today", "href") == "?day={time.date(Clock.now())}"
+}
+
+test "a date's address opens the published morning, wherever and whenever it's followed" {
+  tab = open_blank_tab()
+  tab.set_time_zone(each("Pacific/Kiritimati", "Pacific/Pago_Pago"))
+  wait(each(0s, 1000h))
+  tab.visit("/?day=2027-01-08")
+  expect tab.texts(css(".heading h2")) == ["Friday's gulls"]
+  expect tab.texts(css(".size-badge")) == ["12", "7", "6", "5", "3", "2"]
+  expect tab.texts(css(".favorite")) == [
+    "now at Runway B", "Windsock", "Hay", "Café",
+    "now at Runway C", "Clover held by 3", "Hay", "Hangar held by 5",
+    "now at Runway E", "Café", "Hangar held by 5",
+    "Runway A", "now at Hangar", "Dunes",
+    "Runway D", "Hay", "now at Clover",
+    "now at Runway F", "Windsock", "Hay", "Café",
+  ]
+}
+
+test "the first and last dates of the calendar can be played" {
+  date = each("0000-01-01", "9999-12-31")
+  tab = open_tab("/?day={date}")
+  follow_hints(tab)
+  expect tab.is_visible("Cleared for takeoff")
+  expect tab.is_visible("The day before") == (date != "0000-01-01")
+  expect tab.stored(:local, "falconer-logbook") == `{"best":{"day ` + date + `":3}}`
 }

@@ -1,3 +1,5 @@
+import ./helpers { fingerprint, layout }
+
 fn check_morning(date: Date) {
   puzzle = morning_of(date).puzzle()
   expect 3 <= puzzle.par() <= 6
@@ -25,4 +27,28 @@ test "a date always gives the same morning, and the next date another" {
   expect friday.title == "Friday's gulls"
   expect friday == morning_of(on("2027-01-08"))
   expect friday.entries != morning_of(on("2027-01-09")).entries
+}
+
+// Links and feathers are kept by date, so these mornings have been promised to players. If one of
+// these tests fails, take the change back, and don't copy in the new answer.
+test "a date's morning stays as it was published" {
+  expect layout(morning_of(on("2027-01-08"))) == [
+    "12 herring at runway_b: runway_b windsock hay cafe",
+    "7 common at runway_c: runway_c clover hay hangar",
+    "6 laughing at runway_e: runway_e cafe hangar",
+    "5 ring_bill at hangar: runway_a hangar dunes",
+    "3 kittiwake at clover: runway_d hay clover",
+    "2 little at runway_f: runway_f windsock hay cafe",
+  ]
+}
+
+test "so do the mornings of whole months, near and far" {
+  set_time_limit(120s)
+  months = ["0001-01", "1969-12", "2027-01", "2028-02", "9999-12"]
+  expect months.map(month => fingerprint(days_of(month).map(morning_of)))
+    == ["8206c66ed769", "e86fb4b93837", "b30a005ddbd0", "7c83193c603f", "fac69e174673"]
+}
+
+fn days_of(month: Str) -> List<Date> {
+  List.filled_by(31, i => "{month}-{(i + 1).zero_pad(2)}").filter_map(text => Date.parse(text))
 }

@@ -1,3 +1,5 @@
+import ./helpers { fingerprint }
+
 expect mornings.size == length
 
 // These pars were worked out by a separate program, which shares no code with the solver.
@@ -18,4 +20,9 @@ test "within a morning, flocks are of different species, largest first, with sho
 test "par earns three feathers, up to two over earns two, and any clearance earns one" {
   par_three = mornings[1].puzzle()
   expect [3, 4, 5, 6, 40].map(sorties => par_three.feathers(sorties)) == [3, 2, 2, 1, 1]
+}
+
+// Links and feathers are kept by number, so a number has to go on meaning the same puzzle.
+test "the season's mornings stay as they were published" {
+  expect fingerprint(numbers.map(numbered)) == "216ce8ee114d"
 }
