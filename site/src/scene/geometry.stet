@@ -1,5 +1,6 @@
 // Where things are in the picture.
 import math { tau }
+import ../rules/flocks { GullCount }
 import ../rules/places { Place }
 
 pub const width = 1000.0
@@ -62,7 +63,11 @@ const stands: List<Point> = [
 ]
 
 // The stands of a flock, from back to front, which is the order to draw them in.
-pub fn formation(size: Int) -> List<Point> {
+pub fn formation(size: GullCount) -> List<Point> {
+  // No gull goes missing from the picture.
+  claim result.size == size
+  claim never panics
+
   var taken: List<Point> = stands[..size]
   taken.sort_with((a, b) => a.y < b.y)
   taken
