@@ -4,7 +4,7 @@ import ../rules/flocks { Flock }
 import ../rules/places { Place }
 import ./colors { color_of }
 import ./figures
-import ./geometry { formation, spot }
+import ./geometry { formation, reach, spot }
 import ./playback { flock_position, gull_position }
 
 pub view RestingFlock(flock: Flock, place: Place) {
@@ -14,8 +14,8 @@ pub view RestingFlock(flock: Flock, place: Place) {
     style.--flock={color_of(flock.species)}
     transform={spot(place).translation()}
   >
-    if place.is_runway() { <ellipse class="alarm" rx="60" ry="20"/> }
-    <ellipse class="ground" rx="60" ry="20"/>
+    if place.is_runway() { <ellipse class="alarm" rx={reach.x} ry={reach.y}/> }
+    <ellipse class="ground" rx={reach.x} ry={reach.y}/>
     for i, stand in formation(flock.size) key i {
       facing = if (i + flock.size) % 3 == 0 { -1 } else { 1 }
       <g class="gull" transform="{stand.translation()} scale({facing} 1)">

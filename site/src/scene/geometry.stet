@@ -32,6 +32,13 @@ pub const falconer = point(110, 556)
 pub const glove = falconer.plus(point(38, -66))
 pub const plane = point(105, 424)
 
+// The runway crosses the whole picture, between these lines.
+pub const runway_top = 368.0
+pub const runway_bottom = 460.0
+
+// How far the ground that a flock stands on reaches from its middle.
+pub const reach = point(60, 20)
+
 // The middle of the ground that a flock stands on.
 pub table spot(place: Place) -> Point {
   :runway_a => point(270, 410)
@@ -53,6 +60,29 @@ pub table spot(place: Place) -> Point {
   :rocks    => point(860, 652)
 }
 
+// No two places share any ground.
+claim every one: Place {
+  every other: Place {
+    one == other
+      or (spot(one).x - spot(other).x).abs() > 2.0 * reach.x
+      or (spot(one).y - spot(other).y).abs() > 2.0 * reach.y
+  }
+}
+
+// A place's ground is wholly on the runway if the rules count it so, and otherwise wholly off it.
+claim every place: Place {
+  if place.is_runway() {
+    runway_top + reach.y <= spot(place).y <= runway_bottom - reach.y
+  } else {
+    spot(place).y < runway_top - reach.y or spot(place).y > runway_bottom + reach.y
+  }
+}
+
+// None of it is out of the picture.
+claim every place: Place {
+  reach.x <= spot(place).x <= width - reach.x and reach.y <= spot(place).y <= height - reach.y
+}
+
 // Where a flock's size is shown, from its middle.
 pub const badge = point(0, -46)
 
@@ -66,6 +96,9 @@ const stands: List<Point> = [
 pub fn formation(size: GullCount) -> List<Point> {
   // No gull goes missing from the picture.
   claim result.size == size
+
+  // Nor does one stand off its flock's ground.
+  claim every stand in result { stand.x.abs() <= reach.x and stand.y.abs() <= reach.y }
   claim never panics
 
   var taken: List<Point> = stands[..size]

@@ -1,4 +1,5 @@
 // The backdrop, from the sky down to the sea.
+import ./geometry { runway_bottom, runway_top }
 import ./landmarks
 
 pub view Landscape(is_sun_up: Bool) {
@@ -63,8 +64,8 @@ view Fields() {
 }
 
 view Runway() {
-  <rect y="368" width="1000" height="92" fill="#8d9296"/>
-  <rect y="372" width="1000" height="84" fill="#414857"/>
+  <rect y={runway_top} width="1000" height={runway_bottom - runway_top} fill="#8d9296"/>
+  <rect class="tarmac" y="372" width="1000" height="84" fill="#414857"/>
   <g stroke="#eceae0" opacity="0.75">
     <path d="M0 378h1000M0 450h1000" stroke-width="2"/>
     <path d="M100 414h900" stroke-width="4" stroke-dasharray="36 29"/>

@@ -1,0 +1,38 @@
+import test_tabs { BrowserTab, css, open_tab }
+import ../helpers { follow_hints }
+import ../rules/season
+
+with test_tabs
+
+// This goes by what the browser lays out, and not by geometry's numbers.
+fn check_picture(tab: BrowserTab, flocks_on_runway: Int) {
+  tarmac = tab.bounding_box(css(".tarmac"))
+  grounds = tab.bounding_boxes(css(".ground"))
+  expect grounds.count(ground => ground.overlaps(tarmac)) == flocks_on_runway
+  expect tab.bounding_boxes(css(".gull")).any(gull => gull.overlaps(tarmac))
+    == (flocks_on_runway > 0)
+  for i, ground in grounds { expect not grounds[..i].any(other => other.overlaps(ground)) }
+}
+
+test "flocks are drawn apart, and on the tarmac only if the rules have them on the runway" {
+  set_time_limit(120s)
+  tab = open_tab("/")
+  var seen = Set<Place>()
+  for number in season.numbers {
+    tab.visit("/?morning={number}")
+    held = season.numbered(number).entries.map(entry => entry.flock.favorites[entry.rank])
+    check_picture(tab, held.count(place => place.is_runway()))
+    for place in held { seen.add(place) }
+  }
+
+  expect seen.size == Place.all.size
+}
+
+test "no gull is left on the tarmac when the plane is cleared" {
+  set_time_limit(120s)
+  tab = open_tab("/?morning=14")
+  check_picture(tab, 6)
+  follow_hints(tab)
+  expect tab.is_visible("Cleared for takeoff")
+  check_picture(tab, 0)
+}
