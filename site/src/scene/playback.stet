@@ -38,13 +38,14 @@ pub fn flock_position(hop: Hop, share: F64) -> Point {
   arch(spot(hop.from), spot(hop.to)).at(eased(share))
 }
 
-// The gulls leave one by one, and the flock spreads out in the air.
+// The gulls leave one by one, and the flock spreads out in the air, but not past the picture's
+// edge.
 pub fn gull_position(hop: Hop, share: F64, gull: Int, stand: Point) -> Point {
   delay = straggle * F64(gull * 5 % 12) / 11.0
   own_share = ((share - delay) / (1.0 - straggle)).clamp(0.0, 1.0)
   spread = (pi * own_share).sin()
   offset = point(stand.x * (1.0 + 0.5 * spread), stand.y * (1.0 + 2.5 * spread))
-  flock_position(hop, own_share).plus(offset)
+  flock_position(hop, own_share).plus(offset).in_frame()
 }
 
 // The falcon's position and heading, or none once it's back on the glove.
