@@ -88,3 +88,10 @@ test "each arrow has the color of the flock that would fly along it" {
     expect tab.attribute(css(arrow), "style") == color
   }
 }
+
+test "the tally and the roster count the flocks on every stretch of the runway" {
+  tab = open_tab("/?morning=14")
+  expect tab.texts(css(".tally")) == ["6 flocks on the runway"] and tab.count(css(".name em")) == 6
+  fly(tab, ["Black-backs"])
+  expect tab.texts(css(".tally")) == ["5 flocks on the runway"] and tab.count(css(".name em")) == 5
+}

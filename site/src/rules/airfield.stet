@@ -197,5 +197,13 @@ pub fn Airfield.is_clear(self) -> Bool {
 }
 
 pub fn Airfield.runway_count(self) -> Int {
-  Place.all.count(place => place.is_runway() and @flock_at(place) is not none)
+  claim result == range_list(0, @flocks.size).count(i => @place_of(i).terrain == :runway)
+  claim (result == 0) == @is_clear()
+
+  var count = 0
+  for i in 0..@flocks.size {
+    if @place_of(i).is_runway() { count += 1 }
+  }
+
+  count
 }

@@ -64,3 +64,9 @@ test "flocks can't start in one place, off their lists, or with an eye on anothe
   expect Airfield.of([herring, common], [0]) is none
   expect Airfield.of([herring, squatter], [0, 0]) is none
 }
+
+test "a flock counts as on the runway at each place with that name, and at no other" {
+  place = each(Place.all)
+  field = airfield_of([flock(:herring, 5, [place])])
+  expect field.runway_count() == if place.label.starts_with("Runway") { 1 } else { 0 }
+}
