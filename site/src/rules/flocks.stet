@@ -13,7 +13,9 @@ pub table Species | label: Str {
 }
 
 // Every gull is drawn, and a resting place has room for twelve.
-pub type GullCount = Int where 1 <= it <= 12
+pub const max_gulls = 12
+
+pub type GullCount = Int where 1 <= it <= max_gulls
 
 // A flock's favorite places are in order, and the first of them is its home.
 pub data Flock { species: Species, size: GullCount, favorites: List<Place> }

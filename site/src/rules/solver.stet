@@ -1,5 +1,6 @@
 // Finds the fewest sorties that clear the runway. Par and the hints both come from here.
 import ./airfield { Airfield }
+import ./herding { plan_between }
 
 // A plan is the flocks to flush, in order.
 pub type Plan = List<Int>
@@ -13,11 +14,11 @@ pub fn after(field: Airfield, flock: Int) -> Airfield {
   next
 }
 
-spec fn is_plan(start: Airfield, plan: [Int]) -> Bool {
+pub spec fn is_plan(start: Airfield, plan: [Int]) -> Bool {
   every flock in plan { 0 <= flock < start.flocks.size }
 }
 
-spec fn played(start: Airfield, plan: [Int]) -> Airfield {
+pub spec fn played(start: Airfield, plan: [Int]) -> Airfield {
   require is_plan(start, plan)
   claim identical(result.flocks, start.flocks)
 
@@ -27,6 +28,11 @@ spec fn played(start: Airfield, plan: [Int]) -> Airfield {
 
 pub spec fn clears(start: Airfield, plan: [Int]) -> Bool {
   is_plan(start, plan) and played(start, plan).is_clear()
+}
+
+// Whether the flocks could all rest off the runway at once, wherever they are now.
+pub spec fn has_room(field: Airfield) -> Bool {
+  any goal: Airfield { identical(goal.flocks, field.flocks) and goal.is_clear() }
 }
 
 // An arrangement of the flocks that the search has reached, and how it got there.
@@ -104,6 +110,9 @@ pub fn solve(start: Airfield) -> Plan? {
     if clears(start, plan) { result is some(best) and best.size <= plan.size }
   }
 
+  // There are no dead ends: if there's room for every flock, there's a way to get them there.
+  claim (result is not none) == has_room(start)
+
   first = Route { field: start, plan: [] }
   var search = Search { start, routes: [first], seen: Set.of([start.ranks]) }
   var explored = 0
@@ -126,6 +135,12 @@ pub fn solve(start: Airfield) -> Plan? {
     if explored == routes.size or plan.size < routes[explored].plan.size {
       no_shortcut(start, routes, plan)
     }
+  }
+
+  prove every goal: Airfield {
+    if identical(goal.flocks, start.flocks) and goal.is_clear() { explored < routes.size }
+  } by {
+    if explored == routes.size { no_shortcut(start, routes, plan_between(start, goal)) }
   }
 
   routes.get(explored)?.plan
