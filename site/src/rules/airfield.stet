@@ -33,8 +33,14 @@ fn homes_are_private(flocks: [Flock]) -> Bool {
   }
 }
 
-// Gives none if the flocks can't rest like that.
+pub spec fn can_rest(flocks: [Flock], ranks: [Int]) -> Bool {
+  all_are_placed(flocks, ranks) and none_share_a_place(flocks, ranks) and homes_are_private(flocks)
+}
+
 pub fn Airfield.of(take flocks: List<Flock>, take ranks: List<Int>) -> Airfield? {
+  claim (result is not none) == can_rest(flocks, ranks)
+  claim if result is some(field) { identical(field.flocks, flocks) and field.ranks == ranks }
+
   if not all_are_placed(flocks, ranks) { return none }
   if not none_share_a_place(flocks, ranks) or not homes_are_private(flocks) { return none }
   Airfield { flocks, ranks }

@@ -1,11 +1,15 @@
 // Makes a new morning for each date. The same date gives everyone the same one.
+//
+// Links and feathers are kept by date, so no change here may alter a morning. For the same reason,
+// this only uses the draws that `random` promises to keep the same between releases.
 import random { Rng }
 import time { Date }
+import ./airfield { Airfield }
 import ./flocks { Flock, GullCount, Species, home_rank }
 import ./places { Place }
 import ./round { Round }
 import ./season { Morning }
-import ./setup { Entry }
+import ./setup { Entry, is_playable }
 
 const flock_count = 6
 const revisions = 60
@@ -18,6 +22,9 @@ const weekdays: List<Text> = [
 
 // Starts with a dull morning, and keeps each random change that doesn't make it duller.
 pub fn morning_of(date: Date) -> Morning {
+  claim is_playable(result.entries)
+  claim never panics
+
   var rng = random.new(date.day_number())
   refuges = rng.sample(Place.all.filter(place => not place.is_runway()), flock_count)
   var best = Morning {
@@ -26,19 +33,68 @@ pub fn morning_of(date: Date) -> Morning {
     entries: first_draft(edit rng, refuges),
   }
 
+  proof refuges_make_room(best.entries, refuges)
   var best_interest = interest(best)
   for revision in 0..revisions {
+    invariant is_sound(best.entries, refuges)
+
     var draft = best
     revise(edit rng, edit draft.entries, revision % flock_count, refuges)
+    proof refuges_make_room(draft.entries, refuges)
     draft_interest = interest(draft)
     if draft_interest >= best_interest { (best, best_interest) = (draft, draft_interest) }
   }
 
+  proof refuges_make_room(best.entries, refuges)
   best
 }
 
-// Each flock has a refuge of its own, which stays on its list, so the runway can always be cleared.
+// There's a refuge for each flock, and they're different places off the runway.
+spec fn are_refuges(refuges: [Place]) -> Bool {
+  refuges.size == flock_count and every i in 0..flock_count {
+    not refuges[i].is_runway() and every j in 0..flock_count { i == j or refuges[i] != refuges[j] }
+  }
+}
+
+// A flock's list has its refuge, and no stretch of runway but its home.
+spec fn has_refuge(entry: Entry, refuge: Place) -> Bool {
+  favorites = entry.flock.favorites
+  0 <= entry.rank < favorites.size
+    and favorites.has(refuge)
+    and every rank in 0..favorites.size { favorites[rank].is_runway() == (rank == home_rank) }
+}
+
+spec fn are_apart(one: Entry, other: Entry) -> Bool {
+  one.flock.home() != other.flock.home()
+    and one.flock.favorites[one.rank] != other.flock.favorites[other.rank]
+}
+
+// What every draft keeps to.
+spec fn is_sound(entries: [Entry], refuges: [Place]) -> Bool {
+  are_refuges(refuges)
+    and entries.size == flock_count
+    and (every i in 0..flock_count { has_refuge(entries[i], refuges[i]) })
+    and every i in 0..flock_count {
+      every j in 0..flock_count { i == j or are_apart(entries[i], entries[j]) }
+    }
+}
+
+// With each flock at its refuge, the runway would be clear.
+proof fn refuges_make_room(entries: [Entry], refuges: [Place]) {
+  require is_sound(entries, refuges)
+  claim is_playable(entries)
+
+  flocks = entries.map(entry => entry.flock)
+  ranks = range_list(0, flock_count).map(i => entries[i].flock.favorites.find(refuges[i]) else 0)
+  prove every i in 0..flock_count { flocks[i].favorites[ranks[i]] == refuges[i] }
+  prove Airfield.of(flocks, ranks) is some(goal) and goal.is_clear()
+}
+
 fn first_draft(edit rng: Rng, refuges: [Place]) -> List<Entry> {
+  proved require are_refuges(refuges)
+  claim is_sound(result, refuges)
+  claim never panics
+
   homes = rng.sample(Place.all.filter(place => place.is_runway()), flock_count)
   species = rng.sample(Species.all, flock_count).sorted_by(one => Int(one))
   sizes = rng.sample(List.filled_by(11, i => i + 2), flock_count).sorted().reversed()
@@ -47,8 +103,12 @@ fn first_draft(edit rng: Rng, refuges: [Place]) -> List<Entry> {
 
 // Gives one flock a new list, and a new place to start that no other flock has.
 fn revise(edit rng: Rng, edit entries: List<Entry>, index: Int, refuges: [Place]) {
+  proved require is_sound(entries, refuges) and 0 <= index < flock_count
+  claim is_sound(entries, refuges)
+  claim never panics
+
   refuge = refuges[index]
-  var haunts = rng.sample(refuges.filter(place => place != refuge), rng.between(1, 2)) + [refuge]
+  var haunts = rng.sample(refuges.filter(place => place != refuge), 1 + rng.below(2)) + [refuge]
   rng.shuffle(edit haunts)
   flock = Flock { ..entries[index].flock, favorites: [entries[index].flock.home()] + haunts }
   rank = rng.below(flock.favorites.size)

@@ -1,6 +1,6 @@
 // An airfield to clear, and how a clearance is scored.
 import ./airfield { Airfield }
-import ./solver { Plan, clears }
+import ./solver { Plan, clears, has_room }
 
 pub type Puzzle { pub readonly start: Airfield, pub readonly solution: Plan }
   // Par can always be made, and can never be beaten.
@@ -11,6 +11,9 @@ pub type Puzzle { pub readonly start: Airfield, pub readonly solution: Plan }
 
 // Gives none if the runway can't be cleared.
 pub fn Puzzle.of(take start: Airfield) -> Puzzle? {
+  claim (result is not none) == has_room(start.flocks)
+  claim if result is some(puzzle) { identical(puzzle.start, start) }
+
   solution = try solver.solve(start)
   Puzzle { start, solution }
 }

@@ -1,7 +1,8 @@
 // A short way to write down an airfield.
-import ./airfield { Airfield }
+import ./airfield { Airfield, can_rest }
 import ./flocks { Flock, GullCount, Species }
 import ./places { Place }
+import ./solver { has_room }
 
 pub data Entry { flock: Flock, rank: Int }
 
@@ -14,6 +15,12 @@ pub fn flock(
 ) -> Entry {
   rank = favorites.find(at else favorites[0]) else panic("a flock starts off its list")
   Entry { flock: Flock { species, size, favorites }, rank }
+}
+
+// Whether the flocks can start like that, and their runway can be cleared.
+pub spec fn is_playable(entries: [Entry]) -> Bool {
+  flocks = entries.map(entry => entry.flock)
+  can_rest(flocks, entries.map(entry => entry.rank)) and has_room(flocks)
 }
 
 pub fn airfield_of(entries: [Entry]) -> Airfield {

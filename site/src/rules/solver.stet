@@ -1,5 +1,6 @@
 // Finds the fewest sorties that clear the runway. Par and the hints both come from here.
 import ./airfield { Airfield }
+import ./flocks { Flock }
 import ./herding { plan_between }
 
 // A plan is the flocks to flush, in order.
@@ -30,9 +31,9 @@ pub spec fn clears(start: Airfield, plan: [Int]) -> Bool {
   is_plan(start, plan) and played(start, plan).is_clear()
 }
 
-// Whether the flocks could all rest off the runway at once, wherever they are now.
-pub spec fn has_room(field: Airfield) -> Bool {
-  any goal: Airfield { identical(goal.flocks, field.flocks) and goal.is_clear() }
+// Whether the flocks could all rest off the runway at once.
+pub spec fn has_room(flocks: [Flock]) -> Bool {
+  any goal: Airfield { identical(goal.flocks, flocks) and goal.is_clear() }
 }
 
 // An arrangement of the flocks that the search has reached, and how it got there.
@@ -111,7 +112,7 @@ pub fn solve(start: Airfield) -> Plan? {
   }
 
   // There are no dead ends: if there's room for every flock, there's a way to get them there.
-  claim (result is not none) == has_room(start)
+  claim (result is not none) == has_room(start.flocks)
 
   first = Route { field: start, plan: [] }
   var search = Search { start, routes: [first], seen: Set.of([start.ranks]) }
