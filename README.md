@@ -46,8 +46,9 @@ No test hears the sound, watches the plane climb, or tries the setting for reduc
 
 In site/src, rules/ has the rules, the solver and the puzzles, with no vars or views. Start at rules/airfield.stet. scene/ draws the picture, and play/ has a puzzle's state and controls. The files beside them are the rest of the page.
 
-The page uses Stet's look, icons, dialog, shortcuts and extra/undo. It leaves out three parts that might have fitted:
+The page uses Stet's look, icons, dialog and shortcuts. It leaves out four parts that might have fitted:
 
 - extra/data_table, since the roster is a list of buttons in a fixed order, and has no columns.
+- extra/undo, since a round already lists its sorties, and taking the last one off can be proved to put everything back.
 - Tooltips, since the forecast has to work by touch, and mustn't cover the picture.
 - Toasts, since a hint or a result should stay until the player moves on.

@@ -23,8 +23,7 @@ pub view Board(choice: Choice, morning: Morning, caption: Str, children: view())
   var keys = shortcuts.Listener()
 
   live challenge = morning.puzzle()
-  live game =
-    session(@challenge.start, on.clear: progress.record(choice, @challenge.feathers(value)))
+  live game = session(@challenge, on.clear: progress.record(choice, @challenge.feathers(value)))
 
   fn obey(order: Order) {
     match order {

@@ -1,6 +1,6 @@
 // The state of the puzzle that's being played.
-import extra/undo
-import ../rules/airfield { Airfield, Hop }
+import ../rules/airfield { Hop }
+import ../rules/puzzle { Puzzle }
 import ../rules/round { Round }
 import ../rules/solver { Plan }
 import ../scene/playback { Playback }
@@ -9,9 +9,8 @@ import ../sound
 const hurried_speed = 4.0
 
 // `on.clear` is told the number of sorties as soon as the last one is launched.
-pub helper session(start: Airfield, on.clear: Int) {
-  pub var attempt = Round(start)
-  var history = undo.History<Round>.new()
+pub helper session(challenge: Puzzle, on.clear: Int) {
+  pub var attempt = Round(challenge)
 
   // The flock that the player is thinking of flushing.
   pub var aim: Int? = none
@@ -24,7 +23,7 @@ pub helper session(start: Airfield, on.clear: Int) {
   var speed = 1.0
 
   pub live field = @attempt.field
-  pub live can_undo = @history.can_undo()
+  pub live can_undo = @attempt.sorties() > 0
   pub live is_won = @field.is_clear() and @sortie is none
   pub live can_fly = not @field.is_clear() and @sortie is none
 
@@ -52,7 +51,7 @@ pub helper session(start: Airfield, on.clear: Int) {
     }
 
     calm_down()
-    @history.change(edit @attempt, it => it.fly(flock))
+    @attempt.fly(flock)
     if @field.is_clear() { on.clear(@attempt.sorties()) }
     if not Window.matches_media("(prefers-reduced-motion: reduce)") {
       play_out(@attempt.last_chain())
@@ -68,13 +67,12 @@ pub helper session(start: Airfield, on.clear: Int) {
 
   pub fn take_back() {
     calm_down()
-    @history.undo(edit @attempt)
+    @attempt.take_back()
   }
 
   pub fn start_over() {
     calm_down()
-    @attempt = Round(start)
-    @history.clear()
+    @attempt.start_over()
   }
 
   // Drops everything that was about the position that's being left.

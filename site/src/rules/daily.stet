@@ -118,12 +118,19 @@ fn revise(edit rng: Rng, edit entries: List<Entry>, index: Int, refuges: [Place]
 
 // A good morning has long chains, and needs a sortie or two that only prepare for a later one.
 fn interest(morning: Morning) -> Int {
+  proved require is_playable(morning.entries)
+  claim never panics
+
   puzzle = morning.puzzle()
   if not (shortest_par <= puzzle.par() <= longest_par) { return -1 }
 
-  var attempt = Round(puzzle.start)
+  var attempt = Round(puzzle)
   for flock in puzzle.solution { attempt.fly(flock) }
   bumps = attempt.chains.sum(chain => chain.size - 1)
+
+  // There are only a few chains, so the score can't overflow.
+  prove attempt.chains.size <= longest_par
+  prove -longest_par <= bumps <= longest_par * Size.largest()
   preparations = puzzle.par() - puzzle.start.runway_count()
   3 * min(preparations, 2) + bumps + attempt.last_chain().size
 }

@@ -1,13 +1,46 @@
-// One attempt at a puzzle.
+// One attempt at a puzzle. The page draws the flocks from this, so its claims bind every handler.
 import ./airfield { Airfield, Hop }
-import ./solver
+import ./puzzle { Puzzle }
+import ./solver { Plan, after, is_plan, played }
 
-// There's a chain of hops for each sortie that has been flown.
-pub type Round { pub readonly field: Airfield, pub readonly chains: List<List<Hop>> }
+// `flown` has the flock that each sortie flushed, and `chains` has the hops that followed.
+pub type Round {
+  pub readonly challenge: Puzzle,
+  pub readonly flown: Plan,
+  pub readonly chains: List<List<Hop>>,
+  pub readonly field: Airfield,
+}
+  // The flocks are where those sorties left them, and nothing else has moved them.
+  claim is_plan(@challenge.start, @flown) and identical(@field, played(@challenge.start, @flown))
+  claim @chains.size == @flown.size and every i in 0..@flown.size {
+    @chains[i] == chain_from(played(@challenge.start, @flown[..i]), @flown[i])
+  }
+  claim every method {
+    identical(@challenge, old @challenge) and is_one_step(old @flown, @flown)
+  }
 
-pub fn Round.new(take start: Airfield) -> Round { Round { field: start, chains: [] } }
+// Whether the sorties are as they were, or have changed by one more, an Undo or a Restart.
+spec fn is_one_step(was: [Int], now: [Int]) -> Bool {
+  now == was
+    or now.is_empty()
+    or was == now[..now.size - 1]
+    or (not was.is_empty() and now == was[..was.size - 1])
+}
 
-pub fn Round.sorties(self) -> Int { @chains.size }
+fn chain_from(field: Airfield, flock: Int) -> List<Hop> {
+  require 0 <= flock < field.flocks.size
+
+  var next = copy field
+  next.flush(flock)
+}
+
+pub fn Round.new(challenge: Puzzle) -> Round {
+  claim identical(result.challenge, challenge) and result.flown.is_empty()
+
+  Round { challenge, flown: [], chains: [], field: challenge.start }
+}
+
+pub fn Round.sorties(self) -> Int { @flown.size }
 
 pub fn Round.last_chain(self) -> List<Hop> { @chains.last() else [] }
 
@@ -17,8 +50,56 @@ pub fn Round.fly(edit self, flock: Int) {
   claim if old @field.is_clear() {
     identical(self, old self)
   } else {
-    @sorties() == old @sorties() + 1 and identical(@field, solver.after(old @field, flock))
+    @sorties() == old @sorties() + 1 and identical(@field, after(old @field, flock))
   }
 
-  if not @field.is_clear() { @chains.push(@field.flush(flock)) }
+  claim old @field.is_clear() or @flown == old @flown + [flock]
+
+  if @field.is_clear() { return }
+  @chains.push(@field.flush(flock))
+  @flown.push(flock)
+}
+
+pub fn Round.take_back(edit self) {
+  claim @flown == (old @flown)[..max(old @flown.size - 1, 0)]
+
+  _ = @flown.pop()
+  _ = @chains.pop()
+  @field = replay(@challenge.start, @flown)
+}
+
+pub fn Round.start_over(edit self) {
+  claim @flown.is_empty() and identical(@field, @challenge.start)
+
+  @flown.clear()
+  @chains.clear()
+  @field = @challenge.start
+}
+
+fn replay(start: Airfield, plan: [Int]) -> Airfield {
+  proved require is_plan(start, plan)
+  claim identical(result, played(start, plan))
+
+  var field = start
+  for flock in plan { _ = field.flush(flock) }
+  field
+}
+
+fn with_sortie(attempt: Round, flock: Int) -> Round {
+  require 0 <= flock < attempt.field.flocks.size
+
+  var next = attempt
+  next.fly(flock)
+  next
+}
+
+fn with_undo(attempt: Round) -> Round {
+  var next = attempt
+  next.take_back()
+  next
+}
+
+pub proof fn undo_puts_everything_back(attempt: Round, flock: Int) {
+  require 0 <= flock < attempt.field.flocks.size and not attempt.field.is_clear()
+  claim identical(with_undo(with_sortie(attempt, flock)), attempt)
 }
