@@ -6,11 +6,11 @@ import ./session { session }
 pub view Commentary(game: session) {
   <div class="commentary">
     if game.forecast is some(next) {
-      flushed = next.field.flocks[next.last_chain()[0].flock]
+      flushed = next.field.flocks[next.chain[0].flock]
       <p>
         <strong>"If you flush the {flushed.species.label}"</strong>" "<Tally field={next.field}/>
       </p>
-      <Chain hops={next.last_chain()} field={next.field}/>
+      <Chain hops={next.chain} field={next.field}/>
       <p class="touch-only">"Tap them again to fly."</p>
     } else if game.attempt.sorties() > 0 {
       <p><strong>"Sortie {game.attempt.sorties()}"</strong>" "<Tally field={game.field}/></p>

@@ -27,15 +27,13 @@ pub helper session(challenge: Puzzle, on.clear: Int) {
   pub live is_won = @field.is_clear() and @sortie is none
   pub live can_fly = not @field.is_clear() and @sortie is none
 
-  // How the round would stand after a sortie at that flock.
-  pub live forecast = if @can_fly { @aim.map(flock => imagine(flock)) } else { none }
-  pub live forecast_hops = @forecast?.last_chain() else []
+  // What a sortie at the flock that's aimed at would do.
+  pub live forecast = if @can_fly { @aim.map(flock => @attempt.forecast(flock)) } else { none }
+  pub live forecast_hops = @forecast?.chain else []
 
-  fn imagine(flock: Int) -> Round {
-    var next = @attempt
-    next.fly(flock)
-    next
-  }
+  // The birds in the air are those of the last sortie, and a hint is never left over.
+  tested claim if @sortie is some(playing) { playing.chain == @attempt.last_chain() }
+  tested claim if @hint is some(plan) { plan == @attempt.hint() }
 
   pub fn aim_at(flock: Int) { @aim = flock }
 
@@ -61,7 +59,7 @@ pub helper session(challenge: Puzzle, on.clear: Int) {
   pub fn ask_for_hint() {
     if @field.is_clear() { return }
     calm_down()
-    @hint = solver.solve(@field)
+    @hint = @attempt.hint()
     @aim = @hint?.first()
   }
 

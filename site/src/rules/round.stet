@@ -1,7 +1,7 @@
 // One attempt at a puzzle. The page draws the flocks from this, so its claims bind every handler.
 import ./airfield { Airfield, Hop }
 import ./puzzle { Puzzle }
-import ./solver { Plan, after, is_plan, played }
+import ./solver { Plan, after, clears, is_plan, played }
 
 // `flown` has the flock that each sortie flushed, and `chains` has the hops that followed.
 pub type Round {
@@ -43,6 +43,30 @@ pub fn Round.new(challenge: Puzzle) -> Round {
 pub fn Round.sorties(self) -> Int { @flown.size }
 
 pub fn Round.last_chain(self) -> List<Hop> { @chains.last() else [] }
+
+// What a sortie would do. It isn't a Round, so it can't be taken for one that was played.
+pub data Forecast { chain: List<Hop>, field: Airfield }
+
+pub fn Round.forecast(self, flock: Int) -> Forecast {
+  require 0 <= flock < @field.flocks.size
+
+  var field = @field
+  chain = field.flush(flock)
+  Forecast { chain, field }
+}
+
+// A shortest way to finish from here. There always is one, whatever the player has done.
+pub fn Round.hint(self) -> Plan {
+  claim clears(@field, result)
+  claim every plan: Plan {
+    if clears(@field, plan) { result.size <= plan.size }
+  }
+
+  claim result.is_empty() == @field.is_clear()
+  claim never panics
+
+  solver.solve(@field) else panic("the flocks are in a dead end")
+}
 
 // Once the runway is clear, the falcon stays on the glove.
 pub fn Round.fly(edit self, flock: Int) {
@@ -97,6 +121,12 @@ fn with_undo(attempt: Round) -> Round {
   var next = attempt
   next.take_back()
   next
+}
+
+pub proof fn forecast_comes_true(attempt: Round, flock: Int) {
+  require 0 <= flock < attempt.field.flocks.size and not attempt.field.is_clear()
+  claim with_sortie(attempt, flock).last_chain() == attempt.forecast(flock).chain
+  claim identical(with_sortie(attempt, flock).field, attempt.forecast(flock).field)
 }
 
 pub proof fn undo_puts_everything_back(attempt: Round, flock: Int) {
