@@ -23,7 +23,7 @@ pub view Board(choice: Choice, morning: Morning, caption: Str, children: view())
   var keys = shortcuts.Listener()
 
   live challenge = morning.puzzle()
-  live game = session(@challenge, on.clear: progress.record(choice, @challenge.feathers(value)))
+  live game = session(@challenge, on.clear: progress.record(choice, value))
 
   fn obey(order: Order) {
     match order {
@@ -113,7 +113,7 @@ view Clearance(game: session, challenge: Puzzle, children: view()) {
   live over_par = @sorties - challenge.par()
 
   <section class="clearance">
-    <div class="award"><Feathers count={challenge.feathers(@sorties)}/></div>
+    <div class="award"><Feathers count={game.attempt.feathers()}/></div>
     <div class="verdict">
       <h3>"Cleared for takeoff"</h3>
       <p>

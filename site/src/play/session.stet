@@ -8,8 +8,8 @@ import ../sound
 
 const hurried_speed = 4.0
 
-// `on.clear` is told the number of sorties as soon as the last one is launched.
-pub helper session(challenge: Puzzle, on.clear: Int) {
+// `on.clear` is given the round as soon as its last sortie is launched.
+pub helper session(challenge: Puzzle, on.clear: Round) {
   pub var attempt = Round(challenge)
 
   // The flock that the player is thinking of flushing.
@@ -50,7 +50,7 @@ pub helper session(challenge: Puzzle, on.clear: Int) {
 
     calm_down()
     @attempt.fly(flock)
-    if @field.is_clear() { on.clear(@attempt.sorties()) }
+    if @field.is_clear() { on.clear(@attempt) }
     if not Window.matches_media("(prefers-reduced-motion: reduce)") {
       play_out(@attempt.last_chain())
     }

@@ -3,6 +3,7 @@
 import json { Json }
 import time { Date }
 import ./puzzle { FeatherCount }
+import ./round { Round }
 import ./season
 
 // Which puzzle is meant.
@@ -15,20 +16,28 @@ fn Choice.saved_name(self) -> Text {
   }
 }
 
-pub data Logbook { best: Map<Text, FeatherCount> = Map() }
+pub type Logbook { best: Map<Text, FeatherCount> = Map() }
+  // Playing never costs a feather that was already won.
+  claim every method {
+    every name, won in old @best { (@best.get(name) else 0) >= won }
+  }
+
 pub Logbook is Json
+
+pub fn Logbook.new() -> Logbook { Logbook {} }
 
 pub fn Logbook.feathers(self, choice: Choice) -> FeatherCount {
   @best.get(choice.saved_name()) else 0
 }
 
-pub fn Logbook.record(edit self, choice: Choice, feathers: FeatherCount) {
-  claim @feathers(choice) == max(feathers, old @feathers(choice))
+pub fn Logbook.record(edit self, choice: Choice, attempt: Round) {
+  claim @feathers(choice) == max(attempt.feathers(), old @feathers(choice))
 
-  // Playing never costs a feather that was already won.
-  claim every name, won in old @best { (@best.get(name) else 0) >= won }
+  // Nothing is written for a runway that isn't clear, or under any other name.
+  claim attempt.field.is_clear() or identical(self, old self)
+  claim every name, won in @best { name == choice.saved_name() or (old @best).get(name) == won }
 
-  @best[choice.saved_name()] = max(feathers, @feathers(choice))
+  if attempt.feathers() > @feathers(choice) { @best[choice.saved_name()] = attempt.feathers() }
 }
 
 pub fn Logbook.season_total(self) -> Int {

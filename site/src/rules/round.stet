@@ -1,6 +1,6 @@
 // One attempt at a puzzle. The page draws the flocks from this, so its claims bind every handler.
 import ./airfield { Airfield, Hop }
-import ./puzzle { Puzzle }
+import ./puzzle { FeatherCount, Puzzle }
 import ./solver { Plan, after, clears, is_plan, played }
 
 // `flown` has the flock that each sortie flushed, and `chains` has the hops that followed.
@@ -43,6 +43,15 @@ pub fn Round.new(challenge: Puzzle) -> Round {
 pub fn Round.sorties(self) -> Int { @flown.size }
 
 pub fn Round.last_chain(self) -> List<Hop> { @chains.last() else [] }
+
+pub fn Round.feathers(self) -> FeatherCount {
+  spec over_par = @flown.size - @challenge.solution.size
+  claim (result > 0) == clears(@challenge.start, @flown)
+  claim (result == 3) == (@field.is_clear() and over_par == 0)
+  claim (result == 2) == (@field.is_clear() and 1 <= over_par <= 2)
+
+  if @field.is_clear() { @challenge.feathers(@sorties()) } else { 0 }
+}
 
 // What a sortie would do. It isn't a Round, so it can't be taken for one that was played.
 pub data Forecast { chain: List<Hop>, field: Airfield }
