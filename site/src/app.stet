@@ -1,9 +1,20 @@
 // The Airfield Falconer. The address says which puzzle is open, so any of them can be shared.
 import time { Date }
+import ./play/parts { Target }
 import ./progress
-import ./rules/logbook { Choice }
+import ./rules/daily
+import ./rules/logbook { Choice, Logbook }
+import ./rules/round { Round }
 import ./rules/season
 import ./screens { DailyMorning, SeasonMorning }
+import ./sound
+
+// Only a flock's button flies the falcon, apart from the trial runs that make a date's morning.
+claim never uses Round.fly except [Target, daily.morning_of]
+
+// Feathers only come from a round that's handed to `progress.record`.
+claim never uses Logbook.record except [progress.record]
+claim never uses Storage.set except [progress.record, sound.toggle]
 
 view Page(morning: Text = "", day: Text = "") at "/" {
   // This is fixed as the page opens, so that clearing a morning doesn't whisk it away.

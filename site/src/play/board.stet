@@ -6,6 +6,7 @@ import ../masthead { Masthead }
 import ../progress
 import ../rules/logbook { Choice }
 import ../rules/puzzle { Puzzle }
+import ../rules/round { Round }
 import ../rules/season { Morning }
 import ../scene/geometry { spot }
 import ../scene/map { AirfieldMap }
@@ -24,6 +25,10 @@ pub view Board(choice: Choice, morning: Morning, caption: Str, children: view())
 
   live challenge = morning.puzzle()
   live game = session(@challenge, on.clear: progress.record(choice, value))
+
+  // Only the player's buttons and keys take a sortie back.
+  claim never uses Round.take_back except [Controls, obey]
+  claim never uses Round.start_over except [Controls, Clearance, obey]
 
   fn obey(order: Order) {
     match order {

@@ -35,7 +35,11 @@ pub helper session(challenge: Puzzle, on.clear: Round) {
   tested claim if @sortie is some(playing) { playing.chain == @attempt.last_chain() }
   tested claim if @hint is some(plan) { plan == @attempt.hint() }
 
-  pub fn aim_at(flock: Int) { @aim = flock }
+  pub fn aim_at(flock: Int) {
+    claim never uses Round.fly
+
+    @aim = flock
+  }
 
   pub fn look_away(flock: Int) {
     if @aim == flock { @aim = none }
