@@ -66,7 +66,7 @@ test "with reduced motion the flocks land at once, and the next click is another
 
 fn quiet_tab(is_reduced: Bool) -> BrowserTab {
   tab = open_tab("/")
-  tab.set_reduced_motion(is_reduced)
+  if is_reduced { tab.set_reduced_motion(true) }
   tab.click("Turn sound off")
   tab
 }
@@ -95,4 +95,105 @@ test "a sortie that was taken back doesn't cost a feather" {
   tab.click(each("Undo", "Restart"))
   fly(tab, ["Herring gulls"])
   expect saved(tab) == `{"best":{"morning 1":3}}`
+}
+
+// A plain model of the fourth morning, written from the brief. It shares no code with the game.
+data ModelFlock { name: Text, size: Int, list: List<Text>, at: Text }
+
+const fourth_morning: List<ModelFlock> = [
+  ModelFlock { name: "Herring gulls", size: 8, list: ["Runway A", "Dunes", "Café"], at: "Dunes" },
+  ModelFlock { name: "Common gulls", size: 7, list: ["Runway F", "Clover"], at: "Runway F" },
+  ModelFlock { name: "Kittiwakes", size: 5, list: ["Runway B", "Clover", "Dunes"], at: "Clover" },
+]
+
+// Gives the chain in the page's words.
+fn model_flush(edit flocks: List<ModelFlock>, index: Int) -> List<Text> {
+  flier = copy flocks[index]
+  rank = flier.list.find(flier.at) else panic("a flock is off its list")
+  open = flier.list[rank + 1..].first_where(
+    place => not flocks.any(other => other.at == place and other.size >= flier.size)
+  )
+  to: Text = open else flier.list[0]
+  bumped = flocks.find_where(other => other.at == to and other.name != flier.name)
+  flocks[index].at = to
+  how = if to == flier.at {
+    "find no room, and stay at"
+  } else if open is none {
+    "home to"
+  } else {
+    "to"
+  }
+
+  line = "{flier.size} {flier.name} {how} {to}"
+  next = bumped else return [line]
+  rest = model_flush(edit flocks, next)
+  [line, "bumps {rest[0]}"] + rest[1..]
+}
+
+fn is_model_clear(flocks: [ModelFlock]) -> Bool {
+  not flocks.any(flock => flock.at.starts_with("Runway"))
+}
+
+type Quarry = Int where 0 <= it < 3
+type Step = flush(Quarry) | point(Quarry) | hint | undo | restart | pause
+type Steps = List<Step> where it.size <= 12
+
+// Takes the steps on the page and in the model, and compares them after each.
+fn check_play(steps: [Step], is_reduced: Bool) {
+  tab = quiet_tab(is_reduced)
+  tab.visit("/?morning=4")
+  var flocks = fourth_morning, earlier = List<List<ModelFlock>>(), best = 0
+  for step in steps {
+    match step {
+      :flush(i) => if not is_model_clear(flocks) {
+        earlier.push(flocks)
+        chain = model_flush(edit flocks, i)
+        fly(tab, [flocks[i].name])
+        tab.hover(css("h1"))
+        expect is_model_clear(flocks) or tab.texts(css(".chain li")) == chain
+      }
+      :point(i) => if not is_model_clear(flocks) {
+        var imagined = copy flocks
+        chain = model_flush(edit imagined, i)
+        tab.hover("Flush the {flocks[i].name}")
+        expect tab.texts(css(".chain li")) == chain
+        tab.hover(css("h1"))
+      }
+      :hint => tab.press("h")
+      :undo => {
+        tab.press("u")
+        if earlier.pop() is some(before) { flocks = before }
+      }
+      :restart => {
+        tab.press("r")
+        (flocks, earlier) = (fourth_morning, [])
+      }
+      :pause => wait(2m)
+    }
+
+    sorties = earlier.size
+    if is_model_clear(flocks) {
+      best = max(best, if sorties == 2 { 3 } else if sorties <= 4 { 2 } else { 1 })
+    }
+
+    expect tab.texts(css(".here")) == flocks.map(flock => "now at {flock.at}")
+    expect tab.texts(css(".score dd")) == ["{sorties}", "2"]
+    expect tab.is_visible("Cleared for takeoff") == is_model_clear(flocks)
+    expect saved(tab) == if best > 0 { some(`{"best":{"morning 4":` + "{best}}}") } else { none }
+  }
+}
+
+// Reduced motion needs a real browser, which is too slow for so many games. The next test has it.
+test "whatever the player does, the page agrees with a plain model" (steps: Steps) {
+  set_time_limit(120s)
+  check_play(steps, false)
+}
+
+test "so it does when a clearance is undone, bettered and then done worse" {
+  set_time_limit(120s)
+  slow: List<Step> = [:point(1), :flush(1), :hint, :flush(2), :pause, :flush(0), :flush(2)]
+  check_play(
+    slow + [:undo, :point(2), :restart, :flush(0), :flush(1), :hint, :restart] + slow,
+    each(false, true),
+  )
 }
