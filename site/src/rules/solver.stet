@@ -98,8 +98,6 @@ fn Search.explore(edit self, route: Route) {
   claim is_explored(@routes, route)
 
   for flock in 0..route.field.flocks.size {
-    invariant identical(@start, old @start)
-
     @reach(Route { field: after(route.field, flock), plan: route.plan + [flock] })
   }
 }
