@@ -48,3 +48,11 @@ test "the first and last dates of the calendar can be played" {
   expect tab.is_visible("The day before") == (date != "0000-01-01")
   expect tab.stored(:local, "falconer-logbook") == `{"best":{"day ` + date + `":3}}`
 }
+
+test "today is the date where the player is" {
+  // A test's clock starts at 09:00 UTC on 2027-03-01, which is still February in Pago Pago.
+  tab = open_blank_tab()
+  tab.set_time_zone("Pacific/Pago_Pago")
+  tab.visit("/")
+  expect tab.attribute("Today", "href") == "?day=2027-02-28"
+}
