@@ -24,27 +24,54 @@ It's written in Stet, whose pages are experimental, and it has been tried only i
 
 ## What's proved
 
-These hold for every airfield, and not just those in the game.
+**The rules.** These hold for every airfield, and not just those in the game.
 
 - Each place holds at most one flock.
 - No flock is lost, split or harmed: after a sortie there are the same flocks, with the same sizes and lists, each at a place on its list.
 - The flushed flock, and each that's displaced, takes the next listed place that's empty or held by a smaller flock, and goes home if there's none.
 - No other flock moves unless a larger one has landed on it, and every chain ends.
-- The runway counts as clear exactly when every flock is on the grass, a roof or the shore.
-- The solver's plan, which gives par and the hints, clears the runway, and no plan does it in fewer sorties. The solver only gives up if there's no plan at all. That its search finishes, and soon, is only tested.
-- Adding a result to the logbook keeps the better score, and loses no feathers. Saving and loading it are only tested.
+- The runway counts as clear exactly when every flock is on the grass, a roof or the shore. The runway's count is the number of flocks on it, and is zero exactly when it's clear.
+
+**The puzzles.** That the solver's search finishes, and soon, is only tested.
+
+- The solver's plan, which gives par and the hints, clears the runway, and no plan does it in fewer sorties.
+- There are no dead ends. The falcon can take the flocks from any arrangement to any other, so there's a hint from every position until the runway is clear.
+- Every date's morning can be cleared, and making it never panics.
+
+**A round of play.** These are about the values that the page draws from. No proof says what it then shows.
+
+- The flocks are always just where the counted sorties would leave them, if those were flown from the start.
+- A sortie adds one to the count, and does nothing once the runway is clear. Undo puts everything back as it was before the last sortie, and Restart goes back to the start.
+- A flock's forecast is the chain that a sortie at it flies, and ends with the flocks in the same places.
+- A round earns feathers only if its sorties clear the runway: three at par, two for up to two over, and otherwise one.
+- Logging a round keeps the better score, changes no other entry and loses no feathers. It changes nothing if the runway isn't clear.
+
+**The picture's measurements.** That the picture is drawn by them is only tested.
+
+- A flock has as many stands as gulls.
+- No two places share any ground, and all of it is in the picture. The runway's places are wholly on the runway, and the others wholly off it.
+
+**Which part of the page may do what.** The compiler checks these for every handler and task.
+
+- Only a flock's button can fly a sortie in the player's round, and aiming can't.
+- On the board, Undo and Restart can only be called from the row of buttons, the keys and the clearance's panel.
+- The page's only saves are logging a round and switching the sound.
 
 ## What's only tested
 
-- Everything that's drawn or said: the picture, the forecast, the roster, the counts, the hints' words and the feathers that are awarded. So are the mouse, touch and keys, and Undo and Restart in mid-flight.
-- That all eighteen mornings can be cleared. Their pars are compared with those from a separate program.
-- That a date's morning can be cleared, and has a par of three to six. The tests try a month of dates, and a few distant ones.
+- That each control does its own job and no other, and that a clearance is logged under the puzzle that's open, with or without reduced motion. Generated games on one morning are compared with a plain model, after each step. The mouse, touch and keys have tests too, as do Undo and Restart in mid-flight.
+- That the birds in the air are those of the last sortie, and that a hint is for the present position. Both are checked after each event of every page test.
+- Everything that's drawn or said: the picture, the forecast, the roster, the counts, the hints' words and the feathers. The tests count each flock's gulls in every morning of the season, and in every frame of two sorties. They also measure where Chromium draws a flock at each place.
+- Saving and loading the logbook, and the names that it's saved under.
+- That all eighteen mornings can be cleared. Their pars are compared with those from a separate program. It's checked again as a morning opens, and the page would panic if one couldn't be.
+- That an address always gives the same puzzle. The tests hold fingerprints of the season and of five months of dates. If one fails, shared links and saved feathers would now mean other puzzles.
+- That a date's morning has a par of three to six. The tests try a month of dates, and a few distant ones.
 
-No test hears the sound, watches the plane climb, or tries the setting for reduced motion, which skips the flights.
+No test hears the sound or watches the plane climb.
 
 ## The code
 
-In site/src, rules/ has the rules, the solver and the puzzles, with no vars or views. Start at rules/airfield.stet. scene/ draws the picture, and play/ has a puzzle's state and controls. The files beside them are the rest of the page.
+In site/src, rules/ has the rules, the solver and the puzzles, with no vars or views. Start at rules/airfield.stet, and then rules/round.stet. scene/ draws the picture, and play/ has a puzzle's state and controls. The files beside them are the rest of the page.
 
 The page uses Stet's look, icons, dialog and shortcuts. It leaves out four parts that might have fitted:
 
