@@ -1,4 +1,4 @@
-import test_tabs { BrowserTab, open_blank_tab }
+import test_tabs { BrowserTab, css, open_blank_tab }
 
 with test_tabs
 
@@ -19,4 +19,26 @@ test "a forecast of five hops doesn't move the roster on a small phone" {
   tab.tap("Flush the Herring gulls")
   expect tab.is_visible("If you flush the Herring gulls")
   expect tab.bounding_box("Flush the Herring gulls") == before
+}
+
+// These mornings have the longest chains, and each width is the least for one of the layouts.
+test "no forecast or hint moves the roster, and each forecast is shown whole" {
+  set_time_limit(120s)
+  address = each("/?morning=17", "/?morning=18", "/?day=2028-06-25")
+  tab = touch_screen(address, each(320, 360, 601, 901))
+  rows = List.filled_by(tab.count(css(".entry")), i => css(".roster li:nth-child({i + 1}) button"))
+  for _ in 0..2 {
+    roster = tab.bounding_box(css(".roster"))
+    for control in rows + ["Hint"] {
+      tab.tap(control)
+      expect tab.bounding_box(css(".roster")) == roster
+      strip = tab.bounding_box(css(".commentary"))
+      for line in tab.bounding_boxes(css(".commentary > *")) {
+        expect strip.y <= line.y and line.y + line.height <= strip.y + strip.height
+      }
+    }
+
+    // The first tap takes the aim off the hint's flock.
+    for row in [rows.size - 1, 1, 1] { tab.tap(rows[row]) }
+  }
 }
