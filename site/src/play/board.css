@@ -11,9 +11,13 @@
   background: none;
 }
 
-/* The strip has room for a long chain, so that the roster doesn't move between two taps. */
-@media (max-width: 600px) {
-  .page { --strip-height: 6.25rem; }
+/* A narrower strip needs more lines for a long chain. */
+@media (max-width: 900px) {
+  .page { --strip-height: 6.5rem; }
+}
+
+@media (max-width: 370px) {
+  .page { --strip-height: 8.25rem; }
 }
 
 /* The picture is as large as it can be while it, and the strip under it, fit the window's height. */

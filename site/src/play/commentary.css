@@ -17,6 +17,11 @@ strong { color: var(--foreground); }
   .mouse-only { display: none; }
 }
 
+/* Here the roster is under the strip, and mustn't move between two taps, whatever the strip holds. */
+@media (max-width: 900px) {
+  .commentary { height: var(--strip-height); overflow-y: auto; align-content: safe center; }
+}
+
 @media (max-width: 600px) {
   .commentary { padding-inline: var(--gutter); }
   p, .chain { font-size: 0.78rem; }
