@@ -81,4 +81,7 @@ h3 { margin: 0; font-size: 1.45rem; font-weight: 400; }
 /* On a phone, the picture stays in sight while the roster scrolls under it. */
 @media (max-width: 600px) and (min-height: 640px) {
   .stage { position: sticky; top: 0; z-index: 1; }
+
+  /* A button that gets the focus scrolls out from under it. */
+  .desk :global(button) { scroll-margin-top: calc(100vw * 720 / 1000 + var(--strip-height) + 8px); }
 }
