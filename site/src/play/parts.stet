@@ -5,15 +5,36 @@ import ../rules/puzzle { max_feathers }
 import ../scene/colors { color_of }
 import ./session { session }
 
+type Press = key | click | first_tap | second_tap
+
 // A button that sends the falcon at a flock. Pointing at it, or focusing it, shows the forecast. A
 // finger can't point, so its first tap shows the forecast and its second one flies.
 pub view Target(game: session, flock: Int, children: view(), ...button) {
   // This is settled as the finger comes down, since the tap then focuses the button, and so aims.
-  var is_first_tap = false
+  var pointer_press = Press.click
 
-  fn press(by_keyboard: Bool) {
-    if by_keyboard or not @is_first_tap { game.fly(flock) }
-    if by_keyboard or @is_first_tap { game.aim_at(flock) }
+  fn begin_press(is_touch: Bool) {
+    @pointer_press = if not is_touch {
+      :click
+    } else if game.aim == flock {
+      :second_tap
+    } else {
+      :first_tap
+    }
+  }
+
+  fn press(click_count: Int) {
+    kind = if click_count == 0 { Press.key } else { @pointer_press }
+    match kind {
+      :first_tap => game.aim_at(flock)
+      // A double click is one sortie, even if the birds have already landed.
+      :click if click_count == 2 => game.hurry()
+      :click | :second_tap => game.fly(flock)
+      :key => {
+        game.fly(flock)
+        game.aim_at(flock)
+      }
+    }
   }
 
   <button
@@ -25,8 +46,8 @@ pub view Target(game: session, flock: Int, children: view(), ...button) {
     on.pointerleave={if not event.touch { game.look_away(flock) }}
     on.focus={game.aim_at(flock)}
     on.blur={game.look_away(flock)}
-    on.pointerdown={@is_first_tap = event.touch and game.aim != flock}
-    on.click={press(event.click_count == 0)}
+    on.pointerdown={begin_press(event.touch)}
+    on.click={press(event.click_count)}
     ...
   >
     children()

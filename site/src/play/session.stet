@@ -45,10 +45,12 @@ pub helper session(challenge: Puzzle, on.clear: Round) {
     if @aim == flock { @aim = none }
   }
 
-  // While birds are in the air, this only hurries them, so a double click isn't two sorties.
+  pub fn hurry() { @speed = hurried_speed }
+
+  // While birds are in the air, this only hurries them.
   pub fn fly(flock: Int) {
     if not @can_fly {
-      @speed = hurried_speed
+      hurry()
       return
     }
 
