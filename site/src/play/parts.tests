@@ -1,4 +1,4 @@
-import test_tabs { BrowserTab, css, open_tab }
+import test_tabs { BrowserTab, css, open_tab, wait }
 
 with test_tabs
 
@@ -34,4 +34,18 @@ test "each way of flying the falcon is exactly one sortie, with or without motio
   tab.set_reduced_motion(each(false, true))
   make(each(Gesture.all), tab, each("Flush the Kittiwakes", css("[data-target=kittiwake]")))
   expect tab.texts(css(".score dd")) == ["1", "5"]
+}
+
+test "a double click on a flock in the picture hurries it" {
+  tab = open_tab("/")
+  tab.double_click(css("[data-target=kittiwake]"))
+  wait(600ms)
+  expect tab.count(css(".falcon")) == 0 and tab.texts(css(".score dd")) == ["1", "1"]
+}
+
+test "one tap on the roster hurries the birds" {
+  tab = open_tab("/")
+  for _ in 0..3 { tab.tap("Flush the Kittiwakes") }
+  wait(600ms)
+  expect tab.count(css(".falcon")) == 0 and tab.texts(css(".score dd")) == ["1", "1"]
 }
