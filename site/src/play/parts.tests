@@ -49,3 +49,33 @@ test "one tap on the roster hurries the birds" {
   wait(600ms)
   expect tab.count(css(".falcon")) == 0 and tab.texts(css(".score dd")) == ["1", "1"]
 }
+
+// At this moment the first flock has landed, the second is flying and the third is waiting. Left
+// alone, they'd take another 1.3 seconds.
+test "a press on any flock, wherever it's drawn, hurries the sortie and isn't another" {
+  set_time_limit(120s)
+  tab = open_tab("/?morning=9")
+  tab.click("Flush the Black-backs")
+  wait(1700ms)
+  (area, drawn) = each(
+    (".picture", "[data-flock=black_back]"),
+    (".picture", "[data-flock=herring]"),
+    (".picture", "[data-flock=common]"),
+    (".roster", ".roster li:first-child"),
+  )
+  (frame, flock) = (tab.bounding_box(css(area)), tab.bounding_box(css(drawn)))
+  (x, y) = (flock.x - frame.x + flock.width / 2.0, flock.y - frame.y + flock.height / 2.0)
+  is_finger = each(false, true)
+  if is_finger {
+    tab.finger_down(css(area), x, y)
+    tab.finger_up()
+  } else {
+    tab.point_at(css(area), x, y)
+    tab.pointer_down()
+    tab.pointer_up()
+  }
+
+  expect tab.count(css(".flying")) > 0
+  wait(500ms)
+  expect tab.count(css(".flying")) == 0 and tab.texts(css(".score dd")) == ["1", "3"]
+}
