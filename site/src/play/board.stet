@@ -62,7 +62,10 @@ pub view Board(choice: Choice, morning: Morning, caption: Str, children: view())
 view Stage(game: session, challenge: Puzzle, children: view()) {
   <div class="stage">
     <div class="picture">
-      <AirfieldMap field={game.field} forecast={game.forecast_hops} sortie={game.sortie}/>
+      // Birds that have yet to land aren't under their buttons, so the whole picture hurries them.
+      <div role="presentation" data-allow-double-press="" on.click={game.hurry()}>
+        <AirfieldMap field={game.field} forecast={game.forecast_hops} sortie={game.sortie}/>
+      </div>
       <MapTargets game={game}/>
     </div>
     <div role="status">

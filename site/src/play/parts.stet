@@ -26,7 +26,10 @@ pub view Target(game: session, flock: Int, children: view(), ...button) {
   fn press(click_count: Int) {
     kind = if click_count == 0 { Press.key } else { @pointer_press }
     match kind {
-      :first_tap => game.aim_at(flock)
+      :first_tap => {
+        game.hurry()
+        game.aim_at(flock)
+      }
       // A double click is one sortie, even if the birds have already landed.
       :click if click_count == 2 => game.hurry()
       :click | :second_tap => game.fly(flock)
