@@ -2,6 +2,8 @@
 import icons { Icon }
 import ../rules/flocks { Flock }
 import ../rules/puzzle { max_feathers }
+import ../rules/round { Round }
+import ../rules/daily
 import ../scene/colors { color_of }
 import ./session { session }
 
@@ -12,6 +14,9 @@ type Press = key | click | first_tap | second_tap
 pub view Target(game: session, flock: Int, children: view(), ...button) {
   // This is settled as the finger comes down, since the tap then focuses the button, and so aims.
   var pointer_press = Press.click
+
+  // Pointing, focusing and touching only aim. The check also reaches a date's trial runs from here.
+  claim never uses Round.fly except [press, daily.morning_of]
 
   fn begin_press(is_touch: Bool) {
     @pointer_press = if not is_touch {
