@@ -24,7 +24,11 @@ pub type Logbook { best: Map<Text, FeatherCount> = Map() }
 
 pub Logbook is Json
 
-pub fn Logbook.new() -> Logbook { Logbook {} }
+pub fn Logbook.new() -> Logbook {
+  claim every choice: Choice { result.feathers(choice) == 0 }
+
+  Logbook {}
+}
 
 pub fn Logbook.feathers(self, choice: Choice) -> FeatherCount {
   @best.get(choice.saved_name()) else 0
@@ -32,6 +36,11 @@ pub fn Logbook.feathers(self, choice: Choice) -> FeatherCount {
 
 pub fn Logbook.record(edit self, choice: Choice, attempt: Round) {
   claim @feathers(choice) == max(attempt.feathers(), old @feathers(choice))
+
+  // No other puzzle gains or loses a feather.
+  claim every other: Choice {
+    other == choice or @feathers(other) == (old self).feathers(other)
+  }
 
   // Nothing is written for a runway that isn't clear, or under any other name.
   claim attempt.field.is_clear() or identical(self, old self)
@@ -47,5 +56,9 @@ pub fn Logbook.season_total(self) -> Int {
 // The first morning that hasn't been cleared, or once they all have, the first with fewest
 // feathers.
 pub fn Logbook.morning_to_play(self) -> season.Number {
-  season.numbers.min_by(number => @feathers(:morning(number))) else 1
+  claim every number in season.numbers {
+    (@feathers(:morning(result)), result) <= (@feathers(:morning(number)), number)
+  }
+
+  season.numbers.min_by(number => @feathers(:morning(number))) else panic("the season is empty")
 }
