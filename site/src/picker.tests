@@ -50,6 +50,13 @@ test "two tabs add to one logbook" {
   expect first.is_visible("6 of 54 feathers")
 }
 
+test "a tab that slept through another's clearances keeps their feathers" {
+  tab = open_tab("/")
+  tab.store(:local, "falconer-logbook", `{"best":{"morning 4":2}}`, is_heard: false)
+  fly(tab, ["Herring gulls"])
+  expect tab.stored(:local, "falconer-logbook") == `{"best":{"morning 4":2,"morning 1":3}}`
+}
+
 test "a morning that doesn't exist, or a damaged logbook, leads to the first morning" {
   tab = open_tab("/?morning={each("0", "19", "soon")}")
   tab.store(:local, "falconer-logbook", `{"best":{"morning 1":99}}`)
