@@ -5,8 +5,10 @@
 import random { Rng }
 import time { Date }
 import ./airfield { Airfield }
+import ./dull
 import ./flocks { Flock, GullCount, Species, home_rank }
 import ./places { Place }
+import ./puzzle { Puzzle }
 import ./round { Round }
 import ./season { Morning }
 import ./setup { Entry, is_playable }
@@ -23,6 +25,7 @@ const weekdays: List<Text> = [
 // Starts with a dull morning, and keeps each random change that doesn't make it duller.
 pub fn morning_of(date: Date) -> Morning {
   claim is_playable(result.entries)
+  claim 3 <= result.puzzle().par() <= 6
   claim never panics
 
   var rng = random.new(date.day_number())
@@ -34,14 +37,17 @@ pub fn morning_of(date: Date) -> Morning {
   }
 
   proof refuges_make_room(best.entries, refuges)
-  var best_interest = interest(best)
+  first_puzzle = best.puzzle()
+  proof dull.has_fair_par(first_puzzle)
+  var best_interest = interest(first_puzzle) else panic("the first draft is too short or too long")
   for revision in 0..revisions {
     invariant is_sound(best.entries, refuges)
+    invariant shortest_par <= best.puzzle().par() <= longest_par
 
     var draft = best
     revise(edit rng, edit draft.entries, revision % flock_count, refuges)
     proof refuges_make_room(draft.entries, refuges)
-    draft_interest = interest(draft)
+    draft_interest = interest(draft.puzzle()) else continue
     if draft_interest >= best_interest { (best, best_interest) = (draft, draft_interest) }
   }
 
@@ -93,6 +99,7 @@ proof fn refuges_make_room(entries: [Entry], refuges: [Place]) {
 fn first_draft(edit rng: Rng, refuges: [Place]) -> List<Entry> {
   proved require are_refuges(refuges)
   claim is_sound(result, refuges)
+  claim every entry in result { entry.rank == home_rank and entry.flock.favorites.size == 2 }
   claim never panics
 
   homes = rng.sample(Place.all.filter(place => place.is_runway()), flock_count)
@@ -117,12 +124,11 @@ fn revise(edit rng: Rng, edit entries: List<Entry>, index: Int, refuges: [Place]
 }
 
 // A good morning has long chains, and needs a sortie or two that only prepare for a later one.
-fn interest(morning: Morning) -> Int {
-  proved require is_playable(morning.entries)
+fn interest(puzzle: Puzzle) -> Int? {
+  claim (result is not none) == (shortest_par <= puzzle.par() <= longest_par)
   claim never panics
 
-  puzzle = morning.puzzle()
-  if not (shortest_par <= puzzle.par() <= longest_par) { return -1 }
+  if not (shortest_par <= puzzle.par() <= longest_par) { return none }
 
   var attempt = Round(puzzle)
   for flock in puzzle.solution { attempt.fly(flock) }
