@@ -7,7 +7,9 @@ import ./rules/logbook { Choice, Logbook }
 import ./rules/round { Round }
 import ./rules/season
 import ./screens { DailyMorning, SeasonMorning }
-import ./sound
+import ./sound { Speaker, WebAudio }
+
+with Speaker = WebAudio {}
 
 // Only a flock's button flies the falcon, apart from the trial runs that make a date's morning.
 claim never uses Round.fly except [Target, daily.morning_of]
