@@ -31,7 +31,7 @@ pub view AirfieldMap(field: Airfield, forecast: [Hop], sortie: Playback?) {
       if pose is :resting(place) { <RestingFlock flock={flock} place={place}/> }
     }
     <g transform={geometry.plane.translation()}>
-      <g class.departing={@is_cleared}><figures.Plane/></g>
+      <g class="plane" class.departing={@is_cleared}><figures.Plane/></g>
     </g>
     if sortie is some(playing) { <InTheAir field={field} sortie={playing}/> }
   </svg>

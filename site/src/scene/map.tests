@@ -36,3 +36,14 @@ test "no gull is left on the tarmac when the plane is cleared" {
   expect tab.is_visible("Cleared for takeoff")
   check_picture(tab, 0)
 }
+
+test "the plane waits on the tarmac, and climbs out of the picture once it is clear" {
+  tab = open_tab("/")
+  waiting = tab.bounding_box(css(".plane"))
+  expect waiting.overlaps(tab.bounding_box(css(".tarmac")))
+  follow_hints(tab)
+  (picture, gone) = (tab.bounding_box(css(".picture")), tab.bounding_box(css(".plane")))
+  expect not gone.overlaps(picture) and gone.y + gone.height < waiting.y
+  tab.click("Play again")
+  expect tab.bounding_box(css(".plane")) == waiting
+}
