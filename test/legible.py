@@ -10,10 +10,14 @@ LEAST_CONTRAST = 4.5  # This is what WCAG asks of text.
 EDGE = 4  # So many pixels at a button's edge may show what's behind its corners.
 
 UNSAVED = 'tab.set_storage_full(true); tab.click("Flush the Herring gulls"); wait(4s)'
+BUTTONS = 'css("button:enabled:not(.on-map), a.button")'
 
 # Each scene has its steps, and the buttons to look at.
 SCENES = {
-    "unsaved": (UNSAVED, '"Dismiss"'),
+    "unsaved": (UNSAVED, BUTTONS),
+    "unsaved-dark": (f"tab.set_dark_mode(true); {UNSAVED}", BUTTONS),
+    "unsaved-hover": (f'{UNSAVED}; tab.hover("Dismiss")', '"Dismiss"'),
+    "mornings": ('tab.click("Mornings")', 'css("dialog button, dialog [aria-current]")'),
 }
 
 
