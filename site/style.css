@@ -18,8 +18,10 @@ h1, h2, h3 { font-family: var(--font-heading); }
 
 /* A second tap on a button is a move in the game, and mustn't zoom the page. */
 button { touch-action: manipulation; }
-button:not(.plain, .primary, .ghost) { background: var(--raised); }
-button:not(.plain, .primary, .ghost):enabled:hover { background: var(--rule); }
+
+/* Stet's notices are outside .page, and have colors of their own. */
+.page button:not(.plain, .primary, .ghost) { background: var(--raised); }
+.page button:not(.plain, .primary, .ghost):enabled:hover { background: var(--rule); }
 
 dialog { border: 1px solid var(--rule); background: var(--panel); }
 dialog header { display: flex; align-items: center; gap: 12px; }
