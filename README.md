@@ -3,16 +3,26 @@
 A puzzle in HTML and SVG. Flush a flock of gulls with your falcon, and it bumps a smaller one, which bumps another. Clear the runway in as few sorties as you can, and the morning flight takes off. There's a season of eighteen mornings, and a new morning for every date.
 
 - **Point at a flock,** in the picture or the roster, to see the chain that it would start. **Click** to fly the falcon. On a touch screen, tap once to look and again to fly. On a keyboard, use Tab and Enter.
-- **Hint** (H), **Undo** (U) and **Restart** (R) are free. Clicking a flock while birds are in the air only hurries them.
+- **Hint** (H), **Undo** (U) and **Restart** (R) are free. A double click is one sortie. While birds are in the air, a click or a tap on the picture or the roster only hurries them.
 - Par earns three feathers, up to two over par earns two, and any other clearance earns one. The browser keeps your feathers, but not a morning that's half played.
 - Each puzzle has an address to share, such as `/?morning=12` or `/?day=2027-01-08`.
 
-It's written in Stet, whose pages are experimental, and it has been tried only in Chromium. It needs Node 22.15 or later to build, and the tests need Chromium.
+It's written in Stet, whose pages are experimental, and it has been tried only in Chromium. It needs Node 22.15 or later to build, and the tests need Chromium. The script in test/ needs Python 3 too.
 
     stet run --watch    # serves the page
     stet test           # runs the tests
     stet prove          # proves the claims
     stet release        # writes the site to site/dist
+
+## Questions for the owner
+
+The brief settles none of these.
+
+1. **Should a half-played morning be kept?** A reload loses it, and so does going to Today and back. Restart is one key, and can't be undone. The page could save the sorties and fly them again, but a link would then not always open a fresh morning.
+2. **Should feathers be harder to lose?** If one saved entry can't be read, the whole logbook shows as empty, with no word of why. The next clearance starts a new one, and the old text is only kept aside. The page could keep the entries that it can read. A browser that's killed can also lose its last minute of saves, which would take another kind of storage to prevent.
+3. **Should H move the focus to the hinted flock?** It shows that flock's forecast, but Enter still flushes the flock that has the focus. After U or R, the focused flock has no forecast until it's focused again.
+4. **Should a stylus look first, as a finger does?** It counts as a mouse, so one that can't hover flies without a forecast.
+5. **Should `/` change to the open morning's address?** It opens the first morning with the fewest feathers, so sharing it may give a friend another puzzle.
 
 ## Where the brief is silent
 
@@ -36,7 +46,7 @@ It's written in Stet, whose pages are experimental, and it has been tried only i
 
 - The solver's plan, which gives par and the hints, clears the runway, and no plan does it in fewer sorties.
 - There are no dead ends. The falcon can take the flocks from any arrangement to any other, so there's a hint from every position until the runway is clear.
-- Every date's morning can be cleared, and making it never panics.
+- Every date's morning can be cleared, with a par of three to six, and making it never panics.
 
 **A round of play.** These are about the values that the page draws from. No proof says what it then shows.
 
@@ -44,7 +54,8 @@ It's written in Stet, whose pages are experimental, and it has been tried only i
 - A sortie adds one to the count, and does nothing once the runway is clear. Undo puts everything back as it was before the last sortie, and Restart goes back to the start.
 - A flock's forecast is the chain that a sortie at it flies, and ends with the flocks in the same places.
 - A round earns feathers only if its sorties clear the runway: three at par, two for up to two over, and otherwise one.
-- Logging a round keeps the better score, changes no other entry and loses no feathers. It changes nothing if the runway isn't clear.
+- Logging a round keeps the better score, and leaves every other puzzle's feathers as they were. It changes nothing if the runway isn't clear.
+- A new logbook has no feathers, and the morning that a logbook offers is the first with the fewest.
 
 **The picture's measurements.** That the picture is drawn by them is only tested.
 
@@ -53,21 +64,23 @@ It's written in Stet, whose pages are experimental, and it has been tried only i
 
 **Which part of the page may do what.** The compiler checks these for every handler and task.
 
-- Only a flock's button can fly a sortie in the player's round, and aiming can't.
-- On the board, Undo and Restart can only be called from the row of buttons, the keys and the clearance's panel.
-- The page's only saves are logging a round and switching the sound.
+- Only the code for a press of a flock's button can fly a sortie in the player's round. Which events count as a press is only tested.
+- On the board, Undo and Restart can only be called from the row of buttons, the keys and the clearance's panel. That nothing else replaces the round with a new one is only tested.
+- Only the code for logging a round and for switching the sound can save anything. What it saves is only tested.
 
 ## What's only tested
 
 - That each control does its own job and no other, and that a clearance is logged under the puzzle that's open, with or without reduced motion. Generated games on one morning are compared with a plain model, after each step. The mouse, touch and keys have tests too, as do Undo and Restart in mid-flight.
 - That the birds in the air are those of the last sortie, and that a hint is for the present position. Both are checked after each event of every page test.
 - Everything that's drawn or said: the picture, the forecast, the roster, the counts, the hints' words and the feathers. The tests count each flock's gulls in every morning of the season, and in every frame of two sorties. They also measure where Chromium draws a flock at each place.
-- Saving and loading the logbook, and the names that it's saved under.
+- That a forecast or a hint doesn't move the roster, that whatever has the focus is in sight, and that the buttons can be read.
+- Which notes are played, that none is when sound is off, and where the plane starts and ends its climb.
+- Saving and loading the logbook, the names that it's saved under, and that a save keeps another tab's feathers.
 - That all eighteen mornings can be cleared. Their pars are compared with those from a separate program. It's checked again as a morning opens, and the page would panic if one couldn't be.
 - That an address always gives the same puzzle. The tests hold fingerprints of the season and of five months of dates. If one fails, shared links and saved feathers would now mean other puzzles.
-- That a date's morning has a par of three to six. The tests try a month of dates, and a few distant ones.
+- That a date's par is more than the number of flocks on its runway. The tests try a month of dates, and a few distant ones.
 
-No test hears the sound or watches the plane climb.
+No test listens to what the browser makes of the notes.
 
 ## The code
 
