@@ -1,9 +1,9 @@
 // Small pieces that several parts of the board use.
 import icons { Icon }
+import ../rules/daily
 import ../rules/flocks { Flock }
 import ../rules/puzzle { max_feathers }
 import ../rules/round { Round }
-import ../rules/daily
 import ../scene/colors { color_of }
 import ./session { session }
 
