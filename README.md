@@ -2,9 +2,9 @@
 
 A puzzle in HTML and SVG. Flush a flock of gulls with your falcon, and it bumps a smaller one, which bumps another. Clear the runway in as few sorties as you can, and the morning flight takes off. There's a season of eighteen mornings, and a new morning for every date.
 
-- **Point at a flock,** in the picture or the roster, to see the chain that it would start. **Click** to fly the falcon. On a touch screen, tap once to look and again to fly. On a keyboard, use Tab and Enter.
+- **Point at a flock,** in the picture or the roster, to see the chain that it would start. **Click** to fly the falcon. With a finger or a stylus, tap once to look and again to fly. On a keyboard, use Tab and Enter.
 - **Hint** (H), **Undo** (U) and **Restart** (R) are free. A double click is one sortie. While birds are in the air, a click or a tap on the picture or the roster only hurries them.
-- Par earns three feathers, up to two over par earns two, and any other clearance earns one. The browser keeps your feathers, but not a morning that's half played.
+- Par earns three feathers, up to two over par earns two, and any other clearance earns one. The browser keeps your feathers, and any morning that's half played.
 - Each puzzle has an address to share, such as `/?morning=12` or `/?day=2027-01-08`.
 
 It's written in Stet, whose pages are experimental, and it has been tried only in Chromium. It needs Node 22.15 or later to build, and the tests need Chromium. The script in test/ needs Python 3 too.
@@ -16,13 +16,23 @@ It's written in Stet, whose pages are experimental, and it has been tried only i
 
 ## Questions for the owner
 
-The brief settles none of these.
+1. **Should feathers be harder to lose?** If one saved entry can't be read, the whole logbook shows as empty, with no word of why. The next clearance starts a new one, and the old text is only kept aside. The page could keep the entries that it can read. A browser that's killed can also lose its last minute of saves, which would take another kind of storage to prevent.
+2. **Should H move the focus to the hinted flock?** It shows that flock's forecast, but Enter still flushes the flock that has the focus. After U or R, the focused flock has no forecast until it's focused again.
 
-1. **Should a half-played morning be kept?** A reload loses it, and so does going to Today and back. Restart is one key, and can't be undone. The page could save the sorties and fly them again, but a link would then not always open a fresh morning.
-2. **Should feathers be harder to lose?** If one saved entry can't be read, the whole logbook shows as empty, with no word of why. The next clearance starts a new one, and the old text is only kept aside. The page could keep the entries that it can read. A browser that's killed can also lose its last minute of saves, which would take another kind of storage to prevent.
-3. **Should H move the focus to the hinted flock?** It shows that flock's forecast, but Enter still flushes the flock that has the focus. After U or R, the focused flock has no forecast until it's focused again.
-4. **Should a stylus look first, as a finger does?** It counts as a mouse, so one that can't hover flies without a forecast.
-5. **Should `/` change to the open morning's address?** It opens the first morning with the fewest feathers, so sharing it may give a friend another puzzle.
+## What's kept
+
+- **Each unfinished puzzle's sorties are kept,** on their own, in the season or by date. A sortie is kept as it's launched, and so are Undo and Restart. Restart can't be undone.
+- **Opening the puzzle, by any route, picks up exactly where it was left,** with no birds in the air and no hint. A line says so until the next sortie, Undo or Restart, and doesn't move the roster when it goes. Undo goes back through the kept sorties, and they all count toward the feathers.
+- A cleared puzzle opens fresh. If the clearing sortie is undone, it's unfinished again, and is kept.
+- Play in one tab never moves another's flocks. The latest sortie, Undo or Restart in any tab decides what's kept for a puzzle, and opening or closing a tab changes nothing. With no sortie to take back, U and R keep nothing, just as their buttons are disabled.
+- If what's kept can't be read or flown, or would clear the runway, that puzzle opens fresh and earns nothing by it. Other puzzles and the feathers aren't affected.
+- If nothing can be saved, play goes on, and a notice says so. Once it's dismissed, it doesn't come back with each sortie. A puzzle whose last change couldn't be saved opens fresh, and not at some earlier position.
+- **A browser that's killed may lose its last minute** of sorties and feathers.
+
+## The controls
+
+- A stylus is just like a finger. It doesn't point by hovering, and its forecast stays when it's lifted.
+- `/` keeps its address, and opens the first morning with the fewest feathers. So it's the one to bookmark, and not the one to share.
 
 ## Where the brief is silent
 
