@@ -1,5 +1,7 @@
+import json
 import test_tabs { BrowserTab, css, open_blank_tab }
 import ./helpers { fly, follow_hints }
+import ./rules/puzzle { FeatherCount }
 
 with test_tabs
 
@@ -45,4 +47,55 @@ test "a logbook that can't be read at all starts empty, and the page says so" {
   fly(tab, ["Herring gulls"])
   expect total(tab) == "3 of 54 feathers" and not tab.is_visible(warning)
   expect tab.stored(:local, "{key}.unread") == damaged
+}
+
+type Entry = absent | won(FeatherCount) | out_of_range(Int) | other(json.Sample)
+
+// What's saved for the entry, and the feathers that it stands for, if it can be read.
+fn written(entry: Entry) -> (Text?, Int?) {
+  match entry {
+    :absent => (none, 0)
+    :won(count) => ("{count}", count)
+    :out_of_range(n) => ("{n}", if 0 <= n <= 3 { some(n) } else { none })
+    :other(:int(n)) => written(:out_of_range(n))
+    :other(:float(x)) => ("{x.to_int() else 0}.5", none)
+    :other(sample) => (sample.tree().json(), none)
+  }
+}
+
+// A test's clock starts on 2027-03-01, so Mornings lists that date.
+const puzzles: List<Text> = ["morning 2", "morning 18", "day 2027-03-01", "morning 7"]
+
+fn feathers_shown(tab: BrowserTab) -> List<Int> {
+  tab.click("Mornings")
+  shown = puzzles.map(name => tab.count(css("dialog a[href='?{name.replace(" ", "=")}'] .earned")))
+  tab.click("Close")
+  shown
+}
+
+test "whatever is damaged, just the readable feathers show, before and after a save" (
+  entries: [Entry; 4],
+  is_heard: Bool,
+) {
+  set_time_limit(120s)
+  var members = List<Text>()
+  for i, entry in entries {
+    if written(entry).0 is some(value) { members.push("{json.quote(puzzles[i])}:{value}") }
+  }
+
+  text = `{"best":{` + members.join(",") + "}}"
+  readable = entries.map(entry => written(entry).1 else 0)
+  is_damaged = entries.any(entry => written(entry).1 is none)
+
+  // A tab that's asleep doesn't hear of the text, and only meets it as it saves.
+  tab = open_with("\{}")
+  tab.store(:local, key, text, is_heard: is_heard)
+  if is_heard {
+    expect feathers_shown(tab) == readable and tab.is_visible(warning) == is_damaged
+  }
+
+  fly(tab, ["Herring gulls"])
+  tab.reload()
+  expect feathers_shown(tab) == readable and not tab.is_visible(warning)
+  expect tab.stored(:local, "{key}.unread") == if is_damaged { some(text) } else { none }
 }
