@@ -16,8 +16,7 @@ It's written in Stet, whose pages are experimental, and it has been tried only i
 
 ## Questions for the owner
 
-1. **Should feathers be harder to lose?** If one saved entry can't be read, the whole logbook shows as empty, with no word of why. The next clearance starts a new one, and the old text is only kept aside. The page could keep the entries that it can read. A browser that's killed can also lose its last minute of saves, which would take another kind of storage to prevent.
-2. **Should H move the focus to the hinted flock?** It shows that flock's forecast, but Enter still flushes the flock that has the focus. After U or R, the focused flock has no forecast until it's focused again.
+1. **Should H move the focus to the hinted flock?** It shows that flock's forecast, but Enter still flushes the flock that has the focus. After U or R, the focused flock has no forecast until it's focused again.
 
 ## What's kept
 
@@ -27,6 +26,7 @@ It's written in Stet, whose pages are experimental, and it has been tried only i
 - Play in one tab never moves another's flocks. The latest sortie, Undo or Restart in any tab decides what's kept for a puzzle, and opening or closing a tab changes nothing. With no sortie to take back, U and R keep nothing, just as their buttons are disabled.
 - If what's kept can't be read or flown, or would clear the runway, that puzzle opens fresh and earns nothing by it. Other puzzles and the feathers aren't affected.
 - If nothing can be saved, play goes on, and a notice says so. Once it's dismissed, it doesn't come back with each sortie. A puzzle whose last change couldn't be saved opens fresh, and not at some earlier position.
+- **Every entry of the logbook that can be read counts,** and survives later saves. One that can't counts as no feathers, and if the text isn't a JSON logbook at all, it starts empty. The page then says that some feathers couldn't be read, until that's dismissed or the logbook is next saved. A dismissal outlasts a reload, but new damage is reported again. The save keeps the damaged text aside, under `falconer-logbook.unread`.
 - **A browser that's killed may lose its last minute** of sorties and feathers.
 
 ## The controls

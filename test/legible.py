@@ -17,6 +17,7 @@ SCENES = {
     "unsaved": (UNSAVED, BUTTONS),
     "unsaved-dark": (f"tab.set_dark_mode(true); {UNSAVED}", BUTTONS),
     "unsaved-hover": (f'{UNSAVED}; tab.hover("Dismiss")', '"Dismiss"'),
+    "damaged": ('tab.store(:local, "falconer-logbook", "?")', '"Dismiss"'),
     "mornings": ('tab.click("Mornings")', 'css("dialog button, dialog [aria-current]")'),
 }
 

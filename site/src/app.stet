@@ -16,7 +16,7 @@ claim never uses Round.fly except [Target, daily.morning_of]
 
 // Feathers only come from a round that's handed to `progress.record`.
 claim never uses Logbook.record except [progress.record]
-claim never uses Storage.set except [progress.record, sound.toggle]
+claim never uses Storage.set except [progress.record, progress.dismiss_warning, sound.toggle]
 
 view Page(morning: Text = "", day: Text = "") at "/" {
   // This is fixed as the page opens, so that clearing a morning doesn't whisk it away.

@@ -1,8 +1,9 @@
-// The bar along the top of the page, and the dialogs that it opens.
+// The bar along the top of the page, with its warning and the dialogs that it opens.
 import icons { Icon }
 import ./calendar
 import ./help { Help }
 import ./picker { Picker }
+import ./progress
 import ./rules/logbook { Choice }
 import ./sound
 
@@ -29,6 +30,12 @@ pub view Masthead(current: Choice) {
       <Icon name={if sound.is_on { icons.volume_2 } else { icons.volume_x }}/>
     </button>
   </header>
+  if progress.warns_of_damage {
+    <div class="alert warning" role="alert">
+      <p>"Some of your feathers couldn't be read."</p>
+      <button class="small" on.click={progress.dismiss_warning()}>"Dismiss"</button>
+    </div>
+  }
   if @is_picking {
     <Picker current={current} today={calendar.today} on.close={@is_picking = false}/>
   }

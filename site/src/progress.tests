@@ -49,6 +49,39 @@ test "a logbook that can't be read at all starts empty, and the page says so" {
   expect tab.stored(:local, "{key}.unread") == damaged
 }
 
+test "a dismissed warning stays away until there's other damage, and the logbook is left alone" {
+  damaged = eight_feathers_and("99")
+  tab = open_with(damaged)
+  tab.click("Dismiss")
+  expect not tab.is_visible(warning)
+  tab.click("Today")
+  expect not tab.is_visible(warning)
+  tab.reload()
+  expect not tab.is_visible(warning) and total(tab) == "8 of 54 feathers"
+  expect tab.stored(:local, key) == damaged
+
+  tab.store(:local, key, eight_feathers_and("-1"))
+  expect tab.is_visible(warning)
+}
+
+test "a damaged logbook that can't be saved keeps its feathers, and its warning until dismissed" {
+  tab = open_with(eight_feathers_and("99"))
+  tab.click("Turn sound off")
+  tab.set_storage_full(true)
+  follow_hints(tab)
+  expect total(tab) == "11 of 54 feathers" and tab.is_visible(warning)
+  tab.click(css(".alert.warning button"))
+  expect not tab.is_visible(warning)
+  tab.reload()
+  expect total(tab) == "8 of 54 feathers"
+}
+
+test "a repeated name, or an entry that's huge or deep, costs no other feather" {
+  deep = "[".repeat(500) + "]".repeat(500)
+  tab = open_with(eight_feathers_and(each(`99,"morning 1":1`, "1e999", "9".repeat(40), deep)))
+  expect total(tab) == "8 of 54 feathers" and tab.is_visible(warning)
+}
+
 type Entry = absent | won(FeatherCount) | out_of_range(Int) | other(json.Sample)
 
 // What's saved for the entry, and the feathers that it stands for, if it can be read.

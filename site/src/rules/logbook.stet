@@ -1,5 +1,4 @@
-// The most feathers that the player has won on each puzzle. This is all that the page saves of
-// play.
+// The most feathers that the player has won on each puzzle.
 import json { Json }
 import time { Date }
 import ./puzzle { FeatherCount }
@@ -30,8 +29,47 @@ pub fn Logbook.new() -> Logbook {
   Logbook {}
 }
 
+// The entries of a saved logbook that can be read, even if others can't.
+pub fn Logbook.salvage(text: Str) -> Logbook {
+  var book = Logbook()
+  options = json.Options { allow_duplicates: true, keep_deeper_raw: true }
+  doc = json.parse_with(text, options) catch _ { return book }
+  for entry in doc.at("best").as_object() else json.no_members {
+    won = json.try_decode<FeatherCount>(entry.value.json()) else continue
+    book.keep_better(entry.name, won)
+  }
+
+  book
+}
+
+// Has each puzzle's better score from the two.
+pub fn Logbook.joined(take self, other: Logbook) -> Logbook {
+  claim every choice: Choice {
+    result.feathers(choice) == max(@feathers(choice), other.feathers(choice))
+  }
+
+  spec own = self
+  var book = self
+  for name, won in other.best {
+    invariant every key: Text {
+      book.feathers_under(key)
+        == max(own.feathers_under(key), if _rest.has(key) { 0 } else { other.feathers_under(key) })
+    }
+
+    book.keep_better(name, won)
+  }
+
+  book
+}
+
+fn Logbook.keep_better(edit self, name: Str, won: FeatherCount) {
+  if won > @feathers_under(name) { @best[name] = won }
+}
+
+fn Logbook.feathers_under(self, name: Str) -> FeatherCount { @best.get(name) else 0 }
+
 pub fn Logbook.feathers(self, choice: Choice) -> FeatherCount {
-  @best.get(choice.saved_name()) else 0
+  @feathers_under(choice.saved_name())
 }
 
 pub fn Logbook.record(edit self, choice: Choice, attempt: Round) {
@@ -46,7 +84,7 @@ pub fn Logbook.record(edit self, choice: Choice, attempt: Round) {
   claim attempt.field.is_clear() or identical(self, old self)
   claim every name, won in @best { name == choice.saved_name() or (old @best).get(name) == won }
 
-  if attempt.feathers() > @feathers(choice) { @best[choice.saved_name()] = attempt.feathers() }
+  @keep_better(choice.saved_name(), attempt.feathers())
 }
 
 pub fn Logbook.season_total(self) -> Int {
