@@ -1,4 +1,4 @@
-import test_tabs { css, open_tab }
+import test_tabs { css, open_tab, wait }
 import ../helpers { fly, follow_hints }
 
 with test_tabs
@@ -34,4 +34,26 @@ test "asking for a hint doesn't move the roster" {
   before = tab.bounding_box(css(".roster"))
   tab.click("Hint")
   expect tab.bounding_box(css(".roster")) == before
+}
+
+test "H and then Enter flushes the hinted flock, and U shows its forecast again" {
+  tab = open_tab("/?morning=4")
+  tab.click("Turn sound off")
+  tab.focus("Flush the Kittiwakes")
+  tab.press("h")
+  tab.press("enter")
+  expect tab.texts(css(".here")) == ["now at Café", "now at Runway F", "now at Clover"]
+  expect tab.texts(css(".score dd")) == ["1", "2"]
+
+  wait(each(0s, 4s))
+  tab.press(each("u", "r"))
+  expect tab.is_focused("Flush the Herring gulls")
+  expect tab.is_visible("If you flush the Herring gulls")
+  expect tab.texts(css(".chain li")) == ["8 Herring gulls to Café"]
+}
+
+test "the Hint button leaves the focus where it is" {
+  tab = open_tab("/?morning=4")
+  tab.press_in("Hint", "enter")
+  expect tab.is_focused("Hint") and tab.is_visible("If you flush the Herring gulls")
 }
