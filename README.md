@@ -16,7 +16,7 @@ It's written in Stet, whose pages are experimental, and it has been tried only i
 
 ## Questions for the owner
 
-1. **Should H move the focus to the hinted flock?** It shows that flock's forecast, but Enter still flushes the flock that has the focus. After U or R, the focused flock has no forecast until it's focused again.
+1. **Should Enter look first if the mouse is pointing at another flock?** The forecast follows whichever moved last, the mouse or the focus, and Enter flushes the row that has the focus. So if the mouse is moved onto another flock, Enter flies a sortie other than the one that's shown.
 
 ## What's kept
 
@@ -31,6 +31,7 @@ It's written in Stet, whose pages are experimental, and it has been tried only i
 
 ## The controls
 
+- The H key moves the focus to the hinted flock's row, so Enter then flies the hint. The Hint button leaves the focus where it is. After U or R, a row that has the focus shows its forecast for the new position.
 - A stylus is just like a finger. It doesn't point by hovering, and its forecast stays when it's lifted.
 - `/` keeps its address, and opens the first morning with the fewest feathers. So it's the one to bookmark, and not the one to share.
 

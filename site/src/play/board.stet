@@ -36,6 +36,13 @@ pub view Board(choice: Choice, morning: Morning, caption: Str, children: view())
       :undo => @game.take_back()
       :restart => @game.start_over()
     }
+
+    // Enter flushes the row that has the focus, so that has to be the one whose forecast shows.
+    if @game.hint is some(plan) {
+      roster.focus_row(plan[0])
+    } else if roster.focused_row() is some(flock) {
+      @game.aim_at(flock)
+    }
   }
 
   <div

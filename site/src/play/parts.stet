@@ -50,8 +50,8 @@ pub view Target(game: session, flock: Int, children: view(), ...button) {
     class="plain"
     aria-label="Flush the {game.field.flocks[flock].species.label}"
     aria-disabled={game.is_won}
-    on.pointermove={if not event.touch { game.aim_at(flock) }}
-    on.pointerleave={if not event.touch { game.look_away(flock) }}
+    on.pointermove={if not event.touch { game.point_at(flock) }}
+    on.pointerleave={if not event.touch { game.point_away(flock) }}
     on.focus={game.aim_at(flock)}
     on.blur={game.look_away(flock)}
     on.pointerdown={begin_press(event.touch)}

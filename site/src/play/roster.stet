@@ -6,6 +6,15 @@ import ../scene/colors { color_of }
 import ./parts { Target, Token }
 import ./session { session }
 
+// There's a row for each flock, in order.
+const rows = ".roster .entry"
+
+pub fn focus_row(flock: Int) { Window.focus_match(rows, flock) }
+
+pub fn focused_row() -> Int? {
+  Window.find(rows, "").find_where(((_, has_focus)) => has_focus)
+}
+
 pub view Roster(game: session) {
   <ul class="roster" aria-label="The flocks and their favorite places">
     for i, flock in game.field.flocks key i {

@@ -15,6 +15,9 @@ pub helper session(challenge: Puzzle, on.clear: Round) {
   // The flock that the player is thinking of flushing.
   pub var aim: Int? = none
 
+  // The flock that the mouse has last moved over, in this position.
+  var pointed: Int? = none
+
   // A shortest way to finish from here, if the player has asked for it.
   pub var hint: Plan? = none
 
@@ -43,6 +46,16 @@ pub helper session(challenge: Puzzle, on.clear: Round) {
 
   pub fn look_away(flock: Int) {
     if @aim == flock { @aim = none }
+  }
+
+  pub fn point_at(flock: Int) {
+    aim_at(flock)
+    @pointed = flock
+  }
+
+  // A flock that moves from under a resting mouse mustn't take a key's forecast with it.
+  pub fn point_away(flock: Int) {
+    if @pointed == flock { look_away(flock) }
   }
 
   pub fn hurry() { @speed = hurried_speed }
@@ -84,6 +97,7 @@ pub helper session(challenge: Puzzle, on.clear: Round) {
     play_out.stop()
     @sortie = none
     @aim = none
+    @pointed = none
     @hint = none
   }
 
