@@ -9,6 +9,9 @@ import ./session { session }
 
 type Press = key | click | first_tap | second_tap
 
+// A stylus is treated just as a finger is, even if it can hover.
+fn taps(pointer: PointerEvent) -> Bool { pointer.touch or pointer.pen }
+
 // A button that sends the falcon at a flock. Pointing at it, or focusing it, shows the forecast. A
 // finger can't point, so its first tap shows the forecast and its second one flies.
 pub view Target(game: session, flock: Int, children: view(), ...button) {
@@ -18,8 +21,8 @@ pub view Target(game: session, flock: Int, children: view(), ...button) {
   // Pointing, focusing and touching only aim. The check also reaches a date's trial runs from here.
   claim never uses Round.fly except [press, daily.morning_of]
 
-  fn begin_press(is_touch: Bool) {
-    @pointer_press = if not is_touch {
+  fn begin_press(is_tap: Bool) {
+    @pointer_press = if not is_tap {
       :click
     } else if game.aim == flock {
       :second_tap
@@ -50,11 +53,11 @@ pub view Target(game: session, flock: Int, children: view(), ...button) {
     class="plain"
     aria-label="Flush the {game.field.flocks[flock].species.label}"
     aria-disabled={game.is_won}
-    on.pointermove={if not event.touch { game.point_at(flock) }}
-    on.pointerleave={if not event.touch { game.point_away(flock) }}
+    on.pointermove={if not taps(event) { game.point_at(flock) }}
+    on.pointerleave={if not taps(event) { game.point_away(flock) }}
     on.focus={game.aim_at(flock)}
     on.blur={game.look_away(flock)}
-    on.pointerdown={begin_press(event.touch)}
+    on.pointerdown={begin_press(taps(event))}
     on.click={press(event.click_count)}
     ...
   >

@@ -1,0 +1,138 @@
+#!/usr/bin/env python3
+"""Checks that a stylus is like a finger. A page test has no stylus, so this drives Chromium."""
+import functools
+import http.server
+import json
+import os
+import shutil
+import signal
+import subprocess
+import tempfile
+import threading
+import time
+
+START = ["Dunes", "Runway F", "Clover"]
+FLOWN = ["Dunes", "Clover", "Runway B"]
+FORECAST = "If you flush the Common gulls"
+
+# The count of sorties, each flock's place, and the heading of the strip under the picture.
+SHOWN = """[
+  document.querySelector(".score dd")?.textContent,
+  [...document.querySelectorAll(".here")].map(it => it.textContent.replace("now at ", "")),
+  document.querySelector(".commentary strong")?.textContent,
+]"""
+
+
+class Tab:
+    """Speaks the DevTools protocol, over the pipes that Chromium takes as files 3 and 4."""
+
+    def __init__(self, chromium):
+        self.chromium, self.session, self.calls = chromium, {}, 0
+        target = self.call("Target.createTarget", url="about:blank")
+        self.session = self.call("Target.attachToTarget", flatten=True, **target)
+
+    def call(self, method, **params):
+        self.calls += 1
+        request = {"id": self.calls, "method": method, "params": params, **self.session}
+        self.chromium.stdin.write(json.dumps(request).encode() + b"\0")
+        self.chromium.stdin.flush()
+        while True:
+            message = b""
+            while (byte := self.chromium.stdout.read(1)) != b"\0":
+                assert byte, "Chromium has gone"
+                message += byte
+            reply = json.loads(message)
+            if reply.get("id") == self.calls:
+                assert "result" in reply, reply
+                return reply["result"]
+
+    def evaluate(self, code):
+        reply = self.call("Runtime.evaluate", expression=code, awaitPromise=True, returnByValue=True)
+        return reply["result"].get("value")
+
+    def shown(self):
+        self.evaluate("new Promise(done => requestAnimationFrame(() => requestAnimationFrame(done)))")
+        return self.evaluate(SHOWN)
+
+    def open(self, address):
+        self.call("Page.navigate", url="about:blank")
+        self.call("Storage.clearDataForOrigin", origin=ORIGIN, storageTypes="local_storage")
+        self.call("Page.navigate", url=ORIGIN + address)
+
+        # The page has started once it answers a key.
+        while not self.evaluate('!!document.querySelector(".hint")'):
+            time.sleep(0.1)
+            self.press("h")
+        self.press("r")
+        self.evaluate("document.activeElement.blur()")
+
+    def press(self, key):
+        for kind in ["keyDown", "keyUp"]:
+            self.call("Input.dispatchKeyEvent", type=kind, key=key)
+
+    def stylus(self, kind, selector, **more):
+        box = self.evaluate(f"document.querySelector('{selector}').getBoundingClientRect().toJSON()")
+        x, y = box["x"] + box["width"] / 2, box["y"] + box["height"] / 2
+        self.call("Input.dispatchMouseEvent", type=kind, x=x, y=y, pointerType="pen", **more)
+
+    def hover(self, selector):
+        self.stylus("mouseMoved", selector)
+
+    def tap(self, selector, count=1):
+        for kind in ["mousePressed", "mouseReleased"]:
+            self.stylus(kind, selector, button="left", clickCount=count)
+
+
+def expect(tab, step, *wanted):
+    shown = tab.shown()
+    assert shown == list(wanted), f"after {step}, the page shows {shown} and not {wanted}"
+
+
+def check(tab, button, can_hover, second_count):
+    tab.open("/?morning=4")
+    if can_hover:
+        tab.hover(button)
+    expect(tab, "coming near", "0", START, "The morning flight is waiting")
+    tab.tap(button)
+    expect(tab, "one tap", "0", START, FORECAST)
+    tab.hover("h1")
+    expect(tab, "lifting the stylus", "0", START, FORECAST)
+    tab.tap(button, second_count)
+    expect(tab, "a second tap", "1", FLOWN, "Sortie 1")
+
+
+class Site(http.server.SimpleHTTPRequestHandler):
+    def log_message(self, *_):
+        pass
+
+
+def give_up(*_):
+    raise TimeoutError("the page never answered")
+
+
+signal.signal(signal.SIGALRM, give_up)
+signal.alarm(240)
+site = functools.partial(Site, directory=os.environ["SITE"])
+server = http.server.ThreadingHTTPServer(("127.0.0.1", 0), site)
+threading.Thread(target=server.serve_forever, daemon=True).start()
+ORIGIN = f"http://127.0.0.1:{server.server_port}"
+
+names = [os.environ.get("CHROME_PATH"), os.environ.get("CHROME"), "chromium", "google-chrome"]
+program = next(name for name in names if name and shutil.which(name))
+with tempfile.TemporaryDirectory(ignore_cleanup_errors=True) as profile:
+    flags = ["--headless", "--remote-debugging-pipe", "--window-size=1280,900"]
+    if os.geteuid() == 0:
+        flags.append("--no-sandbox")  # Chromium won't start as root without this.
+    command = ["sh", "-c", 'exec "$@" 3<&0 4>&1 >/dev/null 2>&1', "sh", program, *flags]
+    chromium = subprocess.Popen(
+        command + [f"--user-data-dir={profile}"], stdin=subprocess.PIPE, stdout=subprocess.PIPE
+    )
+    try:
+        tab = Tab(chromium)
+        for button in [".roster li:nth-child(2) button", "[data-target=common]"]:
+            # The browser counts a quick second tap as a double click.
+            for can_hover, second_count in [(False, 1), (True, 1), (True, 2)]:
+                check(tab, button, can_hover, second_count)
+    finally:
+        chromium.terminate()
+        chromium.wait()
