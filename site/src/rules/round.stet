@@ -15,9 +15,15 @@ pub type Round {
   claim @chains.size == @flown.size and every i in 0..@flown.size {
     @chains[i] == chain_from(played(@challenge.start, @flown[..i]), @flown[i])
   }
+  claim is_each_needed(@challenge.start, @flown)
   claim every method {
     identical(@challenge, old @challenge) and is_one_step(old @flown, @flown)
   }
+
+// Whether no sortie was flown once the runway was clear.
+spec fn is_each_needed(start: Airfield, plan: [Int]) -> Bool {
+  every i in 0..plan.size { not clears(start, plan[..i]) }
+}
 
 // Whether the sorties are as they were, or have changed by one more, an Undo or a Restart.
 spec fn is_one_step(was: [Int], now: [Int]) -> Bool {
@@ -38,6 +44,37 @@ pub fn Round.new(challenge: Puzzle) -> Round {
   claim identical(result.challenge, challenge) and result.flown.is_empty()
 
   Round { challenge, flown: [], chains: [], field: challenge.start }
+}
+
+// The sorties to keep for the next visit. A cleared puzzle opens fresh, so it has none.
+pub fn Round.to_keep(self) -> Plan {
+  if @field.is_clear() { [] } else { @flown }
+}
+
+// Flies the kept sorties again. If they can't be flown, or clear the runway, it starts afresh.
+pub fn Round.pick_up(challenge: Puzzle, kept: [Int]) -> Round {
+  spec start = challenge.start
+  spec is_unfinished =
+    is_plan(start, kept) and is_each_needed(start, kept) and not clears(start, kept)
+  claim identical(result.challenge, challenge)
+  claim if is_unfinished { result.flown == kept } else { result.flown.is_empty() }
+
+  // Whatever was kept, opening a puzzle earns nothing.
+  claim start.is_clear() or result.feathers() == 0
+  claim never panics
+
+  var attempt = Round(challenge)
+  for i, flock in kept {
+    invariant identical(attempt.challenge, challenge) and attempt.flown == kept[..i]
+
+    if not 0 <= flock < challenge.start.flocks.size or attempt.field.is_clear() {
+      return Round(challenge)
+    }
+
+    attempt.fly(flock)
+  }
+
+  if attempt.field.is_clear() { Round(challenge) } else { attempt }
 }
 
 pub fn Round.sorties(self) -> Int { @flown.size }
@@ -141,4 +178,9 @@ pub proof fn forecast_comes_true(attempt: Round, flock: Int) {
 pub proof fn undo_puts_everything_back(attempt: Round, flock: Int) {
   require 0 <= flock < attempt.field.flocks.size and not attempt.field.is_clear()
   claim identical(with_undo(with_sortie(attempt, flock)), attempt)
+}
+
+pub proof fn a_morning_is_picked_up_as_it_was_left(left: Round) {
+  spec opened = Round.pick_up(left.challenge, left.to_keep())
+  claim identical(opened, if left.field.is_clear() { Round(left.challenge) } else { left })
 }
