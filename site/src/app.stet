@@ -1,5 +1,6 @@
 // The Airfield Falconer. The address says which puzzle is open, so any of them can be shared.
 import time { Date }
+import ./play/kept
 import ./play/parts { Target }
 import ./progress
 import ./rules/daily
@@ -11,12 +12,19 @@ import ./sound { Speaker, WebAudio }
 
 with Speaker = WebAudio {}
 
-// Only a flock's button flies the falcon, apart from the trial runs that make a date's morning.
-claim never uses Round.fly except [Target, daily.morning_of]
+// Only a flock's button flies the falcon, apart from the sorties that are flown again to pick a
+// morning up, and the trial runs that make a date's morning.
+claim never uses Round.fly except [Target, Round.pick_up, daily.morning_of]
 
 // Feathers only come from a round that's handed to `progress.record`.
 claim never uses Logbook.record except [progress.record]
-claim never uses Storage.set except [progress.record, progress.dismiss_warning, sound.toggle]
+
+claim never uses Storage.set except [
+  progress.record,
+  progress.dismiss_warning,
+  kept.save,
+  sound.toggle,
+]
 
 view Page(morning: Text = "", day: Text = "") at "/" {
   // This is fixed as the page opens, so that clearing a morning doesn't whisk it away.

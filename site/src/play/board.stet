@@ -12,6 +12,7 @@ import ../scene/geometry { spot }
 import ../scene/map { AirfieldMap }
 import ./commentary { Commentary }
 import ./hint { Advice }
+import ./kept { kept_sorties }
 import ./parts { Feathers, Target }
 import ./roster { Roster }
 import ./session { session }
@@ -24,7 +25,13 @@ pub view Board(choice: Choice, morning: Morning, caption: Str, children: view())
   var keys = shortcuts.Listener()
 
   live challenge = morning.puzzle()
-  live game = session(@challenge, on.clear: progress.record(choice, value))
+  live keeper = kept_sorties(choice)
+  live game = session(
+    @challenge,
+    @keeper.at_opening,
+    on.change: @keeper.keep(value),
+    on.clear: progress.record(choice, value),
+  )
 
   // Only the player's buttons and keys take a sortie back.
   claim never uses Round.take_back except [Controls, obey]

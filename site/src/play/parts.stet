@@ -18,8 +18,9 @@ pub view Target(game: session, flock: Int, children: view(), ...button) {
   // This is settled as the finger comes down, since the tap then focuses the button, and so aims.
   var pointer_press = Press.click
 
-  // Pointing, focusing and touching only aim. The check also reaches a date's trial runs from here.
-  claim never uses Round.fly except [press, daily.morning_of]
+  // Pointing, focusing and touching only aim. From here, the check also reaches the picking up of a
+  // morning, and a date's trial runs.
+  claim never uses Round.fly except [press, Round.pick_up, daily.morning_of]
 
   fn begin_press(is_tap: Bool) {
     @pointer_press = if not is_tap {

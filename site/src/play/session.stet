@@ -8,9 +8,10 @@ import ../sound
 
 const hurried_speed = 4.0
 
-// `on.clear` is given the round as soon as its last sortie is launched.
-pub helper session(challenge: Puzzle, on.clear: Round) {
-  pub var attempt = Round(challenge)
+// Play starts after the `kept` sorties. `on.change` is given the round as each sortie is launched
+// or taken back, and `on.clear` as soon as its last one is launched.
+pub helper session(challenge: Puzzle, kept: Plan, on.change: Round, on.clear: Round) {
+  pub var attempt = Round.pick_up(challenge, kept)
 
   // The flock that the player is thinking of flushing.
   pub var aim: Int? = none
@@ -69,6 +70,7 @@ pub helper session(challenge: Puzzle, on.clear: Round) {
 
     calm_down()
     @attempt.fly(flock)
+    on.change(@attempt)
     if @field.is_clear() { on.clear(@attempt) }
     if not Window.matches_media("(prefers-reduced-motion: reduce)") {
       play_out(@attempt.last_chain())
@@ -84,12 +86,16 @@ pub helper session(challenge: Puzzle, on.clear: Round) {
 
   pub fn take_back() {
     calm_down()
+    if not @can_undo { return }
     @attempt.take_back()
+    on.change(@attempt)
   }
 
   pub fn start_over() {
     calm_down()
+    if not @can_undo { return }
     @attempt.start_over()
+    on.change(@attempt)
   }
 
   // Drops everything that was about the position that's being left.

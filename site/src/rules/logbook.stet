@@ -8,11 +8,15 @@ import ./season
 // Which puzzle is meant.
 pub type Choice = morning(season.Number) | day(Date)
 
-fn Choice.saved_name(self) -> Text {
+pub fn Choice.saved_name(self) -> Text {
   match self {
     :morning(number) => "morning {number}"
     :day(date) => "day {date}"
   }
+}
+
+pub proof fn no_two_puzzles_share_a_name(one: Choice, other: Choice) {
+  claim one == other or one.saved_name() != other.saved_name()
 }
 
 pub type Logbook { best: Map<Text, FeatherCount> = Map() }

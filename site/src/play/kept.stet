@@ -1,0 +1,32 @@
+// The sorties of each unfinished puzzle, which are kept in the browser.
+import json { Json }
+import storage
+import ../rules/logbook { Choice }
+import ../rules/round { Round }
+import ../rules/solver { Plan }
+
+// The flock that each sortie flushed, by its position in the roster.
+pub data Kept is Json { sorties: Plan }
+
+// One notice is enough, for all the puzzles, until a save has worked again.
+var has_warned = false
+
+// Each puzzle has its own key, so neither damage nor another tab's save can reach the others.
+pub helper kept_sorties(choice: Choice) {
+  live key = "falconer-sorties/{choice.saved_name()}"
+  live saved = storage.slot(@key, Kept { sorties: [] }, shows_notice: not @has_warned)
+
+  // What other tabs keep later is no business of this one's.
+  pub var at_opening = @saved.value.sorties
+
+  pub fn keep(attempt: Round) { save(@saved, @key, attempt) }
+}
+
+// This is outside the helper so that the page's claim about saving can name it.
+pub fn save(slot: storage.slot<Kept>, key: Str, attempt: Round) {
+  slot.set(Kept { sorties: attempt.to_keep() })
+  @has_warned = slot.has_failed
+
+  // What's still there is a position that the player has since left.
+  if slot.has_failed { _ = Storage.set(:local, key, none) }
+}
