@@ -31,6 +31,10 @@
 h2 { margin: 0; font-size: 1.9rem; font-weight: 400; line-height: 1.15; }
 .caption { margin: 0; color: var(--runway); font-size: 0.72rem; letter-spacing: 0.08em; text-transform: uppercase; }
 
+/* This keeps its room once it has gone, so that the roster doesn't move. */
+.picked-up { width: 100%; margin: 0; color: #9df0a8; font-size: 0.85rem; }
+.gone { visibility: hidden; }
+
 .stage { grid-area: stage; align-self: start; overflow: hidden; border-radius: 14px; background: var(--panel); }
 .picture { position: relative; container-type: inline-size; }
 .on-map { position: absolute; width: 13%; height: 14.5%; min-height: 0; translate: -50% -58%; background: none; }

@@ -62,6 +62,11 @@ pub view Board(choice: Choice, morning: Morning, caption: Str, children: view())
         <h2>{morning.title}</h2>
         <p class="caption">{caption}</p>
         <Advice brief={morning.brief} game={@game} par={@challenge.par()}/>
+        if @game.was_picked_up {
+          <p class="picked-up" class.gone={@game.has_changed} role="status">
+            "This morning was picked up where you left it."
+          </p>
+        }
       </div>
       <Stage game={@game} challenge={@challenge}>children()</Stage>
       <div class="desk">

@@ -13,8 +13,10 @@ var has_warned = false
 
 // Each puzzle has its own key, so neither damage nor another tab's save can reach the others.
 pub helper kept_sorties(choice: Choice) {
+  var shows_notice = not @has_warned
+
   live key = "falconer-sorties/{choice.saved_name()}"
-  live saved = storage.slot(@key, Kept { sorties: [] }, shows_notice: not @has_warned)
+  live saved = storage.slot(@key, Kept { sorties: [] }, shows_notice: @shows_notice)
 
   // What other tabs keep later is no business of this one's.
   pub var at_opening = @saved.value.sorties
@@ -24,9 +26,8 @@ pub helper kept_sorties(choice: Choice) {
 
 // This is outside the helper so that the page's claim about saving can name it.
 pub fn save(slot: storage.slot<Kept>, key: Str, attempt: Round) {
+  // If the save fails, what was there mustn't be picked up, since the player has moved on.
+  _ = Storage.set(:local, key, none)
   slot.set(Kept { sorties: attempt.to_keep() })
   @has_warned = slot.has_failed
-
-  // What's still there is a position that the player has since left.
-  if slot.has_failed { _ = Storage.set(:local, key, none) }
 }

@@ -7,6 +7,7 @@ const fourth = "falconer-sorties/morning 4"
 const start = "0: Dunes, Runway F, Clover"
 const after_herring = "1: Café, Runway F, Clover"
 const after_common = "1: Dunes, Clover, Runway B"
+const picked_up = "This morning was picked up where you left it."
 const unsaved = "Your changes couldn't be saved on this device."
 
 // The count of sorties, and each flock's place.
@@ -34,10 +35,25 @@ test "a sortie is kept as it's launched, and so is its Undo" {
   expect tab.count(css(".flying")) == 1
   tab.reload()
   expect position(tab) == after_common and tab.count(css(".flying, .falcon, .hint")) == 0
+  expect tab.is_visible(picked_up)
   tab.click("Undo")
   expect position(tab) == start
   tab.reload()
-  expect position(tab) == start
+  expect position(tab) == start and not tab.is_visible(picked_up)
+}
+
+test "the line outlasts a hint and a forecast, and doesn't move the roster when it goes" {
+  set_time_limit(120s)
+  tab = open_tab("/?morning=4")
+  tab.resize(each(320, 1280), 1500)
+  tab.click("Flush the Common gulls")
+  tab.reload()
+  roster = tab.bounding_box(css(".roster"))
+  tab.click("Hint")
+  tab.hover("Flush the Kittiwakes")
+  expect tab.is_visible(picked_up)
+  tab.click(each("Flush the Kittiwakes", "Undo", "Restart"))
+  expect not tab.is_visible(picked_up) and tab.bounding_box(css(".roster")) == roster
 }
 
 test "each puzzle keeps its own sorties, which count toward its feathers" {
@@ -123,7 +139,7 @@ test "damaged sorties open a fresh morning, earn nothing and harm nothing else" 
   tab.store(:local, fourth, damaged)
   tab.reload()
   expect position(tab) == start and tab.stored(:local, fourth) == damaged
-  expect total(tab) == "3 of 54 feathers"
+  expect total(tab) == "3 of 54 feathers" and not tab.is_visible(picked_up)
   choose(tab, 2)
   expect position(tab) == second and second.starts_with("1: ")
   choose(tab, 4)
@@ -163,6 +179,8 @@ test "a morning that couldn't be saved isn't picked up at an earlier position" {
   tab = open_tab("/?morning=4")
   fly(tab, ["Common gulls"])
   tab.set_storage_full(true)
+  fly(tab, ["Herring gulls"])
+  tab.click("Undo")
   fly(tab, ["Herring gulls"])
   expect tab.is_visible(unsaved)
   expect position(open_tab("/?morning=4")) == start

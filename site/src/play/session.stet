@@ -13,6 +13,9 @@ const hurried_speed = 4.0
 pub helper session(challenge: Puzzle, kept: Plan, on.change: Round, on.clear: Round) {
   pub var attempt = Round.pick_up(challenge, kept)
 
+  pub var was_picked_up = @attempt.sorties() > 0
+  pub var has_changed = false
+
   // The flock that the player is thinking of flushing.
   pub var aim: Int? = none
 
@@ -70,7 +73,7 @@ pub helper session(challenge: Puzzle, kept: Plan, on.change: Round, on.clear: Ro
 
     calm_down()
     @attempt.fly(flock)
-    on.change(@attempt)
+    note_change()
     if @field.is_clear() { on.clear(@attempt) }
     if not Window.matches_media("(prefers-reduced-motion: reduce)") {
       play_out(@attempt.last_chain())
@@ -88,13 +91,18 @@ pub helper session(challenge: Puzzle, kept: Plan, on.change: Round, on.clear: Ro
     calm_down()
     if not @can_undo { return }
     @attempt.take_back()
-    on.change(@attempt)
+    note_change()
   }
 
   pub fn start_over() {
     calm_down()
     if not @can_undo { return }
     @attempt.start_over()
+    note_change()
+  }
+
+  fn note_change() {
+    @has_changed = true
     on.change(@attempt)
   }
 
