@@ -255,3 +255,69 @@ test "a mouse that's resting on the picture doesn't take away a key's forecast" 
   wait(1s)
   expect tab.is_visible("If you flush the Herring gulls")
 }
+
+type Move = flush(Quarry) | undo | restart | reload | look_at_another | fill_or_empty_storage
+type Moves = List<(Bool, Move)> where it.size <= 8
+
+data ModelTab { flown: List<Int> = [], is_picked_up: Bool = false }
+
+fn model_after(flown: [Int]) -> List<ModelFlock> {
+  var flocks = fourth_morning
+  for index in flown { _ = model_flush(edit flocks, index) }
+  flocks
+}
+
+fn expect_to_show(tab: BrowserTab, model: ModelTab) {
+  expect tab.texts(css(".here")) == model_after(model.flown).map(flock => "now at {flock.at}")
+  expect tab.texts(css(".score dd")) == ["{model.flown.size}", "2"]
+  expect tab.is_visible(css(".picked-up")) == model.is_picked_up
+}
+
+// Each move is made in the first tab or the second.
+test "two tabs play apart, and a puzzle opens as its latest change left it" (moves: Moves) {
+  set_time_limit(120s)
+  tabs = [quiet_tab(false), open_tab("/?morning=4")]
+  tabs[0].visit("/?morning=4")
+  var models = [ModelTab {}, ModelTab {}], kept = List<Int>(), is_full = false
+  for (is_second, move) in moves {
+    which = if is_second { 1 } else { 0 }
+    tab = tabs[which]
+    var flown = copy models[which].flown
+    match move {
+      :flush(i) => if not is_model_clear(model_after(flown)) {
+        fly(tab, [fourth_morning[i].name])
+        flown.push(i)
+      }
+      :undo => {
+        tab.press("u")
+        _ = flown.pop()
+      }
+      :restart => {
+        tab.press("r")
+        flown.clear()
+      }
+      :reload => tab.reload()
+      :look_at_another => {
+        tab.click("Mornings")
+        tab.click(css("dialog a[href='?morning=1']"))
+        expect tab.texts(css(".score dd")) == ["0", "1"]
+        tab.back()
+      }
+      :fill_or_empty_storage => {
+        is_full = not is_full
+        for each_tab in tabs { each_tab.set_storage_full(is_full) }
+      }
+    }
+
+    if move is :reload | :look_at_another {
+      models[which] = ModelTab { flown: kept, is_picked_up: not kept.is_empty() }
+    } else if flown != models[which].flown {
+      kept = if is_full or is_model_clear(model_after(flown)) { [] } else { flown }
+      models[which] = ModelTab { flown }
+    }
+
+    for i, each_tab in tabs { expect_to_show(each_tab, models[i]) }
+  }
+
+  expect_to_show(open_tab("/?morning=4"), ModelTab { flown: kept, is_picked_up: kept.size > 0 })
+}
