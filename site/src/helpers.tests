@@ -18,3 +18,11 @@ pub fn follow_hints(tab: BrowserTab) {
     fly(tab, [advice.replace("Flush the ", "").replace(".", "")])
   }
 }
+
+// What Mornings says of the season's feathers.
+pub fn total(tab: BrowserTab) -> Text {
+  tab.click("Mornings")
+  shown = tab.texts(css(".total"))[0]
+  tab.click("Close")
+  shown
+}

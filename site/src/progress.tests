@@ -1,6 +1,6 @@
 import json
 import test_tabs { BrowserTab, css, open_blank_tab }
-import ./helpers { fly, follow_hints }
+import ./helpers { fly, follow_hints, total }
 import ./rules/puzzle { FeatherCount }
 
 with test_tabs
@@ -13,13 +13,6 @@ fn open_with(logbook_text: Str) -> BrowserTab {
   tab.store(:local, key, logbook_text)
   tab.visit("/")
   tab
-}
-
-fn total(tab: BrowserTab) -> Text {
-  tab.click("Mornings")
-  shown = tab.texts(css(".total"))[0]
-  tab.click("Close")
-  shown
 }
 
 fn eight_feathers_and(third: Str) -> Text {

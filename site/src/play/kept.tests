@@ -1,5 +1,5 @@
 import test_tabs { BrowserTab, css, open_tab, wait }
-import ../helpers { fly }
+import ../helpers { fly, total }
 
 with test_tabs
 
@@ -19,13 +19,6 @@ fn position(tab: BrowserTab) -> Text {
 fn choose(tab: BrowserTab, morning: Int) {
   tab.click("Mornings")
   tab.click(css("dialog a[href='?morning={morning}']"))
-}
-
-fn total(tab: BrowserTab) -> Text {
-  tab.click("Mornings")
-  shown = tab.texts(css(".total"))[0]
-  tab.click("Close")
-  shown
 }
 
 test "a sortie is kept as it's launched, and so is its Undo" {
