@@ -7,7 +7,7 @@ A puzzle in HTML and SVG. Flush a flock of gulls with your falcon, and it bumps 
 - Par earns three feathers, up to two over par earns two, and any other clearance earns one. The browser keeps your feathers, and any morning that's half played.
 - Each puzzle has an address to share, such as `/?morning=12` or `/?day=2027-01-08`.
 
-It's written in Stet, whose pages are experimental, and it has been tried only in Chromium. It needs Node 22.15 or later to build, and the tests need Chromium. The script in test/ needs Python 3 too.
+It's written in Stet, whose pages are experimental, and it has been tried only in Chromium. It needs Node 22.15 or later to build, and the tests need Chromium. The scripts in test/ need Python 3 too.
 
     stet run --watch    # serves the page
     stet test           # runs the tests
@@ -66,6 +66,9 @@ It's written in Stet, whose pages are experimental, and it has been tried only i
 - A flock's forecast is the chain that a sortie at it flies, and ends with the flocks in the same places.
 - A round earns feathers only if its sorties clear the runway: three at par, two for up to two over, and otherwise one.
 - Logging a round keeps the better score, and leaves every other puzzle's feathers as they were. It changes nothing if the runway isn't clear.
+- Picking up a round's kept sorties gives exactly that round, or a fresh one if it had cleared the runway. Any other sorties are flown whole, or not at all if they can't be flown or would clear the runway. So opening a puzzle that has a flock on its runway earns nothing.
+- No two puzzles are saved under the same name.
+- Joining what was salvaged to the logbook gives each puzzle the better of its two scores. Finding the entries that can be read is only tested.
 - A new logbook has no feathers, and the morning that a logbook offers is the first with the fewest.
 
 **The picture's measurements.** That the picture is drawn by them is only tested.
@@ -75,18 +78,20 @@ It's written in Stet, whose pages are experimental, and it has been tried only i
 
 **Which part of the page may do what.** The compiler checks these for every handler and task.
 
-- Only the code for a press of a flock's button can fly a sortie in the player's round. Which events count as a press is only tested.
+- Only the code for a press of a flock's button can fly a sortie in the player's round, apart from the code that picks a round up. Which events count as a press, and that a round is picked up only as its puzzle opens, is only tested.
 - On the board, Undo and Restart can only be called from the row of buttons, the keys and the clearance's panel. That nothing else replaces the round with a new one is only tested.
-- Only the code for logging a round and for switching the sound can save anything. What it saves is only tested.
+- Only the code for logging a round, keeping its sorties, dismissing the warning about feathers and switching the sound can save anything. What it saves is only tested.
 
 ## What's only tested
 
-- That each control does its own job and no other, and that a clearance is logged under the puzzle that's open, with or without reduced motion. Generated games on one morning are compared with a plain model, after each step. The mouse, touch and keys have tests too, as do Undo and Restart in mid-flight.
+- That each control does its own job and no other, and that a clearance is logged under the puzzle that's open, with or without reduced motion. Generated games on one morning are compared with a plain model, after each step. The mouse, touch and keys have tests too, as do Undo and Restart in mid-flight. A script tries a stylus in Chromium, but no real one has been tried.
+- That on the keyboard, the forecast is for the row that has the focus. Generated games compare it with the model after each key.
+- That each sortie, Undo and Restart is kept under the open puzzle's name, and read back as it opens. Generated games in two tabs, with reloads and full storage, are compared with the model. Damaged sorties and the notice of a failed save have tests too.
 - That the birds in the air are those of the last sortie, and that a hint is for the present position. Both are checked after each event of every page test.
 - Everything that's drawn or said: the picture, the forecast, the roster, the counts, the hints' words and the feathers. The tests count each flock's gulls in every morning of the season, and in every frame of two sorties. They also measure where Chromium draws a flock at each place.
-- That a forecast or a hint doesn't move the roster, that whatever has the focus is in sight, and that the buttons can be read.
+- That a forecast, a hint or the going of the picked-up line doesn't move the roster, that whatever has the focus is in sight, and that the buttons can be read.
 - Which notes are played, that none is when sound is off, and where the plane starts and ends its climb.
-- Saving and loading the logbook, the names that it's saved under, and that a save keeps another tab's feathers.
+- Saving and loading the logbook, the names that it's saved under, and that a save keeps another tab's feathers. Generated logbooks mix good entries with damaged ones.
 - That all eighteen mornings can be cleared. Their pars are compared with those from a separate program. It's checked again as a morning opens, and the page would panic if one couldn't be.
 - That an address always gives the same puzzle. The tests hold fingerprints of the season and of five months of dates. If one fails, shared links and saved feathers would now mean other puzzles.
 - That a date's par is more than the number of flocks on its runway. The tests try a month of dates, and a few distant ones.
@@ -102,4 +107,4 @@ The page uses Stet's look, icons, dialog and shortcuts. It leaves out four parts
 - extra/data_table, since the roster is a list of buttons in a fixed order, and has no columns.
 - extra/undo, since a round already lists its sorties, and taking the last one off can be proved to put everything back.
 - Tooltips, since the forecast has to work by touch, and mustn't cover the picture.
-- Toasts, since a hint or a result should stay until the player moves on.
+- Toasts, since a hint or a result should stay until the player moves on. The warning about feathers is the look's alert, since it has to go when the logbook is saved, and a toast can only be taken away if it has a second button.
