@@ -22,7 +22,7 @@ It's written in Stet, whose pages are experimental, and it has been tried only i
 
 - **Each unfinished puzzle's sorties are kept,** on their own, in the season or by date. A sortie is kept as it's launched, and so are Undo and Restart. Restart can't be undone.
 - **Opening the puzzle, by any route, picks up exactly where it was left,** with no birds in the air and no hint. A line says so until the next sortie, Undo or Restart, and doesn't move the roster when it goes. Undo goes back through the kept sorties, and they all count toward the feathers.
-- A cleared puzzle opens fresh. If the clearing sortie is undone, it's unfinished again, and is kept.
+- A cleared puzzle opens fresh. If the clearing sortie is undone, it's unfinished again, and is kept. Choosing the puzzle that's already open leaves it as it is.
 - Play in one tab never moves another's flocks. The latest sortie, Undo or Restart in any tab decides what's kept for a puzzle, and opening or closing a tab changes nothing. With no sortie to take back, U and R keep nothing, just as their buttons are disabled.
 - If what's kept can't be read or flown, or would clear the runway, that puzzle opens fresh and earns nothing by it. Other puzzles and the feathers aren't affected.
 - If nothing can be saved, play goes on, and a notice says so. Once it's dismissed, it doesn't come back with each sortie. A puzzle whose last change couldn't be saved opens fresh, and not at some earlier position.
@@ -84,9 +84,9 @@ It's written in Stet, whose pages are experimental, and it has been tried only i
 
 ## What's only tested
 
-- That each control does its own job and no other, and that a clearance is logged under the puzzle that's open, with or without reduced motion. Generated games on one morning are compared with a plain model, after each step. The mouse, touch and keys have tests too, as do Undo and Restart in mid-flight. A script tries a stylus in Chromium, but no real one has been tried.
+- That each control does its own job and no other, and that a clearance is logged under the puzzle that's open, with or without reduced motion. Generated games on one morning are compared with a plain model, after each step. The mouse, touch and keys have tests too, as do Undo and Restart in mid-flight. A script has Chromium act as a stylus, but no real one has been tried.
 - That on the keyboard, the forecast is for the row that has the focus. Generated games compare it with the model after each key.
-- That each sortie, Undo and Restart is kept under the open puzzle's name, and read back as it opens. Generated games in two tabs, with reloads and full storage, are compared with the model. Damaged sorties and the notice of a failed save have tests too.
+- That each sortie, Undo and Restart is kept under the open puzzle's name, and read back as it opens. Generated games in two tabs, with reloads and full storage, are compared with the model. Damaged sorties, the notice of a failed save and a page that Back wakes from the browser's cache have tests too.
 - That the birds in the air are those of the last sortie, and that a hint is for the present position. Both are checked after each event of every page test.
 - Everything that's drawn or said: the picture, the forecast, the roster, the counts, the hints' words and the feathers. The tests count each flock's gulls in every morning of the season, and in every frame of two sorties. They also measure where Chromium draws a flock at each place.
 - That a forecast, a hint or the going of the picked-up line doesn't move the roster, that whatever has the focus is in sight, and that the buttons can be read.

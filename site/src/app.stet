@@ -30,9 +30,20 @@ view Page(morning: Text = "", day: Text = "") at "/" {
   // This is fixed as the page opens, so that clearing a morning doesn't whisk it away.
   var first_choice = Choice.morning(progress.book.morning_to_play())
 
+  // Back may wake a page that the browser had put away whole. That opens its puzzle again too.
+  var wakings = 0
+
+  task notice_waking {
+    loop {
+      await Window.wait_for(["pagehide"])
+      await Window.wait_for(["pageshow"])
+      @wakings += 1
+    }
+  }
+
   match read_choice(morning, day) else @first_choice {
-    :morning(number) => <SeasonMorning key={number} number={number}/>
-    :day(date) => <DailyMorning key={date.day_number()} date={date}/>
+    :morning(number) => <SeasonMorning key={(number, @wakings)} number={number}/>
+    :day(date) => <DailyMorning key={(date.day_number(), @wakings)} date={date}/>
   }
 }
 

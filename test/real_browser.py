@@ -1,5 +1,5 @@
 #!/usr/bin/env python3
-"""Checks that a stylus is like a finger. A page test has no stylus, so this drives Chromium."""
+"""Drives Chromium for two things that a page test lacks: a stylus, and the back/forward cache."""
 import functools
 import http.server
 import json
@@ -57,14 +57,17 @@ class Tab:
     def open(self, address):
         self.call("Page.navigate", url="about:blank")
         self.call("Storage.clearDataForOrigin", origin=ORIGIN, storageTypes="local_storage")
+        self.visit(address)
+        self.press("r")
+        self.evaluate("document.activeElement.blur()")
+
+    def visit(self, address):
         self.call("Page.navigate", url=ORIGIN + address)
 
         # The page has started once it answers a key.
         while not self.evaluate('!!document.querySelector(".hint")'):
             time.sleep(0.1)
             self.press("h")
-        self.press("r")
-        self.evaluate("document.activeElement.blur()")
 
     def press(self, key):
         for kind in ["keyDown", "keyUp"]:
@@ -88,7 +91,7 @@ def expect(tab, step, *wanted):
     assert shown == list(wanted), f"after {step}, the page shows {shown} and not {wanted}"
 
 
-def check(tab, button, can_hover, second_count):
+def check_stylus(tab, button, can_hover, second_count):
     tab.open("/?morning=4")
     if can_hover:
         tab.hover(button)
@@ -99,6 +102,29 @@ def check(tab, button, can_hover, second_count):
     expect(tab, "lifting the stylus", "0", START, FORECAST)
     tab.tap(button, second_count)
     expect(tab, "a second tap", "1", FLOWN, "Sortie 1")
+
+
+def check_back(tab):
+    """Back wakes a page that was left with a hint, whose morning has since been played on."""
+    tab.open("/?morning=4")
+    tab.press("h")
+    tab.evaluate("window.is_first = true")
+    tab.visit("/?morning=4&again")
+    for _ in range(2):
+        tab.tap(".roster li:nth-child(2) button")
+    expect(tab, "playing on", "1", FLOWN, "Sortie 1")
+
+    history = tab.call("Page.getNavigationHistory")
+    earlier = history["entries"][history["currentIndex"] - 1]
+    tab.call("Page.navigateToHistoryEntry", entryId=earlier["id"])
+    while tab.evaluate("location.search") != "?morning=4":
+        time.sleep(0.1)
+    if not tab.evaluate("window.is_first"):
+        with open(os.environ["SKIP_FILE"], "w") as reason:
+            reason.write("The stylus passed, but this Chromium didn't cache the page for Back.")
+        return
+    expect(tab, "going back", "1", FLOWN, "Sortie 1")
+    assert tab.evaluate('!document.querySelector(".hint") && !!document.querySelector(".picked-up")')
 
 
 class Site(http.server.SimpleHTTPRequestHandler):
@@ -132,7 +158,8 @@ with tempfile.TemporaryDirectory(ignore_cleanup_errors=True) as profile:
         for button in [".roster li:nth-child(2) button", "[data-target=common]"]:
             # The browser counts a quick second tap as a double click.
             for can_hover, second_count in [(False, 1), (True, 1), (True, 2)]:
-                check(tab, button, can_hover, second_count)
+                check_stylus(tab, button, can_hover, second_count)
+        check_back(tab)
     finally:
         chromium.terminate()
         chromium.wait()
