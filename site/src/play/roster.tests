@@ -33,3 +33,14 @@ test "whatever has the focus is in sight, in either direction and any layout" {
     expect tab.is_focused(last)
   }
 }
+
+test "H brings the hinted row into sight in a small window" {
+  tab = open_tab("/?morning=18")
+  tab.resize(375, 667)
+  tab.set_reduced_motion(true)
+  tab.focus(each("Mornings", "Flush the Little gulls"))
+  tab.press("h")
+  expect tab.is_focused("Flush the Herring gulls")
+  row = tab.bounding_box("Flush the Herring gulls")
+  expect not row.overlaps(tab.bounding_box(css(".stage"))) and (row.y + row.height).round() <= 667.0
+}
