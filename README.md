@@ -1,6 +1,6 @@
 # The Airfield Falconer
 
-A puzzle in HTML and SVG. Flush a flock of gulls with your falcon, and it bumps a smaller one, which bumps another. Clear the runway in as few sorties as you can, and the morning flight takes off. There's a season of eighteen mornings, and a new morning for every date.
+A puzzle in HTML and SVG. Flush a flock of gulls with your falcon, and it bumps a smaller one, which bumps another. Clear the runway in as few sorties as you can, and the morning flight takes off. There's a season of eighteen mornings, and a new morning for every date. You can also make your own, and send it to a friend.
 
 - **Point at a flock,** in the picture or the roster, to see the chain that it would start. **Click** to fly the falcon. With a finger or a stylus, tap once to look and again to fly. On a keyboard, use Tab and Enter.
 - **Hint** (H), **Undo** (U) and **Restart** (R) are free. A double click is one sortie. While birds are in the air, a click or a tap on the picture or the roster only hurries them.
@@ -14,13 +14,28 @@ It's written in Stet, whose pages are experimental, and it has been tried only i
     stet prove          # proves the claims
     stet release        # writes the site to site/dist
 
-## Questions for the owner
+## Made mornings
 
-1. **Should Enter look first if the mouse is pointing at another flock?** The forecast follows whichever moved last, the mouse or the focus, and Enter flushes the row that has the focus. So if the mouse is moved onto another flock, Enter flies a sortie other than the one that's shown.
+- **Make** opens your draft, at `/?make`. It starts as a copy of morning 1, is kept after each change, and is the same in every tab. One that can't be read starts again as morning 1.
+- A morning has a title of up to 40 characters, and one to eight flocks of different species. Each has 1 to 12 gulls, a list of two to four different places, and a start on that list. The maker offers nothing outside those limits. A character is a Unicode code point, and a title of only spaces is blank, which shows as "A made morning".
+- The maker shows the draft's par, or else the first reason that it has none: a flock lists another's home, two flocks start at one place, the runway is already clear, or it can't be cleared. Play and Copy link need a par. If the browser won't copy the link, it's shown to be copied by hand.
+- The maker's flocks stay in the order they were added, so that none moves while it's being changed. In play, the roster runs largest first, with ties in the order of morning 18's species.
+- **Change this morning** copies a puzzle's start and title into the draft. It asks first if the draft differs from what was last copied into it, unless the draft already is that morning.
+- **The same flocks and starts are the same puzzle,** whatever their order or title, and any other difference makes another. A copy of a season's or a date's morning is a separate puzzle, and never counts toward the 54.
+- **Mornings lists the made mornings that this browser has opened,** latest first, with the title that each was last opened under. Removing one keeps its feathers and sorties, and opening it lists it again. An entry that can't be read is left out until then.
+
+## Addresses
+
+    /?title=Tea+time&flocks=herring.8.2.a.dunes.cafe_common.7.1.f.clover_end
+
+- Each flock gives its species, its size, its start's position on its list, and the list. They may come in any order, but only in just that spelling, so `Herring`, `08` and anything after `_end` are refused. A blank title is left out of a link.
+- `flocks` outranks `day`, which outranks `morning`, which outranks `make`. If a name is repeated, its first value counts. Other names are ignored, and so is a title beside `day` or `morning`.
+- If the one that counts is empty, malformed, cut short, outside the limits or has no par, the page says why, opens no puzzle, saves nothing and offers a link to `/`. So it does for a title that's too long, isn't UTF-8 or has no puzzle with it.
+- `/` keeps its address, and opens the first morning with the fewest feathers. So it's the one to bookmark, and not the one to share.
 
 ## What's kept
 
-- **Each unfinished puzzle's sorties are kept,** on their own, in the season or by date. A sortie is kept as it's launched, and so are Undo and Restart. Restart can't be undone.
+- **Each unfinished puzzle's sorties are kept,** on their own, whether it's of the season, of a date or made. A sortie is kept as it's launched, and so are Undo and Restart. Restart can't be undone.
 - **Opening the puzzle, by any route, picks up exactly where it was left,** with no birds in the air and no hint. A line says so until the next sortie, Undo or Restart, and doesn't move the roster when it goes. Undo goes back through the kept sorties, and they all count toward the feathers.
 - A cleared puzzle opens fresh. If the clearing sortie is undone, it's unfinished again, and is kept. Choosing the puzzle that's already open leaves it as it is.
 - Play in one tab never moves another's flocks. The latest sortie, Undo or Restart in any tab decides what's kept for a puzzle, and opening or closing a tab changes nothing. With no sortie to take back, U and R keep nothing, just as their buttons are disabled.
@@ -32,8 +47,10 @@ It's written in Stet, whose pages are experimental, and it has been tried only i
 ## The controls
 
 - The H key moves the focus to the hinted flock's row, so Enter then flies the hint. The Hint button leaves the focus where it is. After U or R, a row that has the focus shows its forecast for the new position.
+- If the forecast that's shown is another flock's, Enter or Space first shows the focused row's, and a second press flies it.
 - A stylus is just like a finger. It doesn't point by hovering, and its forecast stays when it's lifted.
-- `/` keeps its address, and opens the first morning with the fewest feathers. So it's the one to bookmark, and not the one to share.
+- Forecast arrows pass under the signs. After a clearing sortie, "Runway clear" waits until the birds have landed.
+- On a phone on its side, the whole picture stays in sight, and the rest scrolls beside it.
 
 ## Where the brief is silent
 
