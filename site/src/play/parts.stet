@@ -43,7 +43,8 @@ pub view Target(game: session, flock: Int, children: view(), ...button) {
       :click if click_count == 2 => game.hurry()
       :click | :second_tap => game.fly(flock)
       :key => {
-        game.fly(flock)
+        // The mouse may have taken the forecast to another flock, and then a key looks first.
+        if game.forecast is none or game.aim == flock { game.fly(flock) }
         game.aim_at(flock)
       }
     }

@@ -79,3 +79,18 @@ test "a press on any flock, wherever it's drawn, hurries the sortie and isn't an
   wait(500ms)
   expect tab.count(css(".flying")) == 0 and tab.texts(css(".score dd")) == ["1", "3"]
 }
+
+test "if the mouse is on another flock, a key first shows the focused row's forecast" {
+  tab = open_tab("/?morning=4")
+  tab.click("Turn sound off")
+  tab.focus("Flush the Kittiwakes")
+  tab.hover(each("Flush the Herring gulls", css("[data-target=herring]")))
+  key = each("enter", "space")
+  tab.press(key)
+  expect tab.texts(css(".score dd")) == ["0", "2"]
+  expect tab.texts(css(".chain li")) == ["5 Kittiwakes home to Runway B"]
+
+  tab.press(key)
+  expect tab.texts(css(".score dd")) == ["1", "2"]
+  expect tab.texts(css(".here")) == ["now at Dunes", "now at Runway F", "now at Runway B"]
+}
