@@ -58,7 +58,8 @@ dd.over { color: #ff9d8f; }
   background: linear-gradient(100deg, #23544a, var(--panel) 80%);
 }
 
-.award { display: flex; font-size: 2rem; }
+.award { display: grid; justify-items: center; font-size: 2rem; }
+.award :global(.tally) { font-size: 0.75rem; }
 .verdict { flex: 1 1 11rem; }
 h3 { margin: 0; font-size: 1.45rem; font-weight: 400; }
 .verdict p { margin: 0; color: #cfe0df; }

@@ -10,7 +10,7 @@ import ../rules/round { Round }
 import ../rules/season { Morning }
 import ../scene/geometry { spot }
 import ../scene/map { AirfieldMap }
-import ./commentary { Commentary }
+import ./commentary { Commentary, Tally }
 import ./hint { Advice }
 import ./kept { kept_sorties }
 import ./parts { Feathers, Target }
@@ -140,7 +140,7 @@ view Clearance(game: session, challenge: Puzzle, children: view()) {
   live over_par = @sorties - challenge.par()
 
   <section class="clearance">
-    <div class="award"><Feathers count={game.attempt.feathers()}/></div>
+    <div class="award"><Feathers count={game.attempt.feathers()}/><Tally field={game.field}/></div>
     <div class="verdict">
       <h3>"Cleared for takeoff"</h3>
       <p>

@@ -13,7 +13,11 @@ pub view Commentary(game: session) {
       <Chain hops={next.chain} field={next.field}/>
       <p class="touch-only">"Tap them again to fly."</p>
     } else if game.attempt.sorties() > 0 {
-      <p><strong>"Sortie {game.attempt.sorties()}"</strong>" "<Tally field={game.field}/></p>
+      <p>
+        <strong>"Sortie {game.attempt.sorties()}"</strong>
+        // A clearance is announced by its own panel, once the birds have landed.
+        if not game.field.is_clear() { " " <Tally field={game.field}/> }
+      </p>
       <Chain hops={game.attempt.last_chain()} field={game.field}/>
     } else {
       <p><strong>"The morning flight is waiting"</strong>" "<Tally field={game.field}/></p>
@@ -25,7 +29,7 @@ pub view Commentary(game: session) {
   </div>
 }
 
-view Tally(field: Airfield) {
+pub view Tally(field: Airfield) {
   <span class="tally" class.clear={field.is_clear()}>
     if field.is_clear() {
       "Runway clear"

@@ -21,6 +21,20 @@ test "the flocks fly in turn, and the plane waits until the last has landed" {
   expect tab.count(css(".departing")) == 1 and tab.is_visible("Cleared for takeoff")
 }
 
+test "nothing says that the runway is clear until the birds have landed, but it already counts" {
+  tab = open_tab("/?morning=1")
+  tab.click("Turn sound off")
+  tab.click("Flush the Herring gulls")
+  for _ in 0..5 {
+    wait(500ms)
+    expect not tab.has_text(css("body"), "Runway clear")
+    expect saved(tab) == `{"best":{"morning 1":3}}`
+  }
+
+  wait(1s)
+  expect tab.count(css(".flying")) == 0 and tab.is_visible("Runway clear")
+}
+
 test "all eighteen gulls are drawn in every frame" {
   set_time_limit(120s)
   tab = open_tab("/")
