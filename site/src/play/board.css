@@ -83,6 +83,37 @@ h3 { margin: 0; font-size: 1.45rem; font-weight: 400; }
   .verdict p { font-size: 0.875rem; }
 }
 
+/* On a phone on its side, the picture and its strip fill the left, and the rest scrolls beside them. */
+@media (max-height: 480px) and (min-aspect-ratio: 4/3) {
+  .page {
+    --gutter: 10px;
+    --strip-height: 6.5rem;
+    --picture-width: min(50vw, (100dvh - var(--strip-height)) * 1000 / 720);
+
+    max-width: none;
+    padding-left: calc(var(--picture-width) + var(--gutter));
+  }
+
+  .board { grid-template: "title" "desk" / minmax(0, 1fr); }
+  h2 { font-size: 1.5rem; }
+  .controls button { padding-inline: 9px; }
+  .controls :global(svg) { display: none; }
+  .clearance { gap: 2px 18px; padding-block: 2px; }
+  .award { font-size: 1.4rem; }
+
+  .stage {
+    --strip-height: calc(100dvh - var(--picture-width) * 720 / 1000);
+
+    position: fixed;
+    inset: 0 auto 0 0;
+    width: var(--picture-width);
+    height: 100dvh;
+    margin: 0;
+    overflow-y: auto;
+    border-radius: 0;
+  }
+}
+
 /* On a phone, the picture stays in sight while the roster scrolls under it. */
 @media (max-width: 600px) and (min-height: 640px) {
   .stage { position: sticky; top: 0; z-index: 1; }

@@ -95,3 +95,22 @@ test "the tally and the roster count the flocks on every stretch of the runway" 
   fly(tab, ["Black-backs"])
   expect tab.texts(css(".tally")) == ["5 flocks on the runway"] and tab.count(css(".name em")) == 5
 }
+
+test "on a phone on its side, the whole picture and a forecast stay in sight" {
+  (width, height) = each((844, 390), (932, 430), (667, 375))
+  tab = open_blank_tab()
+  tab.add_touch_screen()
+  tab.resize(width, height)
+  tab.visit("/?morning=18")
+  picture = tab.bounding_box(css(".picture"))
+  expect picture.x >= 0.0 and picture.y >= 0.0 and picture.height > F64(height) / 2.0
+  expect picture.y + picture.height <= F64(height) and not tab.overflows_horizontally(css("html"))
+
+  for name in ["Little gulls", "Herring gulls"] {
+    tab.tap("Flush the {name}")
+    expect tab.is_visible("If you flush the {name}")
+      and tab.bounding_box(css(".picture")) == picture
+    chain = tab.bounding_box(css(".chain"))
+    expect chain.y + chain.height <= F64(height)
+  }
+}

@@ -22,7 +22,7 @@ strong { color: var(--foreground); }
   .commentary { height: var(--strip-height); overflow-y: auto; align-content: safe center; }
 }
 
-@media (max-width: 600px) {
+@media (max-width: 600px), (max-height: 480px) and (min-aspect-ratio: 4/3) {
   .commentary { padding-inline: var(--gutter); }
   p, .chain { font-size: 0.78rem; }
 }

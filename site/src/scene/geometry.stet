@@ -86,6 +86,11 @@ claim every place: Place {
 // Where a flock's size is shown, from its middle.
 pub const badge = point(0, -46)
 
+// Where a place's sign is, from its middle, and how far the sign reaches from there.
+pub const sign = point(0, 32)
+
+pub fn sign_reach(place: Place) -> Point { point(10.0 + 4.0 * F64(place.label.char_count()), 10) }
+
 // Where each gull stands in its flock. The middle fills up first, so a small flock stays together.
 const stands: List<Point> = [
   point(-10, 1), point(13, 3), point(2, -9), point(0, 13), point(-23, -8), point(26, -7),

@@ -19,11 +19,12 @@ pub view AirfieldMap(field: Airfield, forecast: [Hop], sortie: Playback?) {
     <g transform={geometry.falconer.translation()}>
       <figures.Falconer has_falcon={sortie?.falcon() is none}/>
     </g>
-    for place in Place.all if field.flocks.any(flock => flock.favorites.has(place)) {
-      <Sign place={place} aimed={@aimed}/>
-    }
     for hop in forecast key hop.flock {
       <Arrow hop={hop} color={color_of(field.flocks[hop.flock].species)}/>
+    }
+    // The signs come after the arrows, so that they can always be read.
+    for place in Place.all if field.flocks.any(flock => flock.favorites.has(place)) {
+      <Sign place={place} aimed={@aimed}/>
     }
     for i, flock in field.flocks key i {
       settled = field.place_of(i)
@@ -59,16 +60,16 @@ view Sign(place: Place, aimed: Flock?) {
     none
   }
 
-  live half_width = 10 + place.label.char_count() * 4
+  live reach = geometry.sign_reach(place)
 
-  <g transform="{spot(place).translation()} translate(0 32)">
+  <g transform={spot(place).plus(geometry.sign).translation()}>
     <g
       class="sign"
       class.listed={@color is not none}
       style.--flock={@color}
       class.runway={place.is_runway()}
     >
-      <rect x={-@half_width} y="-10" width={2 * @half_width} height="20" rx="5"/>
+      <rect x={-@reach.x} y={-@reach.y} width={2.0 * @reach.x} height={2.0 * @reach.y} rx="5"/>
       <text y="5">{place.label}</text>
     </g>
   </g>

@@ -47,3 +47,14 @@ test "the plane waits on the tarmac, and climbs out of the picture once it is cl
   tab.click("Play again")
   expect tab.bounding_box(css(".plane")) == waiting
 }
+
+// An SVG's later elements are drawn over its earlier ones.
+test "forecast arrows pass under the signs" {
+  tab = open_tab("/?morning=18")
+  tab.resize(1280, 800)
+  tab.hover("Flush the Herring gulls")
+  runway_d = tab.bounding_box(css(".sign", text: "Runway D"))
+  expect tab.bounding_boxes(css(".arrow")).any(arrow => arrow.overlaps(runway_d))
+  expect tab.count(css(".arrow ~ g .sign")) == tab.count(css(".sign"))
+  expect tab.count(css("g:has(.sign) ~ .arrow")) == 0
+}
