@@ -6,6 +6,8 @@ import ./solver { has_room }
 
 pub data Entry { flock: Flock, rank: Int }
 
+pub fn Entry.start(self) -> Place { @flock.favorites[@rank] }
+
 // A flock starts at home, unless `at` names another of its favorites.
 pub fn flock(
   species: Species,
