@@ -1,0 +1,78 @@
+// What an address asks for, and the address of a made morning.
+import time { Date }
+import unicode
+import url
+import ./lineup { Lineup }
+import ./puzzle { Puzzle }
+import ./season
+import ./spelling { read_flocks, spell }
+
+pub const max_title = 40
+pub const untitled = "A made morning"
+
+// This is as it was typed, so it may be blank.
+pub type Title = Text where it.char_count() <= max_title
+
+fn is_blank(title: Str) -> Bool { unicode.trim(title).is_empty() }
+
+pub fn shown_title(title: Title) -> Title {
+  if is_blank(title) { untitled } else { title }
+}
+
+pub fn link_to(title: Title, lineup: Lineup) -> Href {
+  if is_blank(title) { return "/?flocks={spell(lineup)}" }
+  "/?title={title}&flocks={spell(lineup)}"
+}
+
+pub type Route =
+  | home
+  | morning(season.Number)
+  | day(Date)
+  | made(title: Title, lineup: Lineup, puzzle: Puzzle)
+  | refused(reason: Text)
+
+const no_such_morning = "There's no such morning. They're numbered from 1 to {season.length}."
+
+pub fn route_of(address: Str) -> Route {
+  // Whatever the address says, a made morning's puzzle is its own, and has a flock to shift.
+  claim if result is :made(_, lineup, puzzle) {
+    puzzle.start.flocks == lineup.entries.map(entry => entry.flock)
+      and puzzle.start.ranks == lineup.entries.map(entry => entry.rank)
+      and not puzzle.start.is_clear()
+  }
+
+  params = url.parse_query_bytes(address.cut('#').0.cut('?').1 else "", :ampersand)
+  if value_of(params, "flocks") is some(flocks) {
+    return made_route(flocks.utf8_lossy(), value_of(params, "title") else [])
+  }
+
+  if value_of(params, "day") is some(day) {
+    return :day(Date.parse(day.utf8_lossy()) else return :refused("There's no such date."))
+  }
+
+  if value_of(params, "morning") is some(morning) {
+    number = morning.utf8_lossy().to_int() else return :refused(no_such_morning)
+    return :morning(season.Number.of(number) else return :refused(no_such_morning))
+  }
+
+  if value_of(params, "title") is not none {
+    return :refused("The link has a title but no flocks, so it may have been cut short.")
+  }
+
+  :home
+}
+
+// If a name is repeated, its first value counts.
+fn value_of(params: [url.ByteParam], name: Str) -> List<u8>? {
+  params.first_where(param => param.name == name.bytes)?.value
+}
+
+fn made_route(flocks: Str, title_bytes: [u8]) -> Route {
+  lineup = read_flocks(flocks) catch misspelling { return :refused(misspelling.reason) }
+  typed = title_bytes.utf8() else return :refused("The link's title can't be read.")
+  title = Title.of(typed) else return :refused("A title can have at most {max_title} characters.")
+  match lineup.judge() {
+    :playable(puzzle) => :made(title, lineup, puzzle)
+    :flawed(flaw) => :refused(flaw.reason())
+  }
+}
