@@ -1,13 +1,15 @@
 // The Airfield Falconer. The address says which puzzle is open, so any of them can be shared.
-import time { Date }
+import router
 import ./play/kept
 import ./play/parts { Target }
 import ./progress
+import ./refusal { Refusal }
+import ./rules/address
 import ./rules/daily
-import ./rules/logbook { Choice, Logbook }
+import ./rules/logbook { Logbook }
 import ./rules/round { Round }
-import ./rules/season
-import ./screens { DailyMorning, SeasonMorning }
+import ./rules/spelling { spell }
+import ./screens { DailyMorning, MadeMorning, SeasonMorning }
 import ./sound { Speaker, WebAudio }
 
 with Speaker = WebAudio {}
@@ -26,9 +28,9 @@ claim never uses Storage.set except [
   sound.toggle,
 ]
 
-view Page(morning: Text = "", day: Text = "") at "/" {
+view Page() at "/" {
   // This is fixed as the page opens, so that clearing a morning doesn't whisk it away.
-  var first_choice = Choice.morning(progress.book.morning_to_play())
+  var first_morning = progress.book.morning_to_play()
 
   // Back may wake a page that the browser had put away whole. That opens its puzzle again too.
   var wakings = 0
@@ -41,14 +43,14 @@ view Page(morning: Text = "", day: Text = "") at "/" {
     }
   }
 
-  match read_choice(morning, day) else @first_choice {
+  live route = address.route_of(router.url, @first_morning)
+
+  match @route {
     :morning(number) => <SeasonMorning key={(number, @wakings)} number={number}/>
     :day(date) => <DailyMorning key={(date.day_number(), @wakings)} date={date}/>
+    :made(title, lineup, challenge) =>
+      <MadeMorning key={(spell(lineup), @wakings)} title={title} lineup={lineup} challenge={challenge}/>
+    :refused(reason) =>
+      <Refusal reason={reason} on.leave={@first_morning = progress.book.morning_to_play()}/>
   }
-}
-
-// The puzzle that the address asks for, if there is such a one.
-fn read_choice(morning: Str, day: Str) -> Choice? {
-  if Date.parse(day) is some(date) { return Choice.day(date) }
-  Choice.morning(try season.Number.of(try morning.to_int()))
 }

@@ -26,3 +26,26 @@ pub fn total(tab: BrowserTab) -> Text {
   tab.click("Close")
   shown
 }
+
+// The count of sorties, and each flock's place.
+pub fn position(tab: BrowserTab) -> Text {
+  places = tab.texts(css(".here")).join(", ").replace("now at ", "")
+  "{tab.texts(css(".score dd"))[0]}: {places}"
+}
+
+pub const tea = "kittiwakes.9.2.b.clover.dunes_herring.8.2.a.dunes.cafe_common.7.1.f.clover_end"
+
+// This is a hard one for the solver. Its par is 11.
+pub const eight_flocks = "iceland.12.3.c.tower.hay.radar_laughing.12.2.cafe.tower.clover.hangar_"
+  + "little.12.1.terminal.clover.tower.rocks_black-backs.9.1.a.e.f.windsock_"
+  + "common.9.4.d.e.hay.radar_ring-bills.8.3.jetty.hangar.clover.radar_"
+  + "kittiwakes.8.1.dunes.e.windsock.rocks_herring.5.1.b.windsock.f.hay_end"
+
+// Presses Copy link, and gives what was copied, from its path on.
+pub fn copy_link(tab: BrowserTab) -> Text {
+  tab.click("Copy link")
+  expect tab.is_visible("Copied")
+  link = tab.copied() else panic("nothing was copied")
+  expect link.starts_with("http")
+  "/?{link.cut_text("/?").1 else panic("the link has no query")}"
+}

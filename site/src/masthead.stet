@@ -7,7 +7,7 @@ import ./progress
 import ./rules/logbook { Choice }
 import ./sound
 
-pub view Masthead(current: Choice) {
+pub view Masthead(current: Choice?) {
   var is_picking = false
   var is_helping = false
 

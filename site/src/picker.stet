@@ -11,7 +11,7 @@ import ./rules/season
 
 const recent_days = 6
 
-pub view Picker(current: Choice, today: Date, on.close) {
+pub view Picker(current: Choice?, today: Date, on.close) {
   <dialog.Dialog class="picker" aria-label="Mornings" on.close={on.close()}>
     <header>
       <h2>"Mornings"</h2>

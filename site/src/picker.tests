@@ -57,8 +57,8 @@ test "a tab that slept through another's clearances keeps their feathers" {
   expect tab.stored(:local, "falconer-logbook") == `{"best":{"morning 4":2,"morning 1":3}}`
 }
 
-test "a morning that doesn't exist, or a damaged logbook, leads to the first morning" {
-  tab = open_tab("/?morning={each("0", "19", "soon")}")
+test "a damaged logbook leads to the first morning" {
+  tab = open_tab(each("/", "/?utm_source=x"))
   tab.store(:local, "falconer-logbook", `{"best":{"morning 1":99}}`)
   tab.reload()
   expect tab.is_visible("First light")

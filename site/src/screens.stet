@@ -1,15 +1,22 @@
-// The board, set up for a morning of the season or for a day's puzzle.
+// The board, set up for a morning of the season, a day's puzzle or a made morning.
 import icons { Icon }
 import locale
 import time { Date }
 import ./calendar
 import ./play/board { Board }
+import ./rules/address { Title }
 import ./rules/daily
-import ./rules/season
+import ./rules/lineup { Lineup }
+import ./rules/puzzle { Puzzle }
+import ./rules/season { Morning }
 
 pub view SeasonMorning(number: season.Number) {
+  live morning = season.numbered(number)
+  live challenge = @morning.puzzle()
+
   <Board
-    morning={season.numbered(number)}
+    morning={@morning}
+    challenge={@challenge}
     caption="Morning {number} of {season.length}"
     choice={:morning(number)}
   >
@@ -23,11 +30,24 @@ pub view SeasonMorning(number: season.Number) {
 
 pub view DailyMorning(date: Date) {
   live morning = daily.morning_of(date)
+  live challenge = @morning.puzzle()
 
-  <Board morning={@morning} caption={locale.date(date)} choice={:day(date)}>
+  <Board morning={@morning} challenge={@challenge} caption={locale.date(date)} choice={:day(date)}>
     if date.plus_days(-1) is some(day_before) {
       <Onward href="?day={day_before}">"The day before"</Onward>
     }
+  </Board>
+}
+
+pub view MadeMorning(title: Title, lineup: Lineup, challenge: Puzzle) {
+  live morning = Morning {
+    title: address.shown_title(title),
+    brief: "These flocks were placed by hand. Can you make par?",
+    entries: lineup.entries,
+  }
+
+  <Board morning={@morning} challenge={challenge} caption="Made by a player" choice={:made(lineup)}>
+    <Onward href="?day={calendar.today}">"Today's gulls"</Onward>
   </Board>
 }
 

@@ -1,5 +1,5 @@
 import test_tabs { css, open_blank_tab, open_tab, wait }
-import ./helpers { follow_hints }
+import ./helpers { copy_link, eight_flocks, fly, follow_hints, position, tea, total }
 
 with test_tabs
 
@@ -55,4 +55,37 @@ test "today is the date where the player is" {
   tab.set_time_zone("Pacific/Pago_Pago")
   tab.visit("/")
   expect tab.attribute("Today", "href") == "?day=2027-02-28"
+}
+
+test "the same flocks are the same puzzle, whatever their order or title" {
+  tab = open_tab("/?title=Tea+time&flocks={tea}")
+  expect tab.texts(css(".heading h2")) == ["Tea time"]
+  fly(tab, ["Kittiwakes"])
+  tab.visit(
+    "/?title=Other&flocks=common.7.1.f.clover_herring.8.2.a.dunes.cafe_kittiwakes.9.2.b.clover.dunes_end"
+  )
+  expect position(tab) == "1: Dunes, Café, Runway F" and tab.is_visible(css(".picked-up"))
+  expect copy_link(tab) == "/?title=Other&flocks={tea}"
+  fly(tab, ["Common gulls"])
+  expect tab.count(css(".award .earned")) == 3 and total(tab) == "0 of 54 feathers"
+  expect tab.stored(:local, "falconer-logbook") == `{"best":{"made ` + tea + `":3}}`
+}
+
+test "a made morning's title is plain text, and its link opens the same" {
+  tab = open_tab("/?title=%3Cb%3ECaf%C3%A9+%26+co&flocks=little.1.1.a.hay_end")
+  for shown in [tab, open_tab(copy_link(tab), browser: "friend")] {
+    expect shown.texts(css(".heading h2")) == ["<b>Café & co"]
+    expect shown.texts(css(".score dd")) == ["0", "1"]
+    expect shown.texts(css(".favorite")) == ["now at Runway A", "Hay"]
+  }
+}
+
+test "the hints clear a made morning of eight flocks in par" {
+  set_time_limit(120s)
+  tab = open_tab("/?flocks={eight_flocks}")
+  expect tab.texts(css(".name")).map(name => Text(name.cut(' ').0)) == [
+    "Iceland", "Laughing", "Little", "Black-backs", "Common", "Ring-bills", "Kittiwakes", "Herring",
+  ]
+  follow_hints(tab)
+  expect tab.is_visible("11 sorties. It can't be done in fewer.")
 }

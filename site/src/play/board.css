@@ -42,6 +42,8 @@ h2 { margin: 0; font-size: 1.9rem; font-weight: 400; line-height: 1.15; }
 .desk { grid-area: desk; display: grid; gap: 10px; align-content: start; }
 .controls { display: flex; flex-wrap: wrap; align-items: center; gap: 6px; }
 .controls button { font-size: 0.875rem; }
+.extras { --gap: 6px; }
+.extras :global(button) { font-size: 0.875rem; }
 .score { display: flex; gap: 16px; margin: 0 auto 0 0; }
 dt { color: #9ba7c9; font-size: 0.68rem; letter-spacing: 0.08em; text-transform: uppercase; }
 dd { margin: 0; font-size: 1.5rem; font-weight: 700; line-height: 1; }

@@ -4,12 +4,14 @@ import widgets/shortcuts
 import ../help { Order }
 import ../masthead { Masthead }
 import ../progress
+import ../rules/address
 import ../rules/logbook { Choice }
 import ../rules/puzzle { Puzzle }
 import ../rules/round { Round }
 import ../rules/season { Morning }
 import ../scene/geometry { spot }
 import ../scene/map { AirfieldMap }
+import ../sharing { CopyLink }
 import ./commentary { Commentary, Tally }
 import ./hint { Advice }
 import ./kept { kept_sorties }
@@ -21,13 +23,12 @@ import ./session { session }
 const short_roster = 5
 
 // The children say where to go next, and are shown once the runway is clear.
-pub view Board(choice: Choice, morning: Morning, caption: Str, children: view()) {
+pub view Board(choice: Choice, morning: Morning, challenge: Puzzle, caption: Str, children: view()) {
   var keys = shortcuts.Listener()
 
-  live challenge = morning.puzzle()
   live keeper = kept_sorties(choice)
   live game = session(
-    @challenge,
+    challenge,
     @keeper.at_opening,
     on.change: @keeper.keep(value),
     on.clear: progress.record(choice, value),
@@ -61,17 +62,20 @@ pub view Board(choice: Choice, morning: Morning, caption: Str, children: view())
       <div class="heading">
         <h2>{morning.title}</h2>
         <p class="caption">{caption}</p>
-        <Advice brief={morning.brief} game={@game} par={@challenge.par()}/>
+        <Advice brief={morning.brief} game={@game} par={challenge.par()}/>
         if @game.was_picked_up {
           <p class="picked-up" class.gone={@game.has_changed} role="status">
             "This morning was picked up where you left it."
           </p>
         }
       </div>
-      <Stage game={@game} challenge={@challenge}>children()</Stage>
+      <Stage game={@game} challenge={challenge}>children()</Stage>
       <div class="desk">
-        <Controls game={@game} par={@challenge.par()}/>
+        <Controls game={@game} par={challenge.par()}/>
         <Roster game={@game}/>
+        <div class="row extras">
+          if choice is :made(lineup) { <CopyLink link={address.link_to(morning.title, lineup)}/> }
+        </div>
         if morning.entries.size <= short_roster { <help.Rules/> }
       </div>
     </main>

@@ -1,5 +1,5 @@
 import test_tabs { BrowserTab, css, open_tab, wait }
-import ../helpers { fly, total }
+import ../helpers { fly, position, total }
 
 with test_tabs
 
@@ -9,12 +9,6 @@ const after_herring = "1: Café, Runway F, Clover"
 const after_common = "1: Dunes, Clover, Runway B"
 const picked_up = "This morning was picked up where you left it."
 const unsaved = "Your changes couldn't be saved on this device."
-
-// The count of sorties, and each flock's place.
-fn position(tab: BrowserTab) -> Text {
-  places = tab.texts(css(".here")).join(", ").replace("now at ", "")
-  "{tab.texts(css(".score dd"))[0]}: {places}"
-}
 
 fn choose(tab: BrowserTab, morning: Int) {
   tab.click("Mornings")

@@ -13,19 +13,16 @@ pub const untitled = "A made morning"
 // This is as it was typed, so it may be blank.
 pub type Title = Text where it.char_count() <= max_title
 
-fn is_blank(title: Str) -> Bool { unicode.trim(title).is_empty() }
-
 pub fn shown_title(title: Title) -> Title {
-  if is_blank(title) { untitled } else { title }
+  if unicode.trim(title).is_empty() { untitled } else { title }
 }
 
 pub fn link_to(title: Title, lineup: Lineup) -> Href {
-  if is_blank(title) { return "/?flocks={spell(lineup)}" }
+  if shown_title(title) == untitled { return "/?flocks={spell(lineup)}" }
   "/?title={title}&flocks={spell(lineup)}"
 }
 
 pub type Route =
-  | home
   | morning(season.Number)
   | day(Date)
   | made(title: Title, lineup: Lineup, puzzle: Puzzle)
@@ -33,7 +30,8 @@ pub type Route =
 
 const no_such_morning = "There's no such morning. They're numbered from 1 to {season.length}."
 
-pub fn route_of(address: Str) -> Route {
+// An address that asks for nothing opens the morning `by_default`.
+pub fn route_of(address: Str, by_default: season.Number) -> Route {
   // Whatever the address says, a made morning's puzzle is its own, and has a flock to shift.
   claim if result is :made(_, lineup, puzzle) {
     puzzle.start.flocks == lineup.entries.map(entry => entry.flock)
@@ -59,7 +57,7 @@ pub fn route_of(address: Str) -> Route {
     return :refused("The link has a title but no flocks, so it may have been cut short.")
   }
 
-  :home
+  :morning(by_default)
 }
 
 // If a name is repeated, its first value counts.

@@ -1,8 +1,7 @@
 const lone = "little.1.1.a.hay_end"
 
 fn opened(address: Str) -> Text {
-  match route_of(address) {
-    :home => "home"
+  match route_of(address, 7) {
     :morning(number) => "morning {number}"
     :day(date) => "day {date}"
     :made(title, _, puzzle) => "{shown_title(title)}, par {puzzle.par()}"
@@ -11,9 +10,9 @@ fn opened(address: Str) -> Text {
 }
 
 test opened {
-  "/"                                  => "home"
-  "/?utm_source=x"                     => "home"
-  "/#?morning=4"                       => "home"
+  "/"                                  => "morning 7"
+  "/?utm_source=x"                     => "morning 7"
+  "/#?morning=4"                       => "morning 7"
   "/?morning=4#top"                    => "morning 4"
   "/?morning=4&morning=5&title=%FF"    => "morning 4"
   "/?morning=19&day=2027-01-08"        => "day 2027-01-08"
@@ -41,7 +40,8 @@ test "a title may have 40 characters, however many bytes they take" {
 
 fn check_link(title: Title) {
   lineup = read_flocks(lone)
-  :made(read_title, read_lineup, _) = route_of(link_to(title, lineup)) else panic("it didn't open")
+  :made(read_title, read_lineup, _) =
+    route_of(link_to(title, lineup), 7) else panic("it didn't open")
   expect shown_title(read_title) == shown_title(title) and read_lineup == lineup
 }
 

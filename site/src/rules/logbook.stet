@@ -1,17 +1,20 @@
 // The most feathers that the player has won on each puzzle.
 import json { Json }
 import time { Date }
+import ./lineup { Lineup }
 import ./puzzle { FeatherCount }
 import ./round { Round }
 import ./season
+import ./spelling
 
 // Which puzzle is meant.
-pub type Choice = morning(season.Number) | day(Date)
+pub type Choice = morning(season.Number) | day(Date) | made(Lineup)
 
 pub fn Choice.saved_name(self) -> Text {
   match self {
     :morning(number) => "morning {number}"
     :day(date) => "day {date}"
+    :made(lineup) => "made {spelling.spell(lineup)}"
   }
 }
 

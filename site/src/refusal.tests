@@ -1,0 +1,38 @@
+import test_tabs { css, open_tab }
+
+with test_tabs
+
+const bad_list = "A flock has to list two to four different places, and start at one of them."
+const no_such_morning = "There's no such morning. They're numbered from 1 to 18."
+
+test "a bad address says why, opens no puzzle, saves nothing and offers a way on" {
+  (query, reason) = each(
+    ("flocks=little.1.1.a.hay", "The link is cut short, or has something after its end."),
+    ("flocks=_end", "A flock in the link has parts missing."),
+    ("flocks=little.13.1.a.hay_end", "A flock has to have 1 to 12 gulls."),
+    ("flocks=little.1.3.a.hay_end", bad_list),
+    ("flocks=little.1.1.a_end", bad_list),
+    ("flocks=little.1.1.a.hay.hay_end", bad_list),
+    ("flocks=little.1.1.a.hay.dunes.jetty.rocks_end", bad_list),
+    (
+      "flocks=little.1.1.a.hay_little.2.1.b.dunes_end",
+      "A morning has to have one to eight flocks, of different species.",
+    ),
+    ("flocks=little.1.2.a.hay_end", "The runway is already clear."),
+    ("flocks=herring.8.1.a.dunes_common.7.1.f.dunes_end", "The runway can't be cleared."),
+    (
+      "title={"x".repeat(41)}&flocks=little.1.1.a.hay_end",
+      "A title can have at most 40 characters.",
+    ),
+    ("title=Tea", "The link has a title but no flocks, so it may have been cut short."),
+    ("morning=0", no_such_morning),
+    ("morning=19", no_such_morning),
+    ("morning=soon", no_such_morning),
+    ("day=2027-02-30&morning=4", "There's no such date."),
+  )
+  tab = open_tab("/?{query}")
+  expect tab.texts(css(".reason")) == [reason] and tab.count(css(".picture, .roster")) == 0
+  expect tab.stored_keys(:local).is_empty()
+  tab.click("Go to the airfield")
+  expect tab.address() == "/" and tab.is_visible("First light")
+}
