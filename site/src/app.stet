@@ -1,5 +1,6 @@
 // The Airfield Falconer. The address says which puzzle is open, so any of them can be shared.
 import router
+import ./opened
 import ./play/kept
 import ./play/parts { Target }
 import ./progress
@@ -25,6 +26,8 @@ claim never uses Storage.set except [
   progress.record,
   progress.dismiss_warning,
   kept.save,
+  opened.list,
+  opened.unlist,
   sound.toggle,
 ]
 

@@ -28,3 +28,9 @@ h3 { margin: 18px 0 8px; font-size: 1.2rem; font-weight: 400; }
   .mornings { grid-template-columns: repeat(3, minmax(0, 1fr)); gap: 6px; }
   .mornings a { padding: 8px; font-size: 0.78rem; }
 }
+
+.made { outline: none; }
+.made p, .par { margin: 0; color: #b9c2dd; }
+.made .mornings { grid-template-columns: repeat(auto-fill, minmax(min(16rem, 100%), 1fr)); margin: 0; padding: 0; }
+.made li { display: grid; grid-template-columns: minmax(0, 1fr) auto; align-items: center; margin: 0; }
+.made .title { overflow: hidden; overflow-wrap: anywhere; }

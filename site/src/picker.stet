@@ -3,8 +3,10 @@ import icons { Icon }
 import locale
 import time { Date }
 import widgets/dialog
+import ./opened { made_mornings }
 import ./play/parts { Feathers }
 import ./progress
+import ./rules/address
 import ./rules/logbook { Choice }
 import ./rules/puzzle { max_feathers }
 import ./rules/season
@@ -52,5 +54,35 @@ pub view Picker(current: Choice?, today: Date, on.close) {
         </a>
       }
     </div>
+    <MadeMornings current={current} on.choose={on.close()}/>
   </dialog.Dialog>
+}
+
+view MadeMornings(current: Choice?, on.choose) {
+  live made = made_mornings()
+
+  <h3>"Made mornings"</h3>
+  // This takes the focus when a row is removed.
+  <div tabindex="-1" class="made">
+    if @made.listed.is_empty() { <p>"Those that you make or are sent show here once you've opened them."</p> }
+    <ul class="mornings">
+      for entry in @made.listed {
+        title = address.shown_title(entry.opening.title)
+        <li>
+          <a
+            href={address.link_to(title, entry.lineup)}
+            aria-current={if current == :made(entry.lineup) { "page" }}
+            on.click={on.choose()}
+          >
+            <span class="title">{title}</span>
+            <span class="par">"Par {entry.opening.par}"</span>
+            <Feathers count={progress.book.feathers(:made(entry.lineup))}/>
+          </a>
+          <button class="ghost icon" aria-label="Remove {title}" on.click={@made.remove(entry)}>
+            <Icon name={icons.trash_2}/>
+          </button>
+        </li>
+      }
+    </ul>
+  </div>
 }

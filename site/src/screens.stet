@@ -3,6 +3,7 @@ import icons { Icon }
 import locale
 import time { Date }
 import ./calendar
+import ./opened { NoteOpening }
 import ./play/board { Board }
 import ./rules/address { Title }
 import ./rules/daily
@@ -46,6 +47,7 @@ pub view MadeMorning(title: Title, lineup: Lineup, challenge: Puzzle) {
     entries: lineup.entries,
   }
 
+  <NoteOpening title={title} lineup={lineup} par={challenge.par()}/>
   <Board morning={@morning} challenge={challenge} caption="Made by a player" choice={:made(lineup)}>
     <Onward href="?day={calendar.today}">"Today's gulls"</Onward>
   </Board>

@@ -28,7 +28,7 @@
 }
 
 .heading { grid-area: title; display: flex; flex-flow: row wrap; align-items: baseline; justify-content: space-between; gap: 2px 10px; margin: 0; }
-h2 { margin: 0; font-size: 1.9rem; font-weight: 400; line-height: 1.15; }
+h2 { margin: 0; min-width: 0; overflow-wrap: anywhere; font-size: 1.9rem; font-weight: 400; line-height: 1.15; }
 .caption { margin: 0; color: var(--runway); font-size: 0.72rem; letter-spacing: 0.08em; text-transform: uppercase; }
 
 /* This keeps its room once it has gone, so that the roster doesn't move. */
