@@ -51,9 +51,15 @@ view Page() at "/" {
   match @route {
     :morning(number) => <SeasonMorning key={(number, @wakings)} number={number}/>
     :day(date) => <DailyMorning key={(date.day_number(), @wakings)} date={date}/>
-    :made(title, lineup, challenge) =>
-      <MadeMorning key={(spell(lineup), @wakings)} title={title} lineup={lineup} challenge={challenge}/>
-    :refused(reason) =>
-      <Refusal reason={reason} on.leave={@first_morning = progress.book.morning_to_play()}/>
+    :made(title, lineup, challenge) => <MadeMorning
+      key={(spell(lineup), @wakings)}
+      title={title}
+      lineup={lineup}
+      challenge={challenge}
+    />
+    :refused(reason) => <Refusal
+      reason={reason}
+      on.leave={@first_morning = progress.book.morning_to_play()}
+    />
   }
 }

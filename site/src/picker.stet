@@ -62,9 +62,12 @@ view MadeMornings(current: Choice?, on.choose) {
   live made = made_mornings()
 
   <h3>"Made mornings"</h3>
+
   // This takes the focus when a row is removed.
   <div tabindex="-1" class="made">
-    if @made.listed.is_empty() { <p>"Those that you make or are sent show here once you've opened them."</p> }
+    if @made.listed.is_empty() {
+      <p>"Those that you make or are sent show here once you've opened them."</p>
+    }
     <ul class="mornings">
       for entry in @made.listed {
         title = address.shown_title(entry.opening.title)

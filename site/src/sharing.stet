@@ -21,7 +21,9 @@ pub view CopyLink(link: Href?) {
   <button disabled={link is none} on.click={if link is some(path) { copy_link(path) }}>
     <Icon name={icons.link}/>"Copy link"
   </button>
-  <span class="copied" role="status">if @outcome?.was_copied == true { "Copied" }</span>
+  <span class="copied" role="status">
+    if @outcome?.was_copied == true { "Copied" }
+  </span>
   if @outcome is some(failed) and not failed.was_copied {
     <label class="by-hand">
       "This browser wouldn't copy the link, so here it is"

@@ -2,7 +2,7 @@
 import icons { Icon }
 import widgets/shortcuts
 import ../help { Order }
-import ../masthead { Masthead }
+import ../layout { Layout }
 import ../progress
 import ../rules/address
 import ../rules/logbook { Choice }
@@ -23,7 +23,13 @@ import ./session { session }
 const short_roster = 5
 
 // The children say where to go next, and are shown once the runway is clear.
-pub view Board(choice: Choice, morning: Morning, challenge: Puzzle, caption: Str, children: view()) {
+pub view Board(
+  choice: Choice,
+  morning: Morning,
+  challenge: Puzzle,
+  caption: Str,
+  children: view(),
+) {
   var keys = shortcuts.Listener()
 
   live keeper = kept_sorties(choice)
@@ -53,52 +59,43 @@ pub view Board(choice: Choice, morning: Morning, challenge: Puzzle, caption: Str
     }
   }
 
-  <div
-    class="page dark"
+  <Layout
+    current={copy choice}
     on.keydown={if @keys.press(event, help.commands) is some(order) { obey(order) }}
   >
-    <Masthead current={choice}/>
-    <main class="board">
-      <div class="heading">
-        <h2>{morning.title}</h2>
-        <p class="caption">{caption}</p>
-        <Advice brief={morning.brief} game={@game} par={challenge.par()}/>
-        if @game.was_picked_up {
-          <p class="picked-up" class.gone={@game.has_changed} role="status">
-            "This morning was picked up where you left it."
-          </p>
-        }
-      </div>
-      <Stage game={@game} challenge={challenge}>children()</Stage>
-      <div class="desk">
-        <Controls game={@game} par={challenge.par()}/>
-        <Roster game={@game}/>
-        <div class="row extras">
-          if choice is :made(lineup) { <CopyLink link={address.link_to(morning.title, lineup)}/> }
-        </div>
-        if morning.entries.size <= short_roster { <help.Rules/> }
-      </div>
-    </main>
-  </div>
-}
-
-view Stage(game: session, challenge: Puzzle, children: view()) {
-  <div class="stage">
-    <div class="picture">
-      // Birds that have yet to land aren't under their buttons, so the whole picture hurries them.
-      <div role="presentation" data-allow-double-press="" on.click={game.hurry()}>
-        <AirfieldMap field={game.field} forecast={game.forecast_hops} sortie={game.sortie}/>
-      </div>
-      <MapTargets game={game}/>
-    </div>
-    <div role="status">
-      if game.is_won {
-        <Clearance game={game} challenge={challenge}>children()</Clearance>
-      } else {
-        <Commentary game={game}/>
+    view heading() {
+      <h2>{morning.title}</h2>
+      <p class="caption">{caption}</p>
+      <Advice brief={morning.brief} game={@game} par={challenge.par()}/>
+      if @game.was_picked_up {
+        <p class="picked-up" class.gone={@game.has_changed} role="status">
+          "This morning was picked up where you left it."
+        </p>
       }
-    </div>
-  </div>
+    }
+    view picture() {
+      // Birds that have yet to land aren't under their buttons, so the whole picture hurries them.
+      <div role="presentation" data-allow-double-press="" on.click={@game.hurry()}>
+        <AirfieldMap field={@game.field} forecast={@game.forecast_hops} sortie={@game.sortie}/>
+      </div>
+      <MapTargets game={@game}/>
+    }
+    view strip() {
+      if @game.is_won {
+        <Clearance game={@game} challenge={challenge}>children()</Clearance>
+      } else {
+        <Commentary game={@game}/>
+      }
+    }
+    view desk() {
+      <Controls game={@game} par={challenge.par()}/>
+      <Roster game={@game}/>
+      <div class="row extras">
+        if choice is :made(lineup) { <CopyLink link={address.link_to(morning.title, lineup)}/> }
+      </div>
+      if morning.entries.size <= short_roster { <help.Rules/> }
+    }
+  </Layout>
 }
 
 // These lie over the flocks in the picture. The keyboard and screen readers use the roster instead.
