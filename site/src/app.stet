@@ -1,5 +1,7 @@
 // The Airfield Falconer. The address says which puzzle is open, so any of them can be shared.
 import router
+import ./maker/drafting
+import ./maker/maker { Maker }
 import ./opened
 import ./play/kept
 import ./play/parts { Target }
@@ -26,6 +28,7 @@ claim never uses Storage.set except [
   progress.record,
   progress.dismiss_warning,
   kept.save,
+  drafting.change,
   opened.list,
   opened.unlist,
   sound.toggle,
@@ -57,6 +60,7 @@ view Page() at "/" {
       lineup={lineup}
       challenge={challenge}
     />
+    :maker => <Maker/>
     :refused(reason) => <Refusal
       reason={reason}
       on.leave={@first_morning = progress.book.morning_to_play()}

@@ -70,7 +70,18 @@
 /* On a phone, the picture stays in sight while the roster scrolls under it. */
 @media (max-width: 600px) and (min-height: 640px) {
   .stage { position: sticky; top: 0; z-index: 1; }
-
-  /* A control that gets the focus scrolls out from under it. */
-  .desk :global(:is(button, a, input, select)) { scroll-margin-top: calc(100vw * 720 / 1000 + var(--strip-height) + 8px); }
+  .desk { --covered: calc(100vw * 720 / 1000 + var(--strip-height) + 8px); }
 }
+
+/* With a long desk, it stays in sight on larger screens too. */
+@media (min-width: 601px) and (max-width: 900px) and (max-aspect-ratio: 5/6) {
+  .long-desk .stage { position: sticky; top: 0; z-index: 1; }
+  .long-desk .desk { --covered: calc(100vw * 720 / 1000 + var(--strip-height) + 8px); }
+}
+
+@media (min-width: 901px) and (min-height: 481px) {
+  .long-desk .stage { position: sticky; top: 8px; }
+}
+
+/* A control that gets the focus scrolls out from under it. */
+.desk :global(:is(button, select, [tabindex])) { scroll-margin-top: var(--covered, 0); }

@@ -19,6 +19,9 @@ pub view Masthead(current: Choice?) {
     <a class="button ghost" aria-label="Today" href="?day={calendar.today}">
       <Icon name={icons.sunrise}/><span class="wide-only">"Today"</span>
     </a>
+    <a class="button ghost" aria-label="Make" href="?make">
+      <Icon name={icons.pencil}/><span class="wide-only">"Make"</span>
+    </a>
     <button class="ghost" aria-label="Rules" on.click={@is_helping = true}>
       <Icon name={icons.circle_question_mark}/><span class="wide-only">"Rules"</span>
     </button>

@@ -49,7 +49,7 @@ pub view MadeMorning(title: Title, lineup: Lineup, challenge: Puzzle) {
 
   <NoteOpening title={title} lineup={lineup} par={challenge.par()}/>
   <Board morning={@morning} challenge={challenge} caption="Made by a player" choice={:made(lineup)}>
-    <Onward href="?day={calendar.today}">"Today's gulls"</Onward>
+    <Onward href="?make">"Make your own"</Onward>
   </Board>
 }
 

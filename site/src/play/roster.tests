@@ -18,10 +18,10 @@ test "whatever has the focus is in sight, in either direction and any layout" {
   tab.resize(width, height)
   tab.set_reduced_motion(true)
 
-  // After a sortie, Tab stops at eight flocks, three buttons and the four of the masthead.
+  // After a sortie, Tab stops at eight flocks, three buttons and the five of the masthead.
   tab.press_in("Flush the Little gulls", "enter")
   for (key, last) in [("shift+tab", "Mornings"), ("tab", "Flush the Little gulls")] {
-    for _ in 0..14 {
+    for _ in 0..15 {
       tab.press(key)
       focused = tab.bounding_box(css(":focus"))
       expect not focused.overlaps(tab.bounding_box(css(".stage")))

@@ -26,6 +26,7 @@ pub type Route =
   | morning(season.Number)
   | day(Date)
   | made(title: Title, lineup: Lineup, puzzle: Puzzle)
+  | maker
   | refused(reason: Text)
 
 const no_such_morning = "There's no such morning. They're numbered from 1 to {season.length}."
@@ -57,7 +58,7 @@ pub fn route_of(address: Str, by_default: season.Number) -> Route {
     return :refused("The link has a title but no flocks, so it may have been cut short.")
   }
 
-  :morning(by_default)
+  if value_of(params, "make") is none { :morning(by_default) } else { :maker }
 }
 
 // If a name is repeated, its first value counts.

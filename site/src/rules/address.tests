@@ -5,11 +5,14 @@ fn opened(address: Str) -> Text {
     :morning(number) => "morning {number}"
     :day(date) => "day {date}"
     :made(title, _, puzzle) => "{shown_title(title)}, par {puzzle.par()}"
+    :maker => "maker"
     :refused(_) => "refused"
   }
 }
 
 test opened {
+  "/?make"                             => "maker"
+  "/?make&morning=4"                   => "morning 4"
   "/"                                  => "morning 7"
   "/?utm_source=x"                     => "morning 7"
   "/#?morning=4"                       => "morning 7"

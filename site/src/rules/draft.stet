@@ -33,7 +33,7 @@ pub type Tweak =
   | place(Int, Place)
   | add_place
   | remove_place(Int)
-  | move_place(from: Int, to: Int)
+  | move_up(Int)
 
 pub type Change = title(Text) | add_flock | remove_flock(Int) | flock(Int, Tweak)
 
@@ -98,11 +98,7 @@ fn tweaked(entry: Entry, tweak: Tweak, entries: [Entry]) -> Entry? {
       _ = try places.get(rank)
       _ = places.remove(rank)
     }
-    :move_place(from, to) => {
-      if places.get(from) is none or places.get(to) is none { return none }
-      moved = places.remove(from)
-      places.insert(to, moved)
-    }
+    :move_up(rank) => if 0 < rank < places.size { places.swap(rank - 1, rank) }
   }
 
   // A flock whose start has been taken off its list starts at home.

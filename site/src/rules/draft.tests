@@ -16,15 +16,15 @@ fn lines(changes: [Change]) -> List<Text> {
 fn herring_after(tweaks: [Tweak]) -> Text { lines(tweaks.map(it => Change.flock(0, it)))[0] }
 
 test herring_after {
-  []                                        => "8 herring at dunes: runway_a dunes cafe"
-  [:size(12), :species(:little), :start(2)] => "12 little at cafe: runway_a dunes cafe"
-  [:place(1, :hay)]                         => "8 herring at hay: runway_a hay cafe"
-  [:place(0, :hay)]                         => "8 herring at dunes: hay dunes cafe"
-  [:add_place, :add_place]                  => "8 herring at dunes: runway_a dunes cafe hangar"
-  [:remove_place(0), :remove_place(0)]      => "8 herring at dunes: dunes cafe"
-  [:remove_place(1)]                        => "8 herring at runway_a: runway_a cafe"
-  [:move_place(0, 2)]                       => "8 herring at dunes: dunes cafe runway_a"
-  [:place(0, :cafe), :start(3), :move_place(0, 3)] => "8 herring at dunes: runway_a dunes cafe"
+  []                                         => "8 herring at dunes: runway_a dunes cafe"
+  [:size(12), :species(:little), :start(2)]  => "12 little at cafe: runway_a dunes cafe"
+  [:place(1, :hay)]                          => "8 herring at hay: runway_a hay cafe"
+  [:place(0, :hay)]                          => "8 herring at dunes: hay dunes cafe"
+  [:add_place, :add_place]                   => "8 herring at dunes: runway_a dunes cafe hangar"
+  [:remove_place(0), :remove_place(0)]       => "8 herring at dunes: dunes cafe"
+  [:remove_place(1)]                         => "8 herring at runway_a: runway_a cafe"
+  [:move_up(1), :move_up(2)]                 => "8 herring at dunes: dunes cafe runway_a"
+  [:place(0, :cafe), :start(3), :move_up(0)] => "8 herring at dunes: runway_a dunes cafe"
 }
 
 test "flocks can be added up to eight, and removed down to one" {

@@ -2,6 +2,7 @@
 import ../rules/airfield { Airfield, Hop }
 import ../rules/flocks { Flock }
 import ../rules/places { Place }
+import ../rules/setup { Entry }
 import ./arrows { Arrow }
 import ./birds { FlyingFlock, RestingFlock }
 import ./colors { color_of }
@@ -35,6 +36,26 @@ pub view AirfieldMap(field: Airfield, forecast: [Hop], sortie: Playback?) {
       <g class="plane" class.departing={@is_cleared}><figures.Plane/></g>
     </g>
     if sortie is some(playing) { <InTheAir field={field} sortie={playing}/> }
+  </svg>
+}
+
+// A draft's flocks at their starts, which they may share. Every place has its sign, to choose by.
+pub view DraftMap(entries: [Entry], chosen: Int?) {
+  live aimed = if chosen is some(index) { entries.get(index)?.flock } else { none }
+
+  <svg viewBox="0 0 {geometry.width} {geometry.height}" role="img" aria-label="The airfield">
+    <Landscape is_sun_up={false}/>
+    <g transform={geometry.falconer.translation()}><figures.Falconer has_falcon/></g>
+    for place in Place.all { <Sign place={place} aimed={@aimed}/> }
+    for i, entry in entries key i {
+      // Flocks that share a place stand side by side, so that each one's size shows.
+      before = entries[..i].count(other => other.start() == entry.start())
+      after = entries[i + 1..].count(other => other.start() == entry.start())
+      <g transform="translate({18 * (before - after)} 0)">
+        <RestingFlock flock={entry.flock} place={entry.start()}/>
+      </g>
+    }
+    <g transform={geometry.plane.translation()}><figures.Plane/></g>
   </svg>
 }
 
