@@ -1,5 +1,6 @@
 // The Airfield Falconer. The address says which puzzle is open, so any of them can be shared.
 import router
+import widgets/dialog
 import ./maker/drafting
 import ./maker/maker { Maker }
 import ./opened
@@ -9,6 +10,7 @@ import ./progress
 import ./refusal { Refusal }
 import ./rules/address
 import ./rules/daily
+import ./rules/draft { Draft }
 import ./rules/logbook { Logbook }
 import ./rules/round { Round }
 import ./rules/spelling { spell }
@@ -24,11 +26,18 @@ claim never uses Round.fly except [Target, Round.pick_up, daily.morning_of]
 // Feathers only come from a round that's handed to `progress.record`.
 claim never uses Logbook.record except [progress.record]
 
+// An edited draft is only replaced once the player has agreed.
+claim never uses Draft.start_from except [drafting.replace_with]
+claim before drafting.replace_with(other) {
+  Draft.would_lose_edits(other: other) returned false or dialog.confirm returned true
+}
+
 claim never uses Storage.set except [
   progress.record,
   progress.dismiss_warning,
   kept.save,
   drafting.change,
+  drafting.replace_with,
   opened.list,
   opened.unlist,
   sound.toggle,

@@ -1,5 +1,5 @@
 import test_tabs { BrowserTab, css, open_blank_tab, open_tab }
-import ../helpers { copy_link, fly }
+import ../helpers { copy_link, eight_flocks, fly, position, tea }
 import ../rules/places { Place }
 import ../scene/geometry { spot }
 
@@ -139,4 +139,96 @@ test "on any screen, the picture and the par stay in sight, and so does whatever
 test "changing things at random never breaks the maker" {
   set_time_limit(120s)
   open_tab("/?make").run_random_steps(40)
+}
+
+test "morning 4's start is changed and sent to a friend, and its own sorties are still kept" {
+  tab = open_tab("/?morning=4")
+  fly(tab, ["Common gulls"])
+  tab.click("Change this morning")
+  expect is_drawn_at(tab, "herring", :dunes) and is_drawn_at(tab, "common", :runway_f)
+  expect is_drawn_at(tab, "kittiwake", :clover)
+  expect verdict(tab) == "Par 2" and tab.value("Title") == "Make room"
+  for (size, par) in [("7", "Par 3"), ("9", "Par 2")] {
+    tab.type("Gulls in the Kittiwakes", size)
+    expect verdict(tab) == par
+  }
+
+  tab.type("Title", "Tea time")
+  link = copy_link(tab)
+  expect link == "/?title=Tea%20time&flocks={tea}"
+  friend = open_tab(link, browser: "friend")
+  expect friend.texts(css(".heading h2")) == ["Tea time"]
+  expect friend.texts(css(".name")) == ["Kittiwakes", "Herring gulls", "Common gulls on the runway"]
+  expect position(friend) == "0: Clover, Dunes, Runway F"
+    and friend.texts(css(".score dd"))[1] == "2"
+  tab.visit("/?morning=4")
+  expect position(tab) == "1: Dunes, Clover, Runway B"
+}
+
+test "an unfinished draft says what's wrong, outlasts a reload, and is only replaced if agreed" {
+  tab = open_tab("/?morning=4")
+  tab.click("Change this morning")
+  tab.click("Add a flock")
+  tab.type("Species of the Black-backs", "Little gulls")
+  tab.type("Gulls in the Little gulls", "2")
+  tab.type("Home of the Little gulls", "Runway C")
+  tab.type("Place 2 of the Little gulls", "Café")
+  for _ in 0..2 {
+    expect verdict(tab) == "The runway can't be cleared."
+    expect tab.is_disabled("Play") and tab.is_disabled("Copy link")
+    tab.reload()
+  }
+
+  tab.click("Add a place for the Little gulls")
+  tab.type("Place 3 of the Little gulls", "Hay")
+  expect verdict(tab) == "Par 3"
+  for name in ["Little gulls", "Herring gulls"] { tab.type("Start of the {name}", "Café") }
+  expect verdict(tab) == "The Herring gulls and the Little gulls both start at Café."
+  tab.click("Add a place for the Little gulls")
+  tab.type("Place 4 of the Little gulls", "Runway F")
+  reason = "The Little gulls list Runway F, which is the home of the Common gulls."
+  expect verdict(tab) == reason and tab.count(css(".resting")) == 4
+
+  saved = tab.stored(:local, key)
+  tab.visit("/?morning=1")
+  tab.click("Change this morning")
+  tab.click("Keep my draft")
+  expect tab.address() == "/?morning=1" and tab.stored(:local, key) == saved
+  tab.click("Make")
+  expect verdict(tab) == reason
+  tab.back()
+  tab.click("Change this morning")
+  tab.click("Replace it")
+  expect verdict(tab) == "Par 1" and tab.value("Title") == "First light"
+}
+
+test "a draft that's being played is changed without asking, and still counts as edited" {
+  tab = open_tab("/?make")
+  tab.type("Gulls in the Kittiwakes", "12")
+  tab.click("Play")
+  tab.click("Change this morning")
+  expect tab.texts(css(".size-badge")) == ["9", "6", "12"] and tab.address() == "/?make"
+  tab.click("Today")
+  tab.click("Change this morning")
+  tab.click("Replace it")
+  expect tab.value("Title") == "Monday's gulls" and tab.count(css(".flock")) == 6
+}
+
+test "a tab that slept through another's edits still asks" {
+  tab = open_tab("/?make")
+  tab.type("Title", "Tea")
+  edited = tab.stored(:local, key)
+  tab.store(:local, key, none)
+  tab.visit("/?morning=4")
+  tab.store(:local, key, edited, is_heard: false)
+  tab.click("Change this morning")
+  expect tab.is_visible("Replace your draft?")
+}
+
+test "typing hurry changes only the title" {
+  tab = open_tab("/?flocks={eight_flocks}")
+  tab.click("Change this morning")
+  tab.type("Title", "")
+  for letter in ["h", "u", "r", "r", "y"] { tab.press_in("Title", letter) }
+  expect verdict(tab) == "Par 11" and copy_link(tab) == "/?title=hurry&flocks={eight_flocks}"
 }

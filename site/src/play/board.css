@@ -9,7 +9,7 @@
 .controls { display: flex; flex-wrap: wrap; align-items: center; gap: 6px; }
 .controls button { font-size: 0.875rem; }
 .extras { --gap: 6px; }
-.extras :global(button) { font-size: 0.875rem; }
+.extras > :global(button) { font-size: 0.875rem; }
 .score { display: flex; gap: 16px; margin: 0 auto 0 0; }
 dt { color: #9ba7c9; font-size: 0.68rem; letter-spacing: 0.08em; text-transform: uppercase; }
 dd { margin: 0; font-size: 1.5rem; font-weight: 700; line-height: 1; }

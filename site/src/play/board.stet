@@ -3,6 +3,7 @@ import icons { Icon }
 import widgets/shortcuts
 import ../help { Order }
 import ../layout { Layout }
+import ../maker/drafting { ChangeThisMorning }
 import ../progress
 import ../rules/address
 import ../rules/logbook { Choice }
@@ -91,6 +92,7 @@ pub view Board(
       <Controls game={@game} par={challenge.par()}/>
       <Roster game={@game}/>
       <div class="row extras">
+        <ChangeThisMorning morning={morning}/>
         if choice is :made(lineup) { <CopyLink link={address.link_to(morning.title, lineup)}/> }
       </div>
       if morning.entries.size <= short_roster { <help.Rules/> }
