@@ -20,6 +20,12 @@ pub fn Choice.saved_name(self) -> Text {
 
 pub proof fn no_two_puzzles_share_a_name(one: Choice, other: Choice) {
   claim one == other or one.saved_name() != other.saved_name()
+
+  if (one, other) is (:made(first), :made(second)) {
+    spelling.no_two_lineups_are_spelled_alike(first, second)
+    prove one.saved_name().bytes[5..] == spelling.spelling_of(first.entries)
+    prove other.saved_name().bytes[5..] == spelling.spelling_of(second.entries)
+  }
 }
 
 pub type Logbook { best: Map<Text, FeatherCount> = Map() }
@@ -90,6 +96,10 @@ pub fn Logbook.record(edit self, choice: Choice, attempt: Round) {
   // Nothing is written for a runway that isn't clear, or under any other name.
   claim attempt.field.is_clear() or identical(self, old self)
   claim every name, won in @best { name == choice.saved_name() or (old @best).get(name) == won }
+
+  prove every other: Choice { other == choice or other.saved_name() != choice.saved_name() } by {
+    no_two_puzzles_share_a_name(other, choice)
+  }
 
   @keep_better(choice.saved_name(), attempt.feathers())
 }

@@ -154,7 +154,7 @@ pub fn read_flocks(text: Str) -> Lineup {
   // Nothing else is read.
   claim if succeeds {
     any entries: List<Entry> {
-      text == spelling_of(entries) and is_permutation(result.entries, entries)
+      is_within_limits(entries) and text == spelling_of(entries) and is_permutation(result.entries, entries)
     }
   }
 
@@ -257,5 +257,32 @@ pub proof fn no_two_lineups_are_spelled_alike(one: Lineup, other: Lineup) {
       prove parts_of(one.entries)[i] == parts_of(other.entries)[i]
       words_tell_flocks_apart(one.entries[i], other.entries[i])
     }
+  }
+}
+
+// With `read_flocks`' claims, this says that flocks which are cut short are never read.
+pub proof fn no_spelling_begins_another(short: [Entry], whole: [Entry], rest: [u8]) {
+  require is_within_limits(short) and is_within_limits(whole)
+  claim rest.is_empty() or spelling_of(short) + rest != spelling_of(whole)
+
+  spelling_splits_back(short)
+  spelling_splits_back(whole)
+  if spelling_of(short) + rest == spelling_of(whole) {
+    flocks = short.map(flock_spelling).join("_")
+    ending = last_word.bytes + rest
+    prove parts_of(short)[..short.size] == short.map(flock_spelling)
+    prove spelling_of(short) == flocks + "_" + last_word
+    prove spelling_of(whole) == flocks + "_" + ending
+    parts_join(flocks, '_', last_word)
+    parts_join(flocks, '_', ending)
+    prove flocks.parts('_').size == short.size
+    prove parts_of(whole)[short.size] == ending.parts('_')[0]
+    prove ending.parts('_')[0][0] == 'e'
+    prove every entry in whole { flock_spelling(entry)[0] != 'e' } by {
+      prove flock_spelling(entry).parts('.')[0] == species_word(entry.flock.species)
+    }
+    prove whole.size == short.size
+    prove ending.parts('_') == [last_word.bytes]
+    parts_rejoin(ending, ending.parts('_'), "_")
   }
 }
