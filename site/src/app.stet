@@ -28,6 +28,7 @@ claim never uses Logbook.record except [progress.record]
 
 // An edited draft is only replaced once the player has agreed.
 claim never uses Draft.start_from except [drafting.replace_with]
+
 claim before drafting.replace_with(other) {
   Draft.would_lose_edits(other: other) returned false or dialog.confirm returned true
 }

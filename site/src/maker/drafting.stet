@@ -36,6 +36,8 @@ pub view ChangeThisMorning(morning: Morning) {
     router.push("/?make")
   }
 
-  <button on.click={copy_to_draft(Design.of(morning))}><Icon name={icons.pencil}/>"Change this morning"</button>
+  <button on.click={copy_to_draft(Design.of(morning))}>
+    <Icon name={icons.pencil}/>"Change this morning"
+  </button>
   <dialog.ConfirmDialog/>
 }

@@ -23,8 +23,6 @@ pub proof fn no_two_puzzles_share_a_name(one: Choice, other: Choice) {
 
   if (one, other) is (:made(first), :made(second)) {
     spelling.no_two_lineups_are_spelled_alike(first, second)
-    prove one.saved_name().bytes[5..] == spelling.spelling_of(first.entries)
-    prove other.saved_name().bytes[5..] == spelling.spelling_of(second.entries)
   }
 }
 

@@ -71,14 +71,9 @@ pub fn spell(lineup: Lineup) -> Text {
   claim result == spelling_of(lineup.entries)
 
   var parts = List<Text>()
-  for i, entry in lineup.entries {
-    invariant parts == lineup.entries[..i].map(flock_spelling)
-
-    parts.push(spell_flock(entry))
-  }
+  for entry in lineup.entries { parts.push(spell_flock(entry)) }
 
   parts.push(last_word)
-  prove parts == parts_of(lineup.entries)
   parts.join("_")
 }
 
@@ -154,7 +149,9 @@ pub fn read_flocks(text: Str) -> Lineup {
   // Nothing else is read.
   claim if succeeds {
     any entries: List<Entry> {
-      is_within_limits(entries) and text == spelling_of(entries) and is_permutation(result.entries, entries)
+      is_within_limits(entries)
+        and text == spelling_of(entries)
+        and is_permutation(result.entries, entries)
     }
   }
 
@@ -192,7 +189,6 @@ proof fn splits_back(words: [[u8]], mark: u8) {
 
   last = words.size - 1
   if last > 0 { splits_back(words[..last], mark) }
-  parts_join(words[..last].join([mark]), mark, words[last])
 }
 
 proof fn joining_adds_no_underscore(words: [[u8]]) {
@@ -208,6 +204,7 @@ proof fn flock_splits_back(entry: Entry) {
 
   prove every word in words_of(entry) { not word.has('.') and not word.has('_') }
 
+  // No word has either mark in it, so the marks show just where the words end.
   splits_back(words_of(entry), '.')
   joining_adds_no_underscore(words_of(entry))
 }
@@ -228,22 +225,6 @@ proof fn spelling_splits_back(entries: [Entry]) {
 
 proof fn words_tell_flocks_apart(one: Entry, other: Entry) {
   claim one == other or words_of(one) != words_of(other)
-
-  if words_of(one) == words_of(other) {
-    prove one.flock.favorites.size == other.flock.favorites.size
-    prove every i in 0..one.flock.favorites.size {
-      words_of(one)[i + 3] == place_word(one.flock.favorites[i])
-        and words_of(other)[i + 3] == place_word(other.flock.favorites[i])
-    }
-
-    prove every i in 0..one.flock.favorites.size {
-      one.flock.favorites[i] == other.flock.favorites[i]
-    }
-
-    prove words_of(one)[0] == words_of(other)[0]
-      and words_of(one)[1] == words_of(other)[1]
-      and words_of(one)[2] == words_of(other)[2]
-  }
 }
 
 pub proof fn no_two_lineups_are_spelled_alike(one: Lineup, other: Lineup) {
@@ -252,7 +233,6 @@ pub proof fn no_two_lineups_are_spelled_alike(one: Lineup, other: Lineup) {
   spelling_splits_back(one.entries)
   spelling_splits_back(other.entries)
   if spelling_of(one.entries) == spelling_of(other.entries) {
-    prove one.entries.size == other.entries.size
     prove every i in 0..one.entries.size { one.entries[i] == other.entries[i] } by {
       prove parts_of(one.entries)[i] == parts_of(other.entries)[i]
       words_tell_flocks_apart(one.entries[i], other.entries[i])
@@ -273,14 +253,16 @@ pub proof fn no_spelling_begins_another(short: [Entry], whole: [Entry], rest: [u
     prove parts_of(short)[..short.size] == short.map(flock_spelling)
     prove spelling_of(short) == flocks + "_" + last_word
     prove spelling_of(whole) == flocks + "_" + ending
-    parts_join(flocks, '_', last_word)
     parts_join(flocks, '_', ending)
     prove flocks.parts('_').size == short.size
     prove parts_of(whole)[short.size] == ending.parts('_')[0]
     prove ending.parts('_')[0][0] == 'e'
+
+    // No species begins as the last word does, so the whole has no further flock.
     prove every entry in whole { flock_spelling(entry)[0] != 'e' } by {
       prove flock_spelling(entry).parts('.')[0] == species_word(entry.flock.species)
     }
+
     prove whole.size == short.size
     prove ending.parts('_') == [last_word.bytes]
     parts_rejoin(ending, ending.parts('_'), "_")
