@@ -25,4 +25,6 @@ button { touch-action: manipulation; }
 
 dialog { border: 1px solid var(--rule); background: var(--panel); }
 dialog header { display: flex; align-items: center; gap: 12px; }
-dialog h2 { margin: 0 auto 0 0; font-size: 1.7rem; font-weight: 400; }
+dialog h2 { font-size: 1.7rem; font-weight: 400; }
+dialog header h2 { margin: 0 auto 0 0; }
+dialog.confirm { overflow-wrap: anywhere; }

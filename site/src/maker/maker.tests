@@ -228,7 +228,6 @@ test "a tab that slept through another's edits still asks" {
 test "typing hurry changes only the title" {
   tab = open_tab("/?flocks={eight_flocks}")
   tab.click("Change this morning")
-  tab.type("Title", "")
   for letter in ["h", "u", "r", "r", "y"] { tab.press_in("Title", letter) }
   expect verdict(tab) == "Par 11" and copy_link(tab) == "/?title=hurry&flocks={eight_flocks}"
 }

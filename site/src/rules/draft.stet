@@ -1,6 +1,6 @@
 // The morning that the player is making. It's always within the limits, but may have no par.
 import json { Json }
-import ./address { Title, max_title, shown_title }
+import ./address { Title, max_title, shown_title, untitled }
 import ./flocks { Flock, GullCount, Species, home_rank }
 import ./lineup { Lineup, is_within_limits }
 import ./places { Place }
@@ -14,10 +14,14 @@ pub type Design { pub readonly title: Title, pub readonly entries: List<Entry> }
 pub Design is Json
 
 pub fn Design.of(morning: Morning) -> Design {
-  claim result.title == morning.title and result.entries == morning.entries
+  claim result.title == morning.title or (result.title == "" and morning.title == untitled)
+  claim result.entries == morning.entries
 
   if not is_within_limits(morning.entries) { panic("a morning is outside the maker's limits") }
-  Design { title: Title(morning.title), entries: morning.entries }
+
+  // An untitled morning's field is left empty, ready to type in.
+  title = if morning.title == untitled { Title("") } else { Title(morning.title) }
+  Design { title, entries: morning.entries }
 }
 
 pub fn Design.is_same_morning(self, other: Design) -> Bool {
