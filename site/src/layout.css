@@ -14,10 +14,12 @@
 /* A narrower strip needs more lines for a long chain. */
 @media (max-width: 900px) {
   .page { --strip-height: 6.5rem; }
+  .tall-strip { --strip-height: 9rem; }
 }
 
 @media (max-width: 370px) {
   .page { --strip-height: 8.25rem; }
+  .tall-strip { --strip-height: 9.5rem; }
 }
 
 /* The picture is as large as it can be while it, and the strip under it, fit the window's height. */

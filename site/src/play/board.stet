@@ -23,6 +23,9 @@ import ./session { session }
 // A roster of up to this many flocks leaves room for the rules beneath it.
 const short_roster = 5
 
+// The strip has room for this many hops. A made morning's chain may have one for every flock.
+const short_chain = 5
+
 // The children say where to go next, and are shown once the runway is clear.
 pub view Board(
   choice: Choice,
@@ -62,6 +65,7 @@ pub view Board(
 
   <Layout
     current={copy choice}
+    class={if choice is :made(_) and morning.entries.size > short_chain { "tall-strip" }}
     on.keydown={if @keys.press(event, help.commands) is some(order) { obey(order) }}
   >
     view heading() {

@@ -42,3 +42,17 @@ test "no forecast or hint moves the roster, and each forecast is shown whole" {
     for row in [rows.size - 1, 1, 1] { tab.tap(rows[row]) }
   }
 }
+
+test "a made morning's forecast of eight hops is shown whole" {
+  set_time_limit(120s)
+  flocks = "black-backs.12.1.a.windsock_herring.11.2.b.windsock.terminal_"
+    + "iceland.10.2.c.terminal.hangar_common.9.2.d.hangar.clover_laughing.8.2.e.clover.dunes_"
+    + "ring-bills.7.2.f.dunes.rocks_kittiwakes.6.2.hay.rocks.radar_little.5.2.tower.radar_end"
+  tab = touch_screen("/?flocks={flocks}", each(320, 371, 601))
+  tab.tap("Flush the Black-backs")
+  expect tab.count(css(".chain li")) == 8
+  strip = tab.bounding_box(css(".commentary"))
+  for line in tab.bounding_boxes(css(".commentary > *")) {
+    expect strip.y <= line.y and line.y + line.height <= strip.y + strip.height
+  }
+}
