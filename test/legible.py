@@ -18,6 +18,7 @@ SCENES = {
     "unsaved-dark": (f"tab.set_dark_mode(true); {UNSAVED}", BUTTONS),
     "unsaved-hover": (f'{UNSAVED}; tab.hover("Dismiss")', '"Dismiss"'),
     "damaged": ('tab.store(:local, "falconer-logbook", "?")', '"Dismiss"'),
+    "maker": ('tab.click("Make")', 'css(".stage button, .flock:first-child button:enabled")'),
     "mornings": ('tab.click("Mornings")', 'css("dialog button, dialog [aria-current]")'),
 }
 

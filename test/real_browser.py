@@ -1,5 +1,6 @@
 #!/usr/bin/env python3
-"""Drives Chromium for two things that a page test lacks: a stylus, and the back/forward cache."""
+"""Drives Chromium for what a page test lacks: a stylus, the back/forward cache, a real clock and
+a clipboard that refuses."""
 import functools
 import http.server
 import json
@@ -14,6 +15,21 @@ import time
 START = ["Dunes", "Runway F", "Clover"]
 FLOWN = ["Dunes", "Clover", "Runway B"]
 FORECAST = "If you flush the Common gulls"
+
+# The ticket's hardest morning, and the most work that a search could find for the solver: 15,028
+# arrangements, none of them clear.
+HARD = (
+    "iceland.12.3.c.tower.hay.radar_laughing.12.2.cafe.tower.clover.hangar_"
+    "little.12.1.terminal.clover.tower.rocks_black-backs.9.1.a.e.f.windsock_"
+    "common.9.4.d.e.hay.radar_ring-bills.8.3.jetty.hangar.clover.radar_"
+    "kittiwakes.8.1.dunes.e.windsock.rocks_herring.5.1.b.windsock.f.hay_end"
+)
+HOPELESS = (
+    "black-backs.12.1.a.b.c.d_herring.11.1.e.rocks.windsock.clover_"
+    "iceland.10.1.f.rocks.clover.windsock_common.9.1.hangar.b.c.d_"
+    "laughing.8.1.tower.clover.rocks.windsock_ring-bills.7.1.terminal.hay.jetty.radar_"
+    "kittiwakes.6.1.cafe.radar.jetty.hay_little.5.1.dunes.radar.d.hay_end"
+)
 
 # The count of sorties, each flock's place, and the heading of the strip under the picture.
 SHOWN = """[
@@ -68,6 +84,19 @@ class Tab:
         while not self.evaluate('!!document.querySelector(".hint")'):
             time.sleep(0.1)
             self.press("h")
+
+    def text(self, selector):
+        return self.evaluate(f"document.querySelector('{selector}')?.textContent")
+
+    def click(self, selector):
+        self.evaluate(f"document.querySelector('{selector}').click()")
+
+    def seconds_until(self, selector, text, step):
+        start = time.monotonic()
+        step()
+        while self.text(selector) != text:
+            time.sleep(0.01)
+        return time.monotonic() - start
 
     def press(self, key):
         for kind in ["keyDown", "keyUp"]:
@@ -127,6 +156,51 @@ def check_back(tab):
     assert tab.evaluate('!document.querySelector(".hint") && !!document.querySelector(".picked-up")')
 
 
+def check_largest(tab):
+    def opening(flocks):
+        return lambda: tab.call("Page.navigate", url=f"{ORIGIN}/?flocks={flocks}")
+
+    def resize():
+        tab.evaluate("""{
+          const gulls = document.querySelector('[aria-label="Gulls in the Iceland gulls"]');
+          gulls.value = "9";
+          for (const kind of ["input", "change"]) gulls.dispatchEvent(new Event(kind, {bubbles: true}));
+        }""")
+
+    def type_title():
+        for letter in "hurry" * 8:
+            tab.call("Input.insertText", text=letter)
+
+    for selector, text, step in [
+        (".reason", "The runway can't be cleared.", opening(HOPELESS)),
+        (".score div + div dd", "11", opening(HARD)),
+        (".verdict", "Par 11", lambda: tab.click(".extras button")),
+        (".verdict", "Par 8", resize),
+    ]:
+        seconds = tab.seconds_until(selector, text, step)
+        assert seconds < 2, f"{text} took {seconds:.1f} s to show"
+
+    # If each letter ran the solver again, forty would take twice as long as this allows.
+    tab.evaluate("document.querySelector('.title input').focus()")
+    seconds = tab.seconds_until(".verdict", "Par 8", type_title)
+    assert seconds < 2, f"a title took {seconds:.1f} s to type"
+    assert tab.evaluate("document.activeElement.value") == "hurry" * 8
+
+
+def check_refused_copy(tab):
+    """The link is shown instead, and a key that's typed in its field is no shortcut."""
+    address = "/?title=Tea&flocks=little.1.1.a.hay_end"
+    tab.open(address)
+    tab.evaluate("navigator.clipboard.writeText = () => Promise.reject(new Error('refused'))")
+    tab.evaluate("document.execCommand = () => false")
+    tab.click(".extras button:nth-of-type(2)")
+    while tab.evaluate("document.activeElement.value") != ORIGIN + address:
+        time.sleep(0.1)
+    tab.press("h")
+    tab.shown()
+    assert tab.text(".hint") is None and tab.text(".copied") == ""
+
+
 class Site(http.server.SimpleHTTPRequestHandler):
     def log_message(self, *_):
         pass
@@ -160,6 +234,8 @@ with tempfile.TemporaryDirectory(ignore_cleanup_errors=True) as profile:
             for can_hover, second_count in [(False, 1), (True, 1), (True, 2)]:
                 check_stylus(tab, button, can_hover, second_count)
         check_back(tab)
+        check_largest(tab)
+        check_refused_copy(tab)
     finally:
         chromium.terminate()
         chromium.wait()

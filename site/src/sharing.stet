@@ -27,7 +27,13 @@ pub view CopyLink(link: Href?) {
   if @outcome is some(failed) and not failed.was_copied {
     <label class="by-hand">
       "This browser wouldn't copy the link, so here it is"
-      <input readonly autofocus value={window.origin + Str(failed.link)}/>
+      // The shortcuts don't count a field that's only read as one that's typed in.
+      <input
+        readonly
+        autofocus
+        value={window.origin + Str(failed.link)}
+        on.keydown={event.stop_propagation()}
+      />
     </label>
   }
 }
