@@ -5,7 +5,7 @@ A puzzle in HTML and SVG. Flush a flock of gulls with your falcon, and it bumps 
 - **Point at a flock,** in the picture or the roster, to see the chain that it would start. **Click** to fly the falcon. With a finger or a stylus, tap once to look and again to fly. On a keyboard, use Tab and Enter.
 - **Hint** (H), **Undo** (U) and **Restart** (R) are free. A double click is one sortie. While birds are in the air, a click or a tap on the picture or the roster only hurries them.
 - Par earns three feathers, up to two over par earns two, and any other clearance earns one. The browser keeps your feathers, and any morning that's half played.
-- Each puzzle has an address to share, such as `/?morning=12` or `/?day=2027-01-08`.
+- Each puzzle has an address to share, such as `/?morning=12` or `/?day=2027-01-08`. **Make** or **Change this morning** starts one of your own, and **Copy link** gives its address.
 
 It's written in Stet, whose pages are experimental, and it has been tried only in Chromium. It needs Node 22.15 or later to build, and the tests need Chromium. The scripts in test/ need Python 3 too.
 
@@ -17,12 +17,13 @@ It's written in Stet, whose pages are experimental, and it has been tried only i
 ## Made mornings
 
 - **Make** opens your draft, at `/?make`. It starts as a copy of morning 1, is kept after each change, and is the same in every tab. One that can't be read starts again as morning 1.
-- A morning has a title of up to 40 characters, and one to eight flocks of different species. Each has 1 to 12 gulls, a list of two to four different places, and a start on that list. The maker offers nothing outside those limits. A character is a Unicode code point, and a title of only spaces is blank, which shows as "A made morning".
+- A morning has a title of up to 40 characters, and one to eight flocks of different species. Each has 1 to 12 gulls, a list of two to four different places, and a start on that list. The maker offers nothing outside those limits, and cuts a title that's too long. A character is a Unicode code point, and a title of only spaces is blank, which shows as "A made morning".
 - The maker shows the draft's par, or else the first reason that it has none: a flock lists another's home, two flocks start at one place, the runway is already clear, or it can't be cleared. Play and Copy link need a par. If the browser won't copy the link, it's shown to be copied by hand.
+- A flock's start follows its place up the list, and goes home if that place is taken off. Once all eight species are out, choosing another flock's swaps the two.
 - The maker's flocks stay in the order they were added, so that none moves while it's being changed. In play, the roster runs largest first, with ties in the order of morning 18's species.
 - **Change this morning** copies a puzzle's start and title into the draft. It asks first if the draft differs from what was last copied into it, unless the draft already is that morning.
 - **The same flocks and starts are the same puzzle,** whatever their order or title, and any other difference makes another. A copy of a season's or a date's morning is a separate puzzle, and never counts toward the 54.
-- **Mornings lists the made mornings that this browser has opened,** latest first, with the title that each was last opened under. Removing one keeps its feathers and sorties, and opening it lists it again. An entry that can't be read is left out until then.
+- **Mornings lists the made mornings that this browser has opened,** latest first, with the title that each was last opened under. Removing one keeps its feathers and sorties, and opening it lists it again. An entry that can't be read is left out until then. With storage full, a morning opens without being listed, and the notice waits for its first sortie.
 
 ## Addresses
 
@@ -49,7 +50,7 @@ It's written in Stet, whose pages are experimental, and it has been tried only i
 - The H key moves the focus to the hinted flock's row, so Enter then flies the hint. The Hint button leaves the focus where it is. After U or R, a row that has the focus shows its forecast for the new position.
 - If the forecast that's shown is another flock's, Enter or Space first shows the focused row's, and a second press flies it.
 - A stylus is just like a finger. It doesn't point by hovering, and its forecast stays when it's lifted.
-- Forecast arrows pass under the signs. After a clearing sortie, "Runway clear" waits until the birds have landed.
+- Forecast arrows pass under the signs. After a clearing sortie, "Runway clear" waits until the birds have landed. A forecast still says it beforehand.
 - On a phone on its side, the whole picture stays in sight, and the rest scrolls beside it.
 
 ## Where the brief is silent
@@ -76,6 +77,15 @@ It's written in Stet, whose pages are experimental, and it has been tried only i
 - There are no dead ends. The falcon can take the flocks from any arrangement to any other, so there's a hint from every position until the runway is clear.
 - Every date's morning can be cleared, with a par of three to six, and making it never panics.
 
+**Made mornings.** Finding `flocks` and the title in an address, and writing them into one, is only tested.
+
+- A draft and a made morning always keep to the limits on flocks, gulls, lists and starts.
+- A morning has a par exactly when no flock lists another's home, no two start at one place, one starts on the runway, and there's room for all of them off it. Otherwise its reason is the first that applies, and is true of the flocks and the place that it names. The reason's wording is only tested.
+- Whatever an address says, a made morning's puzzle has just the flocks and starts that were read, and a flock on the runway. So the claims above about the rules and par hold for it.
+- Flocks that are spelled for a link are read back as the same flocks, in whatever order they come. No other text is read, so flocks that are cut short are refused.
+- The same flocks and starts give the same roster, largest first, and the same spelling. Any other difference gives another spelling.
+- Changing the title changes no flock, and changing the flocks doesn't change the title. What each change does is only tested.
+
 **A round of play.** These are about the values that the page draws from. No proof says what it then shows.
 
 - The flocks are always just where the counted sorties would leave them, if those were flown from the start.
@@ -84,7 +94,7 @@ It's written in Stet, whose pages are experimental, and it has been tried only i
 - A round earns feathers only if its sorties clear the runway: three at par, two for up to two over, and otherwise one.
 - Logging a round keeps the better score, and leaves every other puzzle's feathers as they were. It changes nothing if the runway isn't clear.
 - Picking up a round's kept sorties gives exactly that round, or a fresh one if it had cleared the runway. Any other sorties are flown whole, or not at all if they can't be flown or would clear the runway. So opening a puzzle that has a flock on its runway earns nothing.
-- No two puzzles are saved under the same name.
+- No two puzzles, made or not, are saved under the same name.
 - Joining what was salvaged to the logbook gives each puzzle the better of its two scores. Finding the entries that can be read is only tested.
 - A new logbook has no feathers, and the morning that a logbook offers is the first with the fewest.
 
@@ -97,7 +107,8 @@ It's written in Stet, whose pages are experimental, and it has been tried only i
 
 - Only the code for a press of a flock's button can fly a sortie in the player's round, apart from the code that picks a round up. Which events count as a press, and that a round is picked up only as its puzzle opens, is only tested.
 - On the board, Undo and Restart can only be called from the row of buttons, the keys and the clearance's panel. That nothing else replaces the round with a new one is only tested.
-- Only the code for logging a round, keeping its sorties, dismissing the warning about feathers and switching the sound can save anything. What it saves is only tested.
+- Change this morning only replaces the draft if the player agrees, or if the test for lost edits finds none. That test is only tested.
+- Only the code for logging a round, keeping its sorties, changing or replacing the draft, listing or removing a made morning, dismissing the warning about feathers and switching the sound can save anything. What it saves is only tested.
 
 ## What's only tested
 
@@ -111,17 +122,22 @@ It's written in Stet, whose pages are experimental, and it has been tried only i
 - Saving and loading the logbook, the names that it's saved under, and that a save keeps another tab's feathers. Generated logbooks mix good entries with damaged ones.
 - That all eighteen mornings can be cleared. Their pars are compared with those from a separate program. It's checked again as a morning opens, and the page would panic if one couldn't be.
 - That an address always gives the same puzzle. The tests hold fingerprints of the season and of five months of dates. If one fails, shared links and saved feathers would now mean other puzzles.
+- Which part of an address counts, what's said when it's refused, and that nothing is then saved. Generated titles and drafts are written as links, and opened again.
+- The maker's fields and picture, and that its par is the present draft's. Keeping the draft and the list of made mornings, with two tabs, damage and full storage.
+- That the largest mornings open, and get their par, within two seconds. A script times the ticket's hardest and the worst that a search could find, and each takes under half a second on a desktop. No real phone has been tried.
 - That a date's par is more than the number of flocks on its runway. The tests try a month of dates, and a few distant ones.
 
 No test listens to what the browser makes of the notes.
 
 ## The code
 
-In site/src, rules/ has the rules, the solver and the puzzles, with no vars or views. Start at rules/airfield.stet, and then rules/round.stet. scene/ draws the picture, and play/ has a puzzle's state and controls. The files beside them are the rest of the page.
+In site/src, rules/ has the rules, the solver and the puzzles, with no vars or views. Start at rules/airfield.stet, and then rules/round.stet. A made morning goes from rules/address.stet through spelling.stet to lineup.stet. scene/ draws the picture, play/ has a puzzle's state and controls, and maker/ has the draft's. The files beside them are the rest of the page.
 
-The page uses Stet's look, icons, dialog and shortcuts. It leaves out four parts that might have fitted:
+The page uses Stet's look, icons, dialog and shortcuts. It leaves out six parts that might have fitted:
 
 - extra/data_table, since the roster is a list of buttons in a fixed order, and has no columns.
 - extra/undo, since a round already lists its sorties, and taking the last one off can be proved to put everything back.
+- extra/sortable, for a flock's list, which has a Move up button instead. Once it's imported, the compiler can no longer show that aiming never flies the falcon, and that claim is worth more than dragging four rows.
+- The combobox, since the maker's choices are short and fixed, and a phone has its own picker for a select.
 - Tooltips, since the forecast has to work by touch, and mustn't cover the picture.
 - Toasts, since a hint or a result should stay until the player moves on. The warning about feathers is the look's alert, since it has to go when the logbook is saved, and a toast can only be taken away if it has a second button.
