@@ -6,6 +6,7 @@ A puzzle in HTML and SVG. Flush a flock of gulls with your falcon, and it bumps 
 - **Hint** (H), **Undo** (U) and **Restart** (R) are free. A double click is one sortie. While birds are in the air, a click or a tap on the picture or the roster only hurries them.
 - Par earns three feathers, up to two over par earns two, and any other clearance earns one. The browser keeps your feathers, and any morning that's half played.
 - Each puzzle has an address to share, such as `/?morning=12` or `/?day=2027-01-08`. **Make** or **Change this morning** starts one of your own, and **Copy link** gives its address.
+- **Copy position** gives a link to just where you've got to, for a friend or for another device.
 
 It's written in Stet, whose pages are experimental, and it has been tried only in Chromium. It needs Node 22.15 or later to build, and the tests need Chromium. The scripts in test/ need Python 3 too.
 
@@ -34,10 +35,20 @@ It's written in Stet, whose pages are experimental, and it has been tried only i
 - If the one that counts is empty, malformed, cut short, outside the limits or has no par, the page says why, opens no puzzle, saves nothing and offers a link to `/`. So it does for a title that's too long, isn't UTF-8 or has no puzzle with it.
 - `/` keeps its address, and opens the first morning with the fewest feathers. So it's the one to bookmark, and not the one to share.
 
+## Links to a position
+
+    /?morning=4&sorties=common_kittiwakes_end
+
+- **Copy position** works while there's a sortie to undo and the runway isn't clear. It gives the puzzle's own address, and then the species that each counted sortie flushed, first to last. From `/`, it names the morning.
+- The link opens at that position, whatever this browser has kept, with no birds in the air and no hint. A line says so until the next sortie, Undo or Restart. Its sorties count toward the feathers, Undo goes back through them, and Restart goes to the morning's start.
+- **Looking at a link leaves your own sorties as they were.** The first sortie, Undo or Restart is kept in their place, as it would be from any tab. It also takes `sorties` out of the address, so that a reload picks up from there, and doesn't go back to the link's position.
+- Choosing the open puzzle in Mornings leaves a link's position on the board. Going Back or Forward to an address that has `sorties` shows its position again.
+- The address is refused if `sorties` is empty, malformed or cut short, names a species that isn't in that morning, or clears the runway at any point. So is `sorties` with no `flocks`, `day` or `morning`, even beside `make`. If the puzzle is refused too, that's the reason given.
+
 ## What's kept
 
 - **Each unfinished puzzle's sorties are kept,** on their own, whether it's of the season, of a date or made. A sortie is kept as it's launched, and so are Undo and Restart. Restart can't be undone.
-- **Opening the puzzle, by any route, picks up exactly where it was left,** with no birds in the air and no hint. A line says so until the next sortie, Undo or Restart, and doesn't move the roster when it goes. Undo goes back through the kept sorties, and they all count toward the feathers.
+- **Opening the puzzle, by any route but a link to a position, picks up exactly where it was left,** with no birds in the air and no hint. A line says so until the next sortie, Undo or Restart, and doesn't move the roster when it goes. Undo goes back through the kept sorties, and they all count toward the feathers.
 - A cleared puzzle opens fresh. If the clearing sortie is undone, it's unfinished again, and is kept. Choosing the puzzle that's already open leaves it as it is.
 - Play in one tab never moves another's flocks. The latest sortie, Undo or Restart in any tab decides what's kept for a puzzle, and opening or closing a tab changes nothing. With no sortie to take back, U and R keep nothing, just as their buttons are disabled.
 - If what's kept can't be read or flown, or would clear the runway, that puzzle opens fresh and earns nothing by it. Other puzzles and the feathers aren't affected.
@@ -50,7 +61,8 @@ It's written in Stet, whose pages are experimental, and it has been tried only i
 - The H key moves the focus to the hinted flock's row, so Enter then flies the hint. The Hint button leaves the focus where it is. After U or R, a row that has the focus shows its forecast for the new position.
 - If the forecast that's shown is another flock's, Enter or Space first shows the focused row's, and a second press flies it.
 - A stylus is just like a finger. It doesn't point by hovering, and its forecast stays when it's lifted.
-- Forecast arrows pass under the signs. After a clearing sortie, "Runway clear" waits until the birds have landed. A forecast still says it beforehand.
+- Forecast arrows pass under the signs. One to an empty runway place ends on the runway, in the middle of that place, and any other stops short of where a flock would stand.
+- After a clearing sortie, "Runway clear" waits until the birds have landed. A forecast still says it beforehand.
 - On a phone on its side, the whole picture stays in sight, and the rest scrolls beside it.
 
 ## Where the brief is silent
