@@ -9,15 +9,34 @@ fn gap_to_sign(at: Point, place: Place) -> F64 {
 }
 
 test "an arrow between any two places starts by one, ends by the other and stays in the picture" {
+  is_rest_empty = each(false, true)
   for from in Place.all {
     for to in Place.all {
-      points = shaft(Hop { flock: 0, from, to })
+      points = shaft(Hop { flock: 0, from, to }, is_rest_empty and to != from)
       expect points.size >= 2
       expect is_by(points[0], from)
       tip = points[points.size - 1]
       expect is_by(tip, to) or gap_to_sign(tip, to) < 14.0
       expect gap_to_sign(tip, to) >= 0.0
       expect points.all(at => 0.0 < at.x < geometry.width and 0.0 < at.y < geometry.height)
+    }
+  }
+}
+
+// How far a head's corners are from the end of its shaft, with their outline.
+const head_reach = 19.5
+
+test "from anywhere, the whole head is on the runway at an empty place, and clear of every sign" {
+  for to in Place.all.filter(place => place.is_runway()) {
+    for from in Place.all.filter(place => place != to) {
+      points = shaft(Hop { flock: 0, from, to }, true)
+      tip = points[points.size - 1]
+      expect geometry.runway_top + head_reach < tip.y < geometry.runway_bottom - head_reach
+      expect tip.distance_to(spot(to)) < geometry.reach.y
+      expect Place.all.all(place => gap_to_sign(tip, place) > head_reach)
+
+      // It's no stub.
+      expect points[0].distance_to(tip) > 3.0 * head_reach
     }
   }
 }

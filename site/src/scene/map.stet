@@ -21,7 +21,11 @@ pub view AirfieldMap(field: Airfield, forecast: [Hop], sortie: Playback?) {
       <figures.Falconer has_falcon={sortie?.falcon() is none}/>
     </g>
     for hop in forecast key hop.flock {
-      <Arrow hop={hop} color={color_of(field.flocks[hop.flock].species)}/>
+      <Arrow
+        hop={hop}
+        is_to_empty_place={field.flock_at(hop.to) is none}
+        color={color_of(field.flocks[hop.flock].species)}
+      />
     }
     // The signs come after the arrows, so that they can always be read.
     for place in Place.all if field.flocks.any(flock => flock.favorites.has(place)) {

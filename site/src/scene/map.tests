@@ -58,3 +58,29 @@ test "forecast arrows pass under the signs" {
   expect tab.count(css(".arrow ~ g .sign")) == tab.count(css(".sign"))
   expect tab.count(css("g:has(.sign) ~ .arrow")) == 0
 }
+
+// The arrows come from above the runway, from below it and along it.
+test "an arrow to an empty runway place ends on the runway there, and its head touches no sign" {
+  set_time_limit(120s)
+  tab = open_tab("/")
+  for list in ["2.d.radar", "2.d.rocks", "3.d.dunes.e"] {
+    tab.visit("/?flocks=common.9.{list}_little.1.1.a.hay_end")
+    for width in [1280, 700, 320] {
+      tab.resize(width, 1000)
+      tab.hover(css("h1"))
+      tab.hover("Flush the Common gulls")
+      (head, tarmac) = (tab.bounding_box(css(".arrow .head")), tab.bounding_box(css(".tarmac")))
+      sign = tab.bounding_box(css(".sign", text: "Runway D"))
+      expect tarmac.y < head.y and head.y + head.height < tarmac.y + tarmac.height
+      expect sign.x < head.x and head.x + head.width < sign.x + sign.width
+      expect not tab.bounding_boxes(css(".sign")).any(other => other.overlaps(head))
+    }
+  }
+}
+
+test "an arrow to a runway place that's held still stops short of its gulls, which would hide it" {
+  tab = open_tab("/?flocks=common.9.1.radar.d_little.8.2.hay.d_end")
+  tab.hover("Flush the Common gulls")
+  head = tab.bounding_box(css(".arrow:has(+ .arrow) .head"))
+  expect not tab.bounding_boxes(css(".gull")).any(gull => gull.overlaps(head))
+}
