@@ -25,6 +25,11 @@ spec fn is_each_needed(start: Airfield, plan: [Int]) -> Bool {
   every i in 0..plan.size { not clears(start, plan[..i]) }
 }
 
+// Whether the sorties can be flown, and never clear the runway.
+pub spec fn is_unfinished(start: Airfield, plan: [Int]) -> Bool {
+  is_plan(start, plan) and is_each_needed(start, plan) and not clears(start, plan)
+}
+
 // Whether the sorties are as they were, or have changed by one more, an Undo or a Restart.
 spec fn is_one_step(was: [Int], now: [Int]) -> Bool {
   now == was
@@ -54,10 +59,8 @@ pub fn Round.to_keep(self) -> Plan {
 // Flies the kept sorties again. If they can't be flown, or clear the runway, it starts afresh.
 pub fn Round.pick_up(challenge: Puzzle, kept: [Int]) -> Round {
   spec start = challenge.start
-  spec is_unfinished =
-    is_plan(start, kept) and is_each_needed(start, kept) and not clears(start, kept)
   claim identical(result.challenge, challenge)
-  claim if is_unfinished { result.flown == kept } else { result.flown.is_empty() }
+  claim if is_unfinished(start, kept) { result.flown == kept } else { result.flown.is_empty() }
 
   // Whatever was kept, opening a puzzle earns nothing.
   claim start.is_clear() or result.feathers() == 0

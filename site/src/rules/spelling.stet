@@ -6,7 +6,7 @@ import ./lineup { Lineup, has_fair_list, is_within_limits }
 import ./places { Place }
 import ./setup { Entry }
 
-table species_word(species: Species) -> Str {
+pub table species_word(species: Species) -> Str {
   :black_back => "black-backs"
   :herring    => "herring"
   :iceland    => "iceland"
@@ -38,7 +38,7 @@ table place_word(place: Place) -> Str {
 }
 
 // Without this, a link that was cut after a flock or a place would open another morning.
-const last_word = "end"
+pub const last_word = "end"
 
 spec fn words_of(entry: Entry) -> [[u8]] {
   [
@@ -85,9 +85,13 @@ pub table Misspelling | reason: Str {
   bad_size            | "A flock has to have 1 to 12 gulls."
   bad_list            | "A flock has to list two to four different places, and start at one of them."
   bad_roster          | "A morning has to have one to eight flocks, of different species."
+  no_sorties          | "The link to a position has no sorties in it."
+  unknown_quarry      | "A sortie in the link doesn't name a species."
+  absent_quarry       | "The link flushes a species that isn't in this morning."
+  cleared             | "The link's sorties clear the runway, which leaves nothing to play."
 }
 
-fn read_species(word: Str) -> Species? {
+pub fn read_species(word: Str) -> Species? {
   claim every one: Species { (result == one) == (species_word(one) == word) }
 
   Species.all.first_where(one => species_word(one) == word)
