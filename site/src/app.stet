@@ -59,16 +59,18 @@ view Page() at "/" {
     }
   }
 
-  live route = address.route_of(router.url, @first_morning)
+  live visit = address.visit_of(router.url, @first_morning)
+  live linked = @visit.sorties
 
-  match @route {
-    :morning(number) => <SeasonMorning key={(number, @wakings)} number={number}/>
-    :day(date) => <DailyMorning key={(date.day_number(), @wakings)} date={date}/>
+  match @visit.route {
+    :morning(number) => <SeasonMorning key={(number, @wakings)} number={number} linked={@linked}/>
+    :day(date) => <DailyMorning key={(date.day_number(), @wakings)} date={date} linked={@linked}/>
     :made(title, lineup, challenge) => <MadeMorning
       key={(spell(lineup), @wakings)}
       title={title}
       lineup={lineup}
       challenge={challenge}
+      linked={@linked}
     />
     :maker => <Maker/>
     :refused(reason) => <Refusal

@@ -4,10 +4,13 @@ with test_tabs
 
 const bad_list = "A flock has to list two to four different places, and start at one of them."
 const no_such_morning = "There's no such morning. They're numbered from 1 to 18."
+const cut_short = "The link is cut short, or has something after its end."
+const no_species = "A sortie in the link doesn't name a species."
+const cleared = "The link's sorties clear the runway, which leaves nothing to play."
 
 test "a bad address says why, opens no puzzle, saves nothing and offers a way on" {
   (query, reason) = each(
-    ("flocks=little.1.1.a.hay", "The link is cut short, or has something after its end."),
+    ("flocks=little.1.1.a.hay", cut_short),
     ("flocks=_end", "A flock in the link has parts missing."),
     ("flocks=little.13.1.a.hay_end", "A flock has to have 1 to 12 gulls."),
     ("flocks=little.1.3.a.hay_end", bad_list),
@@ -30,6 +33,29 @@ test "a bad address says why, opens no puzzle, saves nothing and offers a way on
     ("morning=soon", no_such_morning),
     ("day=2027-02-30&morning=4", "There's no such date."),
   )
+  check_refusal(query, reason)
+}
+
+test "so does a bad link to a position" {
+  (query, reason) = each(
+    ("morning=4&sorties=", cut_short),
+    ("morning=4&sorties=end", "The link to a position has no sorties in it."),
+    ("morning=4&sorties=_end", no_species),
+    ("morning=4&sorties=common", cut_short),
+    ("morning=4&sorties=common_en", cut_short),
+    ("morning=4&sorties=Common_end", no_species),
+    ("morning=4&sorties=common__end", no_species),
+    ("morning=4&sorties=little_end", "The link flushes a species that isn't in this morning."),
+    ("morning=4&sorties=herring_common_end", cleared),
+    ("morning=4&sorties=herring_common_common_end", cleared),
+    ("sorties=common_end", "The link has sorties, but doesn't say of which morning."),
+    ("flocks=little.1.1.a.hay_end&sorties=little_end", cleared),
+    ("morning=19&sorties=common", no_such_morning),
+  )
+  check_refusal(query, reason)
+}
+
+fn check_refusal(query: Str, reason: Str) {
   tab = open_tab("/?{query}")
   expect tab.texts(css(".reason")) == [reason] and tab.count(css(".picture, .roster")) == 0
   expect tab.stored_keys(:local).is_empty()

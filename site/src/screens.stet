@@ -10,8 +10,9 @@ import ./rules/daily
 import ./rules/lineup { Lineup }
 import ./rules/puzzle { Puzzle }
 import ./rules/season { Morning }
+import ./rules/solver { Plan }
 
-pub view SeasonMorning(number: season.Number) {
+pub view SeasonMorning(number: season.Number, linked: Plan) {
   live morning = season.numbered(number)
   live challenge = @morning.puzzle()
 
@@ -20,6 +21,7 @@ pub view SeasonMorning(number: season.Number) {
     challenge={@challenge}
     caption="Morning {number} of {season.length}"
     choice={:morning(number)}
+    linked={linked}
   >
     if number < season.length {
       <Onward href="?morning={number + 1}">"Next morning"</Onward>
@@ -29,18 +31,18 @@ pub view SeasonMorning(number: season.Number) {
   </Board>
 }
 
-pub view DailyMorning(date: Date) {
+pub view DailyMorning(date: Date, linked: Plan) {
   live morning = daily.morning_of(date)
   live challenge = @morning.puzzle()
 
-  <Board morning={@morning} challenge={@challenge} caption={locale.date(date)} choice={:day(date)}>
+  <Board morning={@morning} challenge={@challenge} caption={locale.date(date)} choice={:day(date)} linked={linked}>
     if date.plus_days(-1) is some(day_before) {
       <Onward href="?day={day_before}">"The day before"</Onward>
     }
   </Board>
 }
 
-pub view MadeMorning(title: Title, lineup: Lineup, challenge: Puzzle) {
+pub view MadeMorning(title: Title, lineup: Lineup, challenge: Puzzle, linked: Plan) {
   live morning = Morning {
     title: address.shown_title(title),
     brief: "These flocks were placed by hand. Can you make par?",
@@ -48,7 +50,7 @@ pub view MadeMorning(title: Title, lineup: Lineup, challenge: Puzzle) {
   }
 
   <NoteOpening title={title} lineup={lineup} par={challenge.par()}/>
-  <Board morning={@morning} challenge={challenge} caption="Made by a player" choice={:made(lineup)}>
+  <Board morning={@morning} challenge={challenge} caption="Made by a player" choice={:made(lineup)} linked={linked}>
     <Onward href="?make">"Make your own"</Onward>
   </Board>
 }

@@ -10,6 +10,7 @@ import ../rules/logbook { Choice }
 import ../rules/puzzle { Puzzle }
 import ../rules/round { Round }
 import ../rules/season { Morning }
+import ../rules/solver { Plan }
 import ../scene/geometry { spot }
 import ../scene/map { AirfieldMap }
 import ../sharing { CopyLink }
@@ -26,12 +27,14 @@ const short_roster = 5
 // The strip has room for this many hops. A made morning's chain may have one for every flock.
 const short_chain = 5
 
-// The children say where to go next, and are shown once the runway is clear.
+// The children say where to go next, and are shown once the runway is clear. `linked` has the
+// sorties that are in the address, if any are.
 pub view Board(
   choice: Choice,
   morning: Morning,
   challenge: Puzzle,
   caption: Str,
+  linked: Plan,
   children: view(),
 ) {
   var keys = shortcuts.Listener()
@@ -40,6 +43,7 @@ pub view Board(
   live game = session(
     challenge,
     @keeper.at_opening,
+    linked,
     on.change: @keeper.keep(value),
     on.clear: progress.record(choice, value),
   )
@@ -72,9 +76,13 @@ pub view Board(
       <h2>{morning.title}</h2>
       <p class="caption">{caption}</p>
       <Advice brief={morning.brief} game={@game} par={challenge.par()}/>
-      if @game.was_picked_up {
+      if @game.opening != :fresh {
         <p class="picked-up" class.gone={@game.has_changed} role="status">
-          "This morning was picked up where you left it."
+          if @game.opening == :linked {
+            "This position came from a link."
+          } else {
+            "This morning was picked up where you left it."
+          }
         </p>
       }
     }

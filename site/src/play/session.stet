@@ -8,12 +8,16 @@ import ../sound
 
 const hurried_speed = 4.0
 
-// Play starts after the `kept` sorties. `on.change` is given the round as each sortie is launched
-// or taken back, and `on.clear` as soon as its last one is launched.
-pub helper session(challenge: Puzzle, kept: Plan, on.change: Round, on.clear: Round) {
-  pub var attempt = Round.pick_up(challenge, kept)
+pub type Opening = fresh | picked_up | linked
 
-  pub var was_picked_up = @attempt.sorties() > 0
+// Play starts after the `linked` sorties, or if there are none, the `kept` ones. `on.change` is
+// given the round as each sortie is launched or taken back, and `on.clear` as soon as its last one
+// is launched.
+pub helper session(challenge: Puzzle, kept: Plan, linked: Plan, on.change: Round, on.clear: Round) {
+  pub var attempt = Round.pick_up(challenge, if linked.is_empty() { kept } else { linked })
+
+  pub var opening: Opening =
+    if not linked.is_empty() { :linked } else if @attempt.sorties() > 0 { :picked_up } else { :fresh }
   pub var has_changed = false
 
   // The flock that the player is thinking of flushing.
@@ -113,6 +117,17 @@ pub helper session(challenge: Puzzle, kept: Plan, on.change: Round, on.clear: Ro
     @aim = none
     @pointed = none
     @hint = none
+  }
+
+  // Back or Forward may bring a link's sorties to the puzzle that's already open.
+  task follow_link {
+    run while not linked.is_empty()
+    restart on linked
+
+    calm_down()
+    @attempt = Round.pick_up(challenge, linked)
+    @opening = :linked
+    @has_changed = false
   }
 
   task announce_clearance {

@@ -2,9 +2,12 @@
 import time { Date }
 import unicode
 import url
+import ./daily
 import ./lineup { Lineup }
+import ./position { is_spelled, read_sorties }
 import ./puzzle { Puzzle }
 import ./season
+import ./solver { Plan }
 import ./spelling { read_flocks, spell }
 
 pub const max_title = 40
@@ -31,7 +34,44 @@ pub type Route =
 
 const no_such_morning = "There's no such morning. They're numbered from 1 to {season.length}."
 
+// `sorties` are those of a link to a position. Any other address has none.
+pub data Visit { route: Route, sorties: Plan = [] }
+
 // An address that asks for nothing opens the morning `by_default`.
+pub fn visit_of(address: Str, by_default: season.Number) -> Visit {
+  // Sorties never change which puzzle opens, and it only opens if they leave something to play.
+  claim match value_of(params_of(address), "sorties") {
+    none => result.route == route_of(address, by_default) and result.sorties.is_empty()
+    some(text) => result.route is :refused(_)
+      or result.route == route_of(address, by_default)
+        and result.route.puzzle() is some(challenge)
+        and is_spelled(challenge.start, result.sorties, text.utf8_lossy())
+  }
+
+  (route, params) = (route_of(address, by_default), params_of(address))
+  spelled = value_of(params, "sorties") else return Visit { route }
+  if ["flocks", "day", "morning"].all(name => value_of(params, name) is none) {
+    return Visit { route: :refused("The link has sorties, but doesn't say of which morning.") }
+  }
+
+  challenge = route.puzzle() else return Visit { route }
+  sorties = read_sorties(challenge, spelled.utf8_lossy()) catch misspelling {
+    return Visit { route: :refused(misspelling.reason) }
+  }
+
+  Visit { route, sorties }
+}
+
+fn Route.puzzle(self) -> Puzzle? {
+  match self {
+    :morning(number) => season.numbered(number).puzzle()
+    :day(date) => daily.morning_of(date).puzzle()
+    :made(_, _, puzzle) => puzzle
+    :maker | :refused(_) => none
+  }
+}
+
+// What an address asks for, apart from its sorties.
 pub fn route_of(address: Str, by_default: season.Number) -> Route {
   // Whatever the address says, a made morning's puzzle is its own, and has a flock to shift.
   claim if result is :made(_, lineup, puzzle) {
@@ -40,7 +80,7 @@ pub fn route_of(address: Str, by_default: season.Number) -> Route {
       and not puzzle.start.is_clear()
   }
 
-  params = url.parse_query_bytes(address.cut('#').0.cut('?').1 else "", :ampersand)
+  params = params_of(address)
   if value_of(params, "flocks") is some(flocks) {
     return made_route(flocks.utf8_lossy(), value_of(params, "title") else [])
   }
@@ -59,6 +99,10 @@ pub fn route_of(address: Str, by_default: season.Number) -> Route {
   }
 
   if value_of(params, "make") is none { :morning(by_default) } else { :maker }
+}
+
+fn params_of(address: Str) -> List<url.ByteParam> {
+  url.parse_query_bytes(address.cut('#').0.cut('?').1 else "", :ampersand)
 }
 
 // If a name is repeated, its first value counts.

@@ -1,13 +1,16 @@
 const lone = "little.1.1.a.hay_end"
 
 fn opened(address: Str) -> Text {
-  match route_of(address, 7) {
+  visit = visit_of(address, 7)
+  shown = match visit.route {
     :morning(number) => "morning {number}"
     :day(date) => "day {date}"
     :made(title, _, puzzle) => "{shown_title(title)}, par {puzzle.par()}"
     :maker => "maker"
     :refused(_) => "refused"
   }
+
+  shown + visit.sorties.map(flock => ", flush {flock}").join("")
 }
 
 test opened {
@@ -32,6 +35,22 @@ test opened {
   "/?morning=19"                       => "refused"
   "/?title="                           => "refused"
   "/?title=Tea+time&flo"               => "refused"
+}
+
+test opened {
+  "/?morning=4&sorties=common_kittiwakes_end"          => "morning 4, flush 1, flush 2"
+  "/?sorties=common_end&morning=4&sorties=x#top"       => "morning 4, flush 1"
+  "/?morning=4#&sorties=common_end"                    => "morning 4"
+  "/?morning=4&day=2027-01-08&sorties=little_end"      => "day 2027-01-08, flush 5"
+  "/?flocks=little.1.1.a.b.hay_end&sorties=little_end" => "A made morning, par 2, flush 0"
+  "/?flocks={lone}&sorties=little_end"                 => "refused"
+  "/?morning=4&sorties"                                => "refused"
+  "/?morning=4&sorties=&sorties=common_end"            => "refused"
+  "/?morning=4&sorties=common%FF_end"                  => "refused"
+  "/?morning=19&sorties=common_end"                    => "refused"
+  "/?sorties=common_end"                               => "refused"
+  "/?make&sorties=common_end"                          => "refused"
+  "/?title=Tea&sorties=common_end"                     => "refused"
 }
 
 test "a title may have 40 characters, however many bytes they take" {

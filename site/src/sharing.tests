@@ -1,0 +1,77 @@
+import test_tabs { css, open_tab }
+import ./helpers { copy_link, fly, position, tea, total }
+
+with test_tabs
+
+const from_link = "This position came from a link."
+
+test "a link opens at its position, saves nothing, and Undo goes back through its sorties" {
+  tab = open_tab("/?morning=4&sorties=common_kittiwakes_end")
+  expect position(tab) == "2: Dunes, Clover, Runway B" and tab.texts(css(".score dd"))[1] == "2"
+  expect tab.is_visible(from_link) and tab.count(css(".flying, .falcon, .hint")) == 0
+  expect tab.stored_keys(:local).is_empty()
+  tab.click("Undo")
+  tab.click("Undo")
+  expect position(tab) == "0: Dunes, Runway F, Clover" and not tab.is_visible(from_link)
+}
+
+test "a link's sorties count toward the hint and the feathers" {
+  tab = open_tab("/?morning=4&sorties=common_end")
+  tab.click("Hint")
+  expect tab.texts(css(".hint"))
+    == ["Flush the Herring gulls. You can finish in 2 more, 1 over par. Undo to do better."]
+  expect tab.is_visible(from_link)
+  fly(tab, ["Herring gulls"])
+  expect not tab.is_visible(from_link)
+  fly(tab, ["Kittiwakes"])
+  expect tab.is_visible("3 sorties. That's 1 over par.") and tab.count(css(".award .earned")) == 2
+  expect total(tab) == "2 of 54 feathers"
+}
+
+test "a date's position opens" {
+  tab = open_tab("/?day=2027-01-08&sorties=herring_little_herring_end")
+  expect position(tab) == "3: Hay, Runway C, Runway E, Hangar, Clover, Café"
+  expect tab.texts(css(".score dd"))[1] == "6"
+}
+
+test "Restart goes to the morning's start, and not to the link's position" {
+  tab = open_tab("/?morning=18&sorties=black-backs_ring-bills_end")
+  expect position(tab) == "2: Radar, Runway B, Rocks, Café, Runway C, Runway A, Runway F, Tower"
+  tab.click("Restart")
+  expect position(tab).starts_with("0: Runway E, ") and not tab.is_visible(from_link)
+}
+
+test "a made morning's position opens, and Copy link still gives its start" {
+  tab = open_tab(
+    "/?title=Tea&flocks=common.7.1.f.clover_herring.8.2.a.dunes.cafe_kittiwakes.9.2.b.clover.dunes_end"
+      + "&sorties=kittiwakes_end"
+  )
+  expect tab.texts(css(".heading h2")) == ["Tea"] and position(tab) == "1: Dunes, Café, Runway F"
+  expect copy_link(tab) == "/?title=Tea&flocks={tea}"
+  fly(tab, ["Common gulls"])
+  expect tab.count(css(".award .earned")) == 3
+}
+
+test "a link outranks what's kept, and looking at it leaves that as it was" {
+  tab = open_tab("/?morning=4")
+  fly(tab, ["Herring gulls"])
+  tab.visit("/?morning=4&sorties=common_end")
+  tab.reload()
+  expect position(tab) == "1: Dunes, Clover, Runway B"
+  expect tab.texts(css(".picked-up")) == [from_link]
+  tab.visit("/?morning=4")
+  expect position(tab) == "1: Café, Runway F, Clover"
+  expect tab.texts(css(".picked-up")) == ["This morning was picked up where you left it."]
+}
+
+test "choosing the open morning leaves a link's position, and Back brings it again" {
+  tab = open_tab("/?morning=4&sorties=common_end")
+  tab.click("Mornings")
+  tab.click(css("dialog a[href='?morning=4']"))
+  expect position(tab) == "1: Dunes, Clover, Runway B" and tab.is_visible(from_link)
+  fly(tab, ["Herring gulls"])
+  tab.click(each("Hint", "Flush the Kittiwakes"))
+  tab.back()
+  expect position(tab) == "1: Dunes, Clover, Runway B" and tab.is_visible(from_link)
+  expect tab.count(css(".flying, .falcon, .hint")) == 0
+}
