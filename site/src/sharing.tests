@@ -1,4 +1,4 @@
-import test_tabs { css, open_tab }
+import test_tabs { css, open_tab, wait }
 import ./helpers { copy_link, fly, position, tea, total }
 
 with test_tabs
@@ -74,4 +74,33 @@ test "choosing the open morning leaves a link's position, and Back brings it aga
   tab.back()
   expect position(tab) == "1: Dunes, Clover, Runway B" and tab.is_visible(from_link)
   expect tab.count(css(".flying, .falcon, .hint")) == 0
+}
+
+test "play from a link is kept, and a reload doesn't go back to the link's position" {
+  set_time_limit(120s)
+  (puzzle, sorties) = each(
+    ("/?morning=4", "common_kittiwakes_end"),
+    ("/?day=2027-01-08", "herring_little_end"),
+    ("/?title=Tea&flocks={tea}", "common_common_end"),
+  )
+  tab = open_tab("{puzzle}&sorties={sorties}")
+  tab.click("Turn sound off")
+  (button, count) = each(("Flush the Herring gulls", "3: "), ("Undo", "1: "), ("Restart", "0: "))
+  tab.click(button)
+  left = position(tab)
+  expect left.starts_with(count) and tab.address() == puzzle
+  tab.reload()
+  expect position(tab) == left and not tab.is_visible(from_link)
+}
+
+test "the first sortie from a link plays out, and moves neither the roster nor the focus" {
+  set_time_limit(120s)
+  tab = open_tab("/?morning=4&sorties=common_end")
+  tab.resize(each(320, 1280), 600)
+  tab.focus("Flush the Herring gulls")
+  roster = tab.bounding_box(css(".roster"))
+  tab.press("enter")
+  wait(1s)
+  expect tab.count(css(".flying")) == 1 and not tab.is_visible(from_link)
+  expect tab.is_focused("Flush the Herring gulls") and tab.bounding_box(css(".roster")) == roster
 }

@@ -1,5 +1,6 @@
 // One puzzle, with its picture, its score and its controls.
 import icons { Icon }
+import router
 import widgets/shortcuts
 import ../help { Order }
 import ../layout { Layout }
@@ -44,13 +45,20 @@ pub view Board(
     challenge,
     @keeper.at_opening,
     linked,
-    on.change: @keeper.keep(value),
+    on.change: keep(value),
     on.clear: progress.record(choice, value),
   )
 
   // Only the player's buttons and keys take a sortie back.
   claim never uses Round.take_back except [Controls, obey]
   claim never uses Round.start_over except [Controls, Clearance, obey]
+
+  fn keep(attempt: Round) {
+    @keeper.keep(attempt)
+
+    // Play has moved on from the link's position, so a reload mustn't go back to it.
+    if not linked.is_empty() { router.replace(address.link_to_puzzle(choice, morning.title)) }
+  }
 
   fn obey(order: Order) {
     match order {

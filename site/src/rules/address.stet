@@ -1,9 +1,10 @@
-// What an address asks for, and the address of a made morning.
+// What an address asks for, and the address of a puzzle.
 import time { Date }
 import unicode
 import url
 import ./daily
 import ./lineup { Lineup }
+import ./logbook { Choice }
 import ./position { is_spelled, read_sorties }
 import ./puzzle { Puzzle }
 import ./season
@@ -23,6 +24,15 @@ pub fn shown_title(title: Title) -> Title {
 pub fn link_to(title: Title, lineup: Lineup) -> Href {
   if shown_title(title) == untitled { return "/?flocks={spell(lineup)}" }
   "/?title={title}&flocks={spell(lineup)}"
+}
+
+// Only a made morning's address has its title.
+pub fn link_to_puzzle(choice: Choice, title: Title) -> Href {
+  match choice {
+    :morning(number) => "/?morning={number}"
+    :day(date) => "/?day={date}"
+    :made(lineup) => link_to(title, lineup)
+  }
 }
 
 pub type Route =
