@@ -41,9 +41,13 @@ pub const eight_flocks = "iceland.12.3.c.tower.hay.radar_laughing.12.2.cafe.towe
   + "common.9.4.d.e.hay.radar_ring-bills.8.3.jetty.hangar.clover.radar_"
   + "kittiwakes.8.1.dunes.e.windsock.rocks_herring.5.1.b.windsock.f.hay_end"
 
-// Presses Copy link, and gives what was copied, from its path on.
-pub fn copy_link(tab: BrowserTab) -> Text {
-  tab.click("Copy link")
+pub fn copy_link(tab: BrowserTab) -> Text { copy_by(tab, "Copy link") }
+
+pub fn copy_position(tab: BrowserTab) -> Text { copy_by(tab, "Copy position") }
+
+// Presses a button, and gives what was copied, from its path on.
+fn copy_by(tab: BrowserTab, button: Str) -> Text {
+  tab.click(button)
   expect tab.is_visible("Copied")
   link = tab.copied() else panic("nothing was copied")
   expect link.starts_with("http")

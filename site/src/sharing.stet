@@ -1,25 +1,37 @@
-// The button that copies a made morning's link.
+// The button that copies a link to a made morning or to a position.
 import browser
 import icons { Icon }
 
 data Attempt { link: Href, was_copied: Bool }
 
+// The link of whichever button was pressed last, since the clipboard only holds one.
+var latest: Href? = none
+
 // Without a link, the button is disabled.
-pub view CopyLink(link: Href?) {
+pub view CopyLink(link: Href?, label: Str = "Copy link") {
   var attempt: Attempt? = none
 
   // What became of an earlier link says nothing about this one.
-  live outcome = if @attempt?.link == link { @attempt } else { none }
+  live outcome = if @attempt?.link == link and @latest == link { @attempt } else { none }
 
   action copy_link(path: Href) {
     restart if running
 
     @attempt = none
+    @latest = path
     @attempt = Attempt { link: path, was_copied: await Clipboard.write(window.origin + Str(path)) }
   }
 
+  // Undo may bring the same link back, and its field mustn't then take the focus again.
+  task forget {
+    restart on link
+
+    copy_link.stop()
+    @attempt = none
+  }
+
   <button disabled={link is none} on.click={if link is some(path) { copy_link(path) }}>
-    <Icon name={icons.link}/>"Copy link"
+    <Icon name={icons.link}/>{label}
   </button>
   <span class="copied" role="status">
     if @outcome?.was_copied == true { "Copied" }

@@ -1,5 +1,5 @@
 import test_tabs { css, open_tab, wait }
-import ./helpers { copy_link, fly, position, tea, total }
+import ./helpers { copy_link, copy_position, fly, position, tea, total }
 
 with test_tabs
 
@@ -28,10 +28,12 @@ test "a link's sorties count toward the hint and the feathers" {
   expect total(tab) == "2 of 54 feathers"
 }
 
-test "a date's position opens" {
+test "a date's position opens, and is copied without a sortie that's undone" {
   tab = open_tab("/?day=2027-01-08&sorties=herring_little_herring_end")
   expect position(tab) == "3: Hay, Runway C, Runway E, Hangar, Clover, Café"
   expect tab.texts(css(".score dd"))[1] == "6"
+  tab.click("Undo")
+  expect copy_position(tab) == "/?day=2027-01-08&sorties=herring_little_end"
 }
 
 test "Restart goes to the morning's start, and not to the link's position" {
@@ -48,6 +50,7 @@ test "a made morning's position opens, and Copy link still gives its start" {
   )
   expect tab.texts(css(".heading h2")) == ["Tea"] and position(tab) == "1: Dunes, Café, Runway F"
   expect copy_link(tab) == "/?title=Tea&flocks={tea}"
+  expect copy_position(tab) == "/?title=Tea&flocks={tea}&sorties=kittiwakes_end"
   fly(tab, ["Common gulls"])
   expect tab.count(css(".award .earned")) == 3
 }
@@ -103,4 +106,34 @@ test "the first sortie from a link plays out, and moves neither the roster nor t
   wait(1s)
   expect tab.count(css(".flying")) == 1 and not tab.is_visible(from_link)
   expect tab.is_focused("Flush the Herring gulls") and tab.bounding_box(css(".roster")) == roster
+}
+
+test "Copy position has every sortie, even one that lands where it was" {
+  tab = open_tab("/?morning=4")
+  fly(tab, ["Common gulls", "Kittiwakes"])
+  link = copy_position(tab)
+  expect link == "/?morning=4&sorties=common_kittiwakes_end"
+  expect position(open_tab(link, browser: "friend")) == "2: Dunes, Clover, Runway B"
+}
+
+test "Copy position names the morning at /, and needs a sortie and a runway that isn't clear" {
+  tab = open_tab("/")
+  expect tab.is_disabled("Copy position")
+  fly(tab, ["Kittiwakes", "Kittiwakes"])
+  tab.click("Undo")
+  expect copy_position(tab) == "/?morning=1&sorties=kittiwakes_end" and tab.address() == "/"
+  tab.click("Flush the Herring gulls")
+  expect tab.is_disabled("Copy position") and not tab.is_visible("Copied")
+  wait(8s)
+  expect tab.is_visible("Cleared for takeoff") and tab.is_disabled("Copy position")
+  tab.click("Undo")
+  expect not tab.is_disabled("Copy position") and not tab.is_visible("Copied")
+}
+
+test "only the button whose link is on the clipboard says that it's copied" {
+  tab = open_tab("/?flocks={tea}&sorties=kittiwakes_end")
+  tab.click("Copy link")
+  expect tab.texts(css(".copied")).join("|") == "Copied|"
+  tab.click("Copy position")
+  expect tab.texts(css(".copied")).join("|") == "|Copied"
 }

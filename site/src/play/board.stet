@@ -114,6 +114,7 @@ pub view Board(
       <div class="row extras">
         <ChangeThisMorning morning={morning}/>
         if choice is :made(lineup) { <CopyLink link={address.link_to(morning.title, lineup)}/> }
+        <CopyLink label="Copy position" link={address.link_to_position(choice, morning.title, @game.attempt)}/>
       </div>
       if morning.entries.size <= short_roster { <help.Rules/> }
     }

@@ -5,8 +5,9 @@ import url
 import ./daily
 import ./lineup { Lineup }
 import ./logbook { Choice }
-import ./position { is_spelled, read_sorties }
+import ./position { is_spelled, read_sorties, spell_sorties }
 import ./puzzle { Puzzle }
+import ./round { Round }
 import ./season
 import ./solver { Plan }
 import ./spelling { read_flocks, spell }
@@ -33,6 +34,13 @@ pub fn link_to_puzzle(choice: Choice, title: Title) -> Href {
     :day(date) => "/?day={date}"
     :made(lineup) => link_to(title, lineup)
   }
+}
+
+// Gives none if there's no sortie yet, or the runway is clear.
+pub fn link_to_position(choice: Choice, title: Title, attempt: Round) -> Href? {
+  sorties = try spell_sorties(attempt)
+  link: Href = "{link_to_puzzle(choice, title)}&sorties={sorties}"
+  link
 }
 
 pub type Route =

@@ -74,3 +74,42 @@ test "a link opens with the title that it was made with" (typed: Text) {
 test "so it does if the title looks like part of an address" {
   check_link(each("a&flocks=end", "1+1 = 100%", "#?/..", "%41", " a ", "..", "\n\u{0}"))
 }
+
+// Plays the picks, and has a friend open the link to where they lead.
+fn check_position(start: Str, picks: [u8]) {
+  route = route_of(start, 7)
+  (choice, title): (Choice, Title) = match route {
+    :morning(number) => (:morning(number), "")
+    :day(date) => (:day(date), "")
+    :made(typed, lineup, _) => (:made(lineup), typed)
+    :maker | :refused(_) => panic("there's no puzzle")
+  }
+
+  var attempt = Round(route.puzzle() else panic("there's no puzzle"))
+  for pick in picks { attempt.fly(Int(pick) % attempt.field.flocks.size) }
+
+  link = link_to_position(choice, title, attempt)
+  expect (link is none) == (picks.is_empty() or attempt.field.is_clear())
+  if link is some(whole) {
+    expect visit_of(whole, 1) == Visit { route, sorties: attempt.flown }
+  }
+}
+
+test "a link to a position in the season opens there" (number: season.Number, picks: List<u8>) {
+  check_position("/?morning={number}", picks)
+}
+
+test "so does one for a made morning, whatever its title" (typed: Text, picks: List<u8>) {
+  title = "&sorties=#{typed}".first_chars(max_title).percent_encode()
+  check_position("/?title={title}&flocks=little.1.1.a.b.hay_common.1.1.c.hay.dunes_end", picks)
+}
+
+test "so does one for any date" {
+  check_position("/?day={each("0000-01-01", "2027-01-08", "9999-12-31")}", [5, 4, 3, 0, 0])
+}
+
+test "a link to a position is refused wherever its sorties are cut short" {
+  whole = "/?morning=18&sorties=black-backs_ring-bills_end"
+  expect opened(whole).starts_with("morning 18, flush ")
+  for size in "/?morning=18&sorties".size..whole.size { expect opened(whole[..size]) == "refused" }
+}
