@@ -35,7 +35,13 @@ pub view DailyMorning(date: Date, linked: Plan) {
   live morning = daily.morning_of(date)
   live challenge = @morning.puzzle()
 
-  <Board morning={@morning} challenge={@challenge} caption={locale.date(date)} choice={:day(date)} linked={linked}>
+  <Board
+    morning={@morning}
+    challenge={@challenge}
+    caption={locale.date(date)}
+    choice={:day(date)}
+    linked={linked}
+  >
     if date.plus_days(-1) is some(day_before) {
       <Onward href="?day={day_before}">"The day before"</Onward>
     }
@@ -50,7 +56,13 @@ pub view MadeMorning(title: Title, lineup: Lineup, challenge: Puzzle, linked: Pl
   }
 
   <NoteOpening title={title} lineup={lineup} par={challenge.par()}/>
-  <Board morning={@morning} challenge={challenge} caption="Made by a player" choice={:made(lineup)} linked={linked}>
+  <Board
+    morning={@morning}
+    challenge={challenge}
+    caption="Made by a player"
+    choice={:made(lineup)}
+    linked={linked}
+  >
     <Onward href="?make">"Make your own"</Onward>
   </Board>
 }

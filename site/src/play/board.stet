@@ -57,7 +57,9 @@ pub view Board(
     @keeper.keep(attempt)
 
     // Play has moved on from the link's position, so a reload mustn't go back to it.
-    if not linked.is_empty() { router.replace(address.link_to_puzzle(choice, morning.title)) }
+    if not linked.is_empty() {
+      router.replace(address.link_to_puzzle(choice, morning.title))
+    }
   }
 
   fn obey(order: Order) {
@@ -114,7 +116,10 @@ pub view Board(
       <div class="row extras">
         <ChangeThisMorning morning={morning}/>
         if choice is :made(lineup) { <CopyLink link={address.link_to(morning.title, lineup)}/> }
-        <CopyLink label="Copy position" link={address.link_to_position(choice, morning.title, @game.attempt)}/>
+        <CopyLink
+          label="Copy position"
+          link={address.link_to_position(choice, morning.title, @game.attempt)}
+        />
       </div>
       if morning.entries.size <= short_roster { <help.Rules/> }
     }

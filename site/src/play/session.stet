@@ -16,8 +16,14 @@ pub type Opening = fresh | picked_up | linked
 pub helper session(challenge: Puzzle, kept: Plan, linked: Plan, on.change: Round, on.clear: Round) {
   pub var attempt = Round.pick_up(challenge, if linked.is_empty() { kept } else { linked })
 
-  pub var opening: Opening =
-    if not linked.is_empty() { :linked } else if @attempt.sorties() > 0 { :picked_up } else { :fresh }
+  pub var opening: Opening = if not linked.is_empty() {
+    :linked
+  } else if @attempt.sorties() > 0 {
+    :picked_up
+  } else {
+    :fresh
+  }
+
   pub var has_changed = false
 
   // The flock that the player is thinking of flushing.
