@@ -2,7 +2,7 @@
 import ./airfield { Airfield }
 import ./puzzle { Puzzle }
 import ./round { Round, is_unfinished }
-import ./solver { Plan, is_plan }
+import ./solver { Plan, is_plan, played }
 import ./spelling { Misspelling, last_word, read_species, species_word }
 
 spec fn words_of(start: Airfield, plan: [Int]) -> [[u8]] {
@@ -56,16 +56,79 @@ pub fn read_sorties(challenge: Puzzle, text: Str) -> Plan {
   claim if succeeds { is_spelled(start, result, text) }
 
   words = text.split('_').list()
+  prove every meant: Plan {
+    if is_spelled(start, meant, text) { words == words_of(start, meant) }
+  } by {
+    if is_plan(start, meant) { sorties_split_back(start, meant) }
+  }
+
   if words.last() != last_word { fail Misspelling.unfinished }
   var plan = Plan()
-  for word in words[..words.size - 1] {
+  for i, word in words[..words.size - 1] {
+    invariant plan.size == i and is_plan(start, plan)
+    invariant every j in 0..i { words[j] == species_word(start.flocks[plan[j]].species) }
+    invariant every meant: Plan {
+      if has_no_species_twice(start) and is_spelled(start, meant, text) { plan == meant[..i] }
+    }
+
     species = read_species(word) else fail Misspelling.unknown_quarry
     flock = challenge.start.flocks.find_where(one => one.species == species)
       else fail Misspelling.absent_quarry
     plan.push(flock)
   }
 
+  prove words == words_of(start, plan)
+  proof parts_rejoin(text, words_of(start, plan), "_")
   if plan.is_empty() { fail Misspelling.no_sorties }
   if Round.pick_up(challenge, plan).flown.is_empty() { fail Misspelling.cleared }
   plan
+}
+
+proof fn sorties_split_back(start: Airfield, plan: [Int]) {
+  require is_plan(start, plan)
+  claim spelling_of(start, plan).parts('_') == words_of(start, plan)
+
+  prove every word in words_of(start, plan) { not word.has('_') }
+
+  spelling.splits_back(words_of(start, plan), '_')
+}
+
+// The page opens a link by picking up the sorties that were read.
+pub proof fn a_link_shows_what_its_sorties_give(challenge: Puzzle, text: Str) {
+  claim if read_sorties(challenge, text) returns plan {
+    shown = Round.pick_up(challenge, plan)
+    shown.flown == plan
+      and identical(shown.field, played(challenge.start, plan))
+      and shown.feathers() == 0
+  }
+}
+
+pub proof fn a_friend_sees_the_round_that_was_copied(copied: Round) {
+  claim if has_no_species_twice(copied.challenge.start) and spell_sorties(copied) is some(text) {
+    read_sorties(copied.challenge, text) returns plan
+      and identical(Round.pick_up(copied.challenge, plan), copied)
+  }
+}
+
+// With `read_sorties`' claims, this says that sorties which are cut short are never read.
+pub proof fn no_sorties_begin_others(start: Airfield, short: [Int], whole: [Int], rest: [u8]) {
+  require is_plan(start, short) and is_plan(start, whole) and not short.is_empty()
+  claim rest.is_empty() or spelling_of(start, short) + rest != spelling_of(start, whole)
+
+  sorties_split_back(start, whole)
+  if spelling_of(start, short) + rest == spelling_of(start, whole) {
+    sorties = words_of(start, short)[..short.size].join("_")
+    ending = last_word.bytes + rest
+    prove spelling_of(start, short) == sorties + "_" + last_word
+    prove spelling_of(start, whole) == sorties + "_" + ending
+    parts_join(sorties, '_', ending)
+    at = sorties.parts('_').size
+    prove words_of(start, whole)[at] == ending.parts('_')[0]
+    prove ending.parts('_')[0][0] == 'e'
+
+    // No species begins as the last word does, so the whole has no further sortie.
+    prove at == whole.size
+    prove ending.parts('_') == [last_word.bytes]
+    parts_rejoin(ending, ending.parts('_'), "_")
+  }
 }
