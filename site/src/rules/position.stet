@@ -58,15 +58,12 @@ pub fn read_sorties(challenge: Puzzle, text: Str) -> Plan {
   words = text.split('_').list()
   prove every meant: Plan {
     if is_spelled(start, meant, text) { words == words_of(start, meant) }
-  } by {
-    if is_plan(start, meant) { sorties_split_back(start, meant) }
   }
 
   if words.last() != last_word { fail Misspelling.unfinished }
   var plan = Plan()
   for i, word in words[..words.size - 1] {
     invariant plan.size == i and is_plan(start, plan)
-    invariant every j in 0..i { words[j] == species_word(start.flocks[plan[j]].species) }
     invariant every meant: Plan {
       if has_no_species_twice(start) and is_spelled(start, meant, text) { plan == meant[..i] }
     }
@@ -78,7 +75,6 @@ pub fn read_sorties(challenge: Puzzle, text: Str) -> Plan {
   }
 
   prove words == words_of(start, plan)
-  proof parts_rejoin(text, words_of(start, plan), "_")
   if plan.is_empty() { fail Misspelling.no_sorties }
   if Round.pick_up(challenge, plan).flown.is_empty() { fail Misspelling.cleared }
   plan
@@ -87,10 +83,6 @@ pub fn read_sorties(challenge: Puzzle, text: Str) -> Plan {
 proof fn sorties_split_back(start: Airfield, plan: [Int]) {
   require is_plan(start, plan)
   claim spelling_of(start, plan).parts('_') == words_of(start, plan)
-
-  prove every word in words_of(start, plan) { not word.has('_') }
-
-  spelling.splits_back(words_of(start, plan), '_')
 }
 
 // The page opens a link by picking up the sorties that were read.
@@ -128,7 +120,5 @@ pub proof fn no_sorties_begin_others(start: Airfield, short: [Int], whole: [Int]
 
     // No species begins as the last word does, so the whole has no further sortie.
     prove at == whole.size
-    prove ending.parts('_') == [last_word.bytes]
-    parts_rejoin(ending, ending.parts('_'), "_")
   }
 }

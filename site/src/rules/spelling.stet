@@ -187,7 +187,7 @@ pub fn read_flocks(text: Str) -> Lineup {
   Lineup.of(entries) else fail Misspelling.bad_roster
 }
 
-pub proof fn splits_back(words: [[u8]], mark: u8) {
+proof fn splits_back(words: [[u8]], mark: u8) {
   require words.size > 0 and every word in words { not word.has(mark) }
   claim words.join([mark]).parts(mark) == words
 
