@@ -187,18 +187,53 @@ def check_largest(tab):
     assert tab.evaluate("document.activeElement.value") == "hurry" * 8
 
 
+def refuse_to_copy(tab):
+    tab.evaluate("navigator.clipboard.writeText = () => Promise.reject(new Error('refused'))")
+    tab.evaluate("document.execCommand = () => false")
+
+
 def check_refused_copy(tab):
     """The link is shown instead, and a key that's typed in its field is no shortcut."""
     address = "/?title=Tea&flocks=little.1.1.a.hay_end"
     tab.open(address)
-    tab.evaluate("navigator.clipboard.writeText = () => Promise.reject(new Error('refused'))")
-    tab.evaluate("document.execCommand = () => false")
+    refuse_to_copy(tab)
     tab.click(".extras button:nth-of-type(2)")
     while tab.evaluate("document.activeElement.value") != ORIGIN + address:
         time.sleep(0.1)
     tab.press("h")
     tab.shown()
     assert tab.text(".hint") is None and tab.text(".copied") == ""
+
+
+def check_refused_position(tab):
+    """The field goes with the position, and doesn't come back for the focus after an Undo."""
+    address = "/?morning=4&sorties=common_end"
+    tab.visit(address)
+    refuse_to_copy(tab)
+    tab.click(".extras button:nth-of-type(2)")
+    while tab.evaluate("document.activeElement.value") != ORIGIN + address:
+        time.sleep(0.1)
+    tab.click(".roster li:nth-child(3) button")
+    expect(tab, "a sortie", "2", FLOWN, "Sortie 2")
+    tab.click(".controls button:nth-of-type(2)")
+    expect(tab, "Undo", "1", FLOWN, "Sortie 1")
+    assert tab.text(".by-hand") is None
+
+
+def check_long_position(tab):
+    """The hardest morning, with about as many sorties as this server takes in an address."""
+    link = f"{ORIGIN}/?flocks={HARD}&sorties={'herring_' * 8000}end"
+    for text, step in [
+        ("8000", lambda: tab.call("Page.navigate", url=link)),
+        ("7999", lambda: tab.click(".controls button:nth-of-type(2)")),
+        ("8000", lambda: tab.click(".roster li:last-child button")),
+    ]:
+        seconds = tab.seconds_until(".score dd", text, step)
+        assert seconds < 2, f"{text} sorties took {seconds:.1f} s to show"
+    tab.evaluate("navigator.clipboard.writeText = async text => { window.copied = text }")
+    tab.click(".extras button:nth-of-type(3)")
+    tab.shown()
+    assert tab.evaluate("window.copied") == link
 
 
 class Site(http.server.SimpleHTTPRequestHandler):
@@ -236,6 +271,8 @@ with tempfile.TemporaryDirectory(ignore_cleanup_errors=True) as profile:
         check_back(tab)
         check_largest(tab)
         check_refused_copy(tab)
+        check_refused_position(tab)
+        check_long_position(tab)
     finally:
         chromium.terminate()
         chromium.wait()
