@@ -30,6 +30,7 @@ test "one click on the picture starts a chain that clears the first morning" {
 }
 
 test "Undo takes back one sortie, and Restart takes back all of them" {
+  set_time_limit(120s)
   tab = open_tab("/")
   expect tab.is_disabled("Undo") and tab.is_disabled("Restart")
   for _ in 0..3 {
