@@ -1,5 +1,5 @@
 import test_tabs { BrowserTab, css, open_tab, wait }
-import ../helpers { fly }
+import ../helpers { copy_position, fly }
 
 with test_tabs
 
@@ -270,10 +270,18 @@ test "a mouse that's resting on the picture doesn't take away a key's forecast" 
   expect tab.is_visible("If you flush the Herring gulls")
 }
 
-type Move = flush(Quarry) | undo | restart | reload | look_at_another | fill_or_empty_storage
+type Move =
+  | flush(Quarry)
+  | undo
+  | restart
+  | reload
+  | look_at_another
+  | fill_or_empty_storage
+  | open_others_link
+
 type Moves = List<(Bool, Move)> where it.size <= 8
 
-data ModelTab { flown: List<Int> = [], is_picked_up: Bool = false }
+data ModelTab { flown: List<Int> = [], is_picked_up: Bool = false, is_linked: Bool = false }
 
 fn model_after(flown: [Int]) -> List<ModelFlock> {
   var flocks = fourth_morning
@@ -281,10 +289,16 @@ fn model_after(flown: [Int]) -> List<ModelFlock> {
   flocks
 }
 
+fn can_copy(model: ModelTab) -> Bool {
+  not model.flown.is_empty() and not is_model_clear(model_after(model.flown))
+}
+
 fn expect_to_show(tab: BrowserTab, model: ModelTab) {
   expect tab.texts(css(".here")) == model_after(model.flown).map(flock => "now at {flock.at}")
   expect tab.texts(css(".score dd")) == ["{model.flown.size}", "2"]
-  expect tab.is_visible(css(".picked-up")) == model.is_picked_up
+  expect tab.is_visible("This morning was picked up where you left it.") == model.is_picked_up
+  expect tab.is_visible("This position came from a link.") == model.is_linked
+  expect tab.is_disabled("Copy position") != can_copy(model)
 }
 
 // Each move is made in the first tab or the second.
@@ -321,9 +335,14 @@ test "two tabs play apart, and a puzzle opens as its latest change left it" (mov
         is_full = not is_full
         for each_tab in tabs { each_tab.set_storage_full(is_full) }
       }
+      :open_others_link => if can_copy(models[1 - which]) {
+        tab.visit(copy_position(tabs[1 - which]))
+        flown = copy models[1 - which].flown
+        models[which] = ModelTab { flown, is_linked: true }
+      }
     }
 
-    if move is :reload | :look_at_another {
+    if move is :reload | :look_at_another and not models[which].is_linked {
       models[which] = ModelTab { flown: kept, is_picked_up: not kept.is_empty() }
     } else if flown != models[which].flown {
       kept = if is_full or is_model_clear(model_after(flown)) { [] } else { flown }
