@@ -98,6 +98,13 @@ It's written in Stet, whose pages are experimental, and it has been tried only i
 - The same flocks and starts give the same roster, largest first, and the same spelling. Any other difference gives another spelling.
 - Changing the title changes no flock, and changing the flocks doesn't change the title. What each change does is only tested.
 
+**Links to a position.** Finding `sorties` in an address, writing them into one and handing them to the board is only tested.
+
+- An address with `sorties` is either refused, or opens the puzzle that its other parts name, with just the sorties that it spells. One without them opens what its other parts name, with no linked sorties.
+- The round that a link's sorties give is just what flying them from the morning's start gives, and has earned nothing.
+- Sorties are only read if they're spelled exactly, there's at least one, each species is in the morning, and they never clear the runway. So sorties that are cut short are refused.
+- A round's sorties can be spelled exactly when it has one and its runway isn't clear. They're then read back as exactly that round, so long as the morning has no species twice. That's proved of made mornings, and only tested of the season and a month of dates.
+
 **A round of play.** These are about the values that the page draws from. No proof says what it then shows.
 
 - The flocks are always just where the counted sorties would leave them, if those were flown from the start.
@@ -117,7 +124,7 @@ It's written in Stet, whose pages are experimental, and it has been tried only i
 
 **Which part of the page may do what.** The compiler checks these for every handler and task.
 
-- Only the code for a press of a flock's button can fly a sortie in the player's round, apart from the code that picks a round up. Which events count as a press, and that a round is picked up only as its puzzle opens, is only tested.
+- Only the code for a press of a flock's button can fly a sortie in the player's round, apart from the code that picks a round up. Which events count as a press, and that a round is picked up only as its puzzle or a link opens, is only tested.
 - On the board, Undo and Restart can only be called from the row of buttons, the keys and the clearance's panel. That nothing else replaces the round with a new one is only tested.
 - Change this morning only replaces the draft if the player agrees, or if the test for lost edits finds none. That test is only tested.
 - Only the code for logging a round, keeping its sorties, changing or replacing the draft, listing or removing a made morning, dismissing the warning about feathers and switching the sound can save anything. What it saves is only tested.
@@ -128,13 +135,14 @@ It's written in Stet, whose pages are experimental, and it has been tried only i
 - That on the keyboard, the forecast is for the row that has the focus. Generated games compare it with the model after each key.
 - That each sortie, Undo and Restart is kept under the open puzzle's name, and read back as it opens. Generated games in two tabs, with reloads and full storage, are compared with the model. Damaged sorties, the notice of a failed save and a page that Back wakes from the browser's cache have tests too.
 - That the birds in the air are those of the last sortie, and that a hint is for the present position. Both are checked after each event of every page test.
-- Everything that's drawn or said: the picture, the forecast, the roster, the counts, the hints' words and the feathers. The tests count each flock's gulls in every morning of the season, and in every frame of two sorties. They also measure where Chromium draws a flock at each place.
+- Everything that's drawn or said: the picture, the forecast, the roster, the counts, the hints' words and the feathers. The tests count each flock's gulls in every morning of the season, and in every frame of two sorties. They also measure where Chromium draws a flock at each place. An arrow's head at an empty runway place is worked out from every other place, and measured in Chromium from three.
 - That a forecast, a hint or the going of the picked-up line doesn't move the roster, that whatever has the focus is in sight, and that the buttons can be read.
 - Which notes are played, that none is when sound is off, and where the plane starts and ends its climb.
 - Saving and loading the logbook, the names that it's saved under, and that a save keeps another tab's feathers. Generated logbooks mix good entries with damaged ones.
 - That all eighteen mornings can be cleared. Their pars are compared with those from a separate program. It's checked again as a morning opens, and the page would panic if one couldn't be.
 - That an address always gives the same puzzle. The tests hold fingerprints of the season and of five months of dates. If one fails, shared links and saved feathers would now mean other puzzles.
 - Which part of an address counts, what's said when it's refused, and that nothing is then saved. Generated titles and drafts are written as links, and opened again.
+- What Copy position copies and when, the line about the link, that looking at a link keeps nothing, and that play from it is kept and takes `sorties` out of the address. Generated rounds are written as links and opened again, and the two tabs' games open each other's positions. A script opens a link of 8,000 sorties within two seconds. The page sets no limit, but a host may refuse an address that long.
 - The maker's fields and picture, and that its par is the present draft's. Keeping the draft and the list of made mornings, with two tabs, damage and full storage.
 - That the largest mornings open, and get their par, within two seconds. A script times the ticket's hardest and the worst that a search could find, and each takes under half a second on a desktop. No real phone has been tried.
 - That a date's par is more than the number of flocks on its runway. The tests try a month of dates, and a few distant ones.
@@ -143,7 +151,7 @@ No test listens to what the browser makes of the notes.
 
 ## The code
 
-In site/src, rules/ has the rules, the solver and the puzzles, with no vars or views. Start at rules/airfield.stet, and then rules/round.stet. A made morning goes from rules/address.stet through spelling.stet to lineup.stet. scene/ draws the picture, play/ has a puzzle's state and controls, and maker/ has the draft's. The files beside them are the rest of the page.
+In site/src, rules/ has the rules, the solver and the puzzles, with no vars or views. Start at rules/airfield.stet, and then rules/round.stet. A made morning goes from rules/address.stet through spelling.stet to lineup.stet, and a link's sorties go through position.stet. scene/ draws the picture, play/ has a puzzle's state and controls, and maker/ has the draft's. The files beside them are the rest of the page.
 
 The page uses Stet's look, icons, dialog and shortcuts. It leaves out six parts that might have fitted:
 
