@@ -103,7 +103,7 @@ It's written in Stet, whose pages are experimental, and it has been tried only i
 - An address with `sorties` is either refused, or opens the puzzle that its other parts name, with just the sorties that it spells. One without them opens what its other parts name, with no linked sorties.
 - The round that a link's sorties give is just what flying them from the morning's start gives, and has earned nothing.
 - Sorties are only read if they're spelled exactly, there's at least one, each species is in the morning, and they never clear the runway. So sorties that are cut short are refused.
-- A round's sorties can be spelled exactly when it has one and its runway isn't clear. They're then read back as exactly that round, so long as the morning has no species twice. That's proved of made mornings, and only tested of the season and a month of dates.
+- A round's sorties can be spelled exactly when it has one and its runway isn't clear. They're then read back as exactly that round, so long as the morning has no species twice. A made morning never has. That the season and the dates haven't is only tested, for a month of dates.
 
 **A round of play.** These are about the values that the page draws from. No proof says what it then shows.
 

@@ -53,6 +53,7 @@ test "a made morning's position opens, and Copy link still gives its start" {
   expect copy_position(tab) == "/?title=Tea&flocks={tea}&sorties=kittiwakes_end"
   fly(tab, ["Common gulls"])
   expect tab.count(css(".award .earned")) == 3
+  expect tab.stored(:local, "falconer-logbook") == `{"best":{"made ` + tea + `":3}}`
 }
 
 test "a link outranks what's kept, and looking at it leaves that as it was" {
