@@ -5,6 +5,7 @@ import struct
 import subprocess
 import sys
 import zlib
+from concurrent.futures import ThreadPoolExecutor
 
 LEAST_CONTRAST = 4.5  # This is what WCAG asks of text.
 EDGE = 4  # So many pixels at a button's edge may show what's behind its corners.
@@ -75,5 +76,7 @@ def faults(name, steps, buttons):
             yield f"{name}: the button at ({left}, {top}) has a contrast of {contrast:.1f}"
 
 
-found = [fault for name, scene in SCENES.items() for fault in faults(name, *scene)]
+with ThreadPoolExecutor(2) as pool:
+    by_scene = pool.map(lambda name: list(faults(name, *SCENES[name])), SCENES)
+found = [fault for scene in by_scene for fault in scene]
 sys.exit("\n".join(found) or 0)
