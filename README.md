@@ -75,7 +75,7 @@ It's written in Stet, whose pages are experimental, and it has been tried only i
 
 ## What's proved
 
-**The rules.** These hold for every airfield, and not just those in the game.
+**The rules.** These hold for any airfield where no flock lists another's home, and not just those in the game.
 
 - Each place holds at most one flock.
 - No flock is lost, split or harmed: after a sortie there are the same flocks, with the same sizes and lists, each at a place on its list.
@@ -89,23 +89,25 @@ It's written in Stet, whose pages are experimental, and it has been tried only i
 - There are no dead ends. The falcon can take the flocks from any arrangement to any other, so there's a hint from every position until the runway is clear.
 - Every date's morning can be cleared, with a par of three to six, and making it never panics.
 
-**Made mornings.** Finding `flocks` and the title in an address, and writing them into one, is only tested.
+**Addresses** are mostly only tested. The next two lists prove how flocks and sorties are spelled and read. They don't prove that a link is put together rightly, that it opens the puzzle that it names, or that a good one is never refused.
+
+**Made mornings.**
 
 - A draft and a made morning always keep to the limits on flocks, gulls, lists and starts.
 - A morning has a par exactly when no flock lists another's home, no two start at one place, one starts on the runway, and there's room for all of them off it. Otherwise its reason is the first that applies, and is true of the flocks and the place that it names. The reason's wording is only tested.
-- Whatever an address says, a made morning's puzzle has just the flocks and starts that were read, and a flock on the runway. So the claims above about the rules and par hold for it.
+- Whatever an address says, a made morning that opens has a flock on the runway, and its par is for its own flocks and starts. The claims above about the rules and par hold for it.
 - Flocks that are spelled for a link are read back as the same flocks, in whatever order they come. No other text is read, so flocks that are cut short are refused.
 - The same flocks and starts give the same roster, largest first, and the same spelling. Any other difference gives another spelling.
 - Changing the title changes no flock, and changing the flocks doesn't change the title. What each change does is only tested.
 
-**Links to a position.** Finding `sorties` in an address, writing them into one and handing them to the board is only tested.
+**Links to a position.** Whether the board shows a link's position or your own game is only tested, and REVIEWS.md has a case where Forward shows the wrong one.
 
-- An address with `sorties` is either refused, or opens the puzzle that its other parts name, with just the sorties that it spells. One without them opens what its other parts name, with no linked sorties.
-- The round that a link's sorties give is just what flying them from the morning's start gives, and has earned nothing.
+- Unless it's refused, an address with `sorties` is read as the same puzzle as it would be without them, and as just the sorties that it spells. No sorties are read from any other address.
+- A link's position is just what flying its sorties from the morning's start gives, and has earned no feathers.
 - Sorties are only read if they're spelled exactly, there's at least one, each species is in the morning, and they never clear the runway. So sorties that are cut short are refused.
-- A round's sorties can be spelled exactly when it has one and its runway isn't clear. They're then read back as exactly that round, so long as the morning has no species twice. A made morning never has. That the season and the dates haven't is only tested, for a month of dates.
+- A position can be spelled for a link if it has a sortie and its runway isn't clear, and not otherwise. It's read back as the same position with the same sorties, so long as no two flocks are of one species. That's proved of made mornings, and only tested for the season and a month of dates.
 
-**A round of play.** These are about the values that the page draws from. No proof says what it then shows.
+**A round of play,** which is one attempt at a puzzle. These are about the game's own record of it, and of your feathers in the logbook. What the page then shows, and what the browser stores and gives back, is only tested.
 
 - The flocks are always just where the counted sorties would leave them, if those were flown from the start.
 - A sortie adds one to the count, and does nothing once the runway is clear. Undo puts everything back as it was before the last sortie, and Restart goes back to the start.
@@ -114,19 +116,19 @@ It's written in Stet, whose pages are experimental, and it has been tried only i
 - Logging a round keeps the better score, and leaves every other puzzle's feathers as they were. It changes nothing if the runway isn't clear.
 - Picking up a round's kept sorties gives exactly that round, or a fresh one if it had cleared the runway. Any other sorties are flown whole, or not at all if they can't be flown or would clear the runway. So opening a puzzle that has a flock on its runway earns nothing.
 - No two puzzles, made or not, are saved under the same name.
-- Joining what was salvaged to the logbook gives each puzzle the better of its two scores. Finding the entries that can be read is only tested.
+- When entries are rescued from a damaged logbook, each puzzle keeps its best score. Finding those entries is only tested.
 - A new logbook has no feathers, and the morning that a logbook offers is the first with the fewest.
 
 **The picture's measurements.** That the picture is drawn by them is only tested.
 
-- A flock has as many stands as gulls.
+- Each gull of a flock is given a spot to stand on.
 - No two places share any ground, and all of it is in the picture. The runway's places are wholly on the runway, and the others wholly off it.
 
 **Which part of the page may do what.** The compiler checks these for every handler and task.
 
 - Only the code for a press of a flock's button can fly a sortie in the player's round, apart from the code that picks a round up. Which events count as a press, and that a round is picked up only as its puzzle or a link opens, is only tested.
 - On the board, Undo and Restart can only be called from the row of buttons, the keys and the clearance's panel. That nothing else replaces the round with a new one is only tested.
-- Change this morning only replaces the draft if the player agrees, or if the test for lost edits finds none. That test is only tested.
+- Change this morning only replaces the draft if the player agrees, or if it finds no edits that would be lost. Finding them is only tested.
 - Only the code for logging a round, keeping its sorties, changing or replacing the draft, listing or removing a made morning, dismissing the warning about feathers and switching the sound can save anything. What it saves is only tested.
 
 ## What's only tested
