@@ -190,3 +190,56 @@ test "a tab whose save failed doesn't try it again later, over another's" {
   tab.close()
   expect position(open_tab("/?morning=4")) == after_herring
 }
+
+const friends_link = "/?morning=4&sorties=common_kittiwakes_end"
+const at_friends_link = "2: Dunes, Clover, Runway B"
+const from_link = "This position came from a link."
+const question = "Replace your own game?"
+
+// A tab that has a sortie of its own kept, and is looking at a link with two others.
+fn tab_at_friends_link() -> BrowserTab {
+  tab = open_tab("/?morning=4")
+  fly(tab, ["Herring gulls"])
+  tab.visit(friends_link)
+  tab
+}
+
+test "a move from a link asks before it replaces my sorties, and declining changes nothing" {
+  set_time_limit(120s)
+  tab = tab_at_friends_link()
+  for move in ["Undo", "Restart", "u", "r", "Flush the Herring gulls"] {
+    if move.size == 1 { tab.press(move) } else { tab.click(move) }
+    expect tab.is_visible(question)
+    if move == "u" { tab.press("escape") } else { tab.click("Keep my game") }
+    expect position(tab) == at_friends_link and tab.is_visible(from_link)
+    expect tab.address() == friends_link and not tab.is_visible(question)
+  }
+
+  tab.visit("/?morning=4")
+  expect position(tab) == after_herring
+}
+
+test "once I agree, the move is made and kept, and the next one doesn't ask" {
+  tab = tab_at_friends_link()
+  tab.click("Flush the Herring gulls")
+  tab.click("Replace it")
+  expect position(tab) == "3: Café, Clover, Runway B" and tab.address() == "/?morning=4"
+  tab.reload()
+  expect position(tab) == "3: Café, Clover, Runway B"
+  tab.click("Undo")
+  expect position(tab) == at_friends_link and not tab.is_visible(question)
+}
+
+test "a link only asks if other sorties are kept at the moment of the move" {
+  set_time_limit(120s)
+  tab = open_tab("/?morning=4&sorties=common_end")
+  fly(tab, ["Kittiwakes"])
+  expect position(tab) == at_friends_link and not tab.is_visible(question)
+  tab.visit(friends_link)
+  tab.click("Undo")
+  expect position(tab) == after_common and not tab.is_visible(question)
+  tab.visit("/?morning=4&sorties=common_end")
+  fly(open_tab("/?morning=4"), ["Herring gulls"])
+  tab.click("Undo")
+  expect tab.is_visible(question)
+}
