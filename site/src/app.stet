@@ -12,6 +12,7 @@ import ./rules/address
 import ./rules/daily
 import ./rules/draft { Draft }
 import ./rules/logbook { Logbook }
+import ./rules/position
 import ./rules/round { Round }
 import ./rules/spelling { spell }
 import ./screens { DailyMorning, MadeMorning, SeasonMorning }
@@ -31,6 +32,12 @@ claim never uses Draft.start_from except [drafting.replace_with]
 
 claim before drafting.replace_with(other) {
   Draft.would_lose_edits(other: other) returned false or dialog.confirm returned true
+}
+
+// Sorties are only kept once it's been found that no other game would be lost, or the player
+// agrees.
+claim before kept.save(_, _, _) {
+  position.would_lose_game returned false or dialog.confirm returned true
 }
 
 claim never uses Storage.set except [

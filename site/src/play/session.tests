@@ -279,7 +279,10 @@ type Move =
   | fill_or_empty_storage
   | open_others_link
 
-type Moves = List<(Bool, Move)> where it.size <= 8
+// A move is made in the first tab or the second. `agrees` is the answer, if there's a question.
+data Turn { is_second: Bool, move: Move, agrees: Bool }
+
+type Turns = List<Turn> where it.size <= 8
 
 data ModelTab { flown: List<Int> = [], is_picked_up: Bool = false, is_linked: Bool = false }
 
@@ -301,13 +304,11 @@ fn expect_to_show(tab: BrowserTab, model: ModelTab) {
   expect tab.is_disabled("Copy position") != can_copy(model)
 }
 
-// Each move is made in the first tab or the second.
-test "two tabs play apart, and a puzzle opens as its latest change left it" (moves: Moves) {
-  set_time_limit(120s)
+fn check_two_tabs(turns: [Turn]) {
   tabs = [quiet_tab(false), open_tab("/?morning=4")]
   tabs[0].visit("/?morning=4")
   var models = [ModelTab {}, ModelTab {}], kept = List<Int>(), is_full = false
-  for (is_second, move) in moves {
+  for Turn { is_second, move, agrees } in turns {
     which = if is_second { 1 } else { 0 }
     tab = tabs[which]
     var flown = copy models[which].flown
@@ -345,12 +346,40 @@ test "two tabs play apart, and a puzzle opens as its latest change left it" (mov
     if move is :reload | :look_at_another and not models[which].is_linked {
       models[which] = ModelTab { flown: kept, is_picked_up: not kept.is_empty() }
     } else if flown != models[which].flown {
-      kept = if is_full or is_model_clear(model_after(flown)) { [] } else { flown }
-      models[which] = ModelTab { flown }
+      is_asked = models[which].is_linked and not kept.is_empty() and kept != models[which].flown
+      expect tab.is_visible("Replace your own game?") == is_asked
+      if is_asked {
+        tab.click(if agrees { "Replace it" } else { "Keep my game" })
+        wait(8s)
+      }
+
+      if agrees or not is_asked {
+        kept = if is_full or is_model_clear(model_after(flown)) { [] } else { flown }
+        models[which] = ModelTab { flown }
+      }
     }
 
     for i, each_tab in tabs { expect_to_show(each_tab, models[i]) }
   }
 
   expect_to_show(open_tab("/?morning=4"), ModelTab { flown: kept, is_picked_up: kept.size > 0 })
+}
+
+test "two tabs play apart, and a puzzle opens as its latest change left it" (turns: Turns) {
+  set_time_limit(120s)
+  check_two_tabs(turns)
+}
+
+// Few drawn games get this far. The last flush of the Common gulls would clear the runway.
+test "so they do when one has played on from the link that the other is looking at" {
+  set_time_limit(120s)
+  (move, agrees) = (each(Move.undo, :restart, :flush(2), :flush(1)), each(false, true))
+  moves: List<(Bool, Move)> = [
+    (false, :flush(0)),
+    (true, :open_others_link),
+    (false, :flush(0)),
+    (true, move),
+    (true, :undo),
+  ]
+  check_two_tabs(moves.map(((is_second, made)) => Turn { is_second, move: made, agrees }))
 }
