@@ -42,6 +42,7 @@ It's written in Stet, whose pages are experimental, and it has been tried only i
 - **Copy position** works while there's a sortie to undo and the runway isn't clear. It gives the puzzle's own address, and then the species that each counted sortie flushed, first to last. From `/`, it names the morning.
 - The link opens at that position, whatever this browser has kept, with no birds in the air and no hint. A line says so until the next sortie, Undo or Restart. Its sorties count toward the feathers, Undo goes back through them, and Restart goes to the morning's start.
 - **Looking at a link leaves your own sorties as they were.** The first sortie, Undo or Restart is kept in their place, as it would be from any tab. It also takes `sorties` out of the address, so that a reload picks up from there, and doesn't go back to the link's position.
+- **That move asks first if it would replace your own game:** that is, if sorties that could be picked up are kept for the puzzle at that moment, and they differ from the link's, even by being fewer. Declining, Escape, Back and Forward change nothing that's kept, and the first two leave the board and its hint as they were. Agreeing replaces whatever is kept by then.
 - Choosing the open puzzle in Mornings leaves a link's position on the board. Going Back or Forward to an address that has `sorties` shows its position again.
 - The address is refused if `sorties` is empty, malformed or cut short, names a species that isn't in that morning, or clears the runway at any point. So is `sorties` with no `flocks`, `day` or `morning`, even beside `make`. If the puzzle is refused too, that's the reason given.
 
@@ -105,6 +106,7 @@ It's written in Stet, whose pages are experimental, and it has been tried only i
 - Unless it's refused, an address with `sorties` is read as the same puzzle as it would be without them, and as just the sorties that it spells. No sorties are read from any other address.
 - A link's position is just what flying its sorties from the morning's start gives, and has earned no feathers.
 - Sorties are only read if they're spelled exactly, there's at least one, each species is in the morning, and they never clear the runway. So sorties that are cut short are refused.
+- A move from a link counts as losing your game exactly when the sorties that it's given as kept are an unfinished game, and aren't the link's.
 - A position can be spelled for a link if it has a sortie and its runway isn't clear, and not otherwise. It's read back as the same position with the same sorties, so long as no two flocks are of one species. That's proved of made mornings, and only tested for the season and a month of dates.
 
 **A round of play,** which is one attempt at a puzzle. These are about the game's own record of it, and of your feathers in the logbook. What the page then shows, and what the browser stores and gives back, is only tested.
@@ -129,6 +131,7 @@ It's written in Stet, whose pages are experimental, and it has been tried only i
 - Only the code for a press of a flock's button can fly a sortie in the player's round, apart from the code that picks a round up. Which events count as a press, and that a round is picked up only as its puzzle or a link opens, is only tested.
 - On the board, Undo and Restart can only be called from the row of buttons, the keys and the clearance's panel. That nothing else replaces the round with a new one is only tested.
 - Change this morning only replaces the draft if the player agrees, or if it finds no edits that would be lost. Finding them is only tested.
+- A move is only kept once the page has found that it loses no game of yours, or you've agreed. That it looks at what's kept at that moment, and knows when it's at a link's position, is only tested.
 - Only the code for logging a round, keeping its sorties, changing or replacing the draft, listing or removing a made morning, dismissing the warning about feathers and switching the sound can save anything. What it saves is only tested.
 
 ## What's only tested
@@ -144,7 +147,7 @@ It's written in Stet, whose pages are experimental, and it has been tried only i
 - That all eighteen mornings can be cleared. Their pars are compared with those from a separate program. It's checked again as a morning opens, and the page would panic if one couldn't be.
 - That an address always gives the same puzzle. The tests hold fingerprints of the season and of five months of dates. If one fails, shared links and saved feathers would now mean other puzzles.
 - Which part of an address counts, what's said when it's refused, and that nothing is then saved. Generated titles and drafts are written as links, and opened again.
-- What Copy position copies and when, the line about the link, that looking at a link keeps nothing, and that play from it is kept and takes `sorties` out of the address. Generated rounds are written as links and opened again, and the two tabs' games open each other's positions. A script opens a link of 8,000 sorties within two seconds. The page sets no limit, but a host may refuse an address that long.
+- What Copy position copies and when, the line about the link, that looking at a link keeps nothing, that a declined move changes nothing, and that play from it is kept and takes `sorties` out of the address. Generated rounds are written as links and opened again, and the two tabs' games open each other's positions. A script opens a link of 8,000 sorties within two seconds. The page sets no limit, but a host may refuse an address that long.
 - The maker's fields and picture, and that its par is the present draft's. Keeping the draft and the list of made mornings, with two tabs, damage and full storage.
 - That the largest mornings open, and get their par, within two seconds. A script times the ticket's hardest and the worst that a search could find, and each takes under half a second on a desktop. No real phone has been tried.
 - That a date's par is more than the number of flocks on its runway. The tests try a month of dates, and a few distant ones.

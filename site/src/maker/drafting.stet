@@ -39,5 +39,4 @@ pub view ChangeThisMorning(morning: Morning) {
   <button on.click={copy_to_draft(Design.of(morning))}>
     <Icon name={icons.pencil}/>"Change this morning"
   </button>
-  <dialog.ConfirmDialog/>
 }

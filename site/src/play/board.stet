@@ -1,6 +1,7 @@
 // One puzzle, with its picture, its score and its controls.
 import icons { Icon }
 import router
+import widgets/dialog
 import widgets/shortcuts
 import ../help { Order }
 import ../layout { Layout }
@@ -43,9 +44,9 @@ pub view Board(
   live keeper = kept_sorties(choice)
   live game = session(
     challenge,
-    @keeper.at_opening,
+    @keeper,
     linked,
-    on.change: keep(value),
+    on.change: leave_link(),
     on.clear: progress.record(choice, value),
   )
 
@@ -53,10 +54,8 @@ pub view Board(
   claim never uses Round.take_back except [Controls, obey]
   claim never uses Round.start_over except [Controls, Clearance, obey]
 
-  fn keep(attempt: Round) {
-    @keeper.keep(attempt)
-
-    // Play has moved on from the link's position, so a reload mustn't go back to it.
+  // Play has moved on from the link's position, so a reload mustn't go back to it.
+  fn leave_link() {
     if not linked.is_empty() {
       router.replace(address.link_to_puzzle(choice, morning.title))
     }
@@ -65,12 +64,12 @@ pub view Board(
   fn obey(order: Order) {
     match order {
       :hint => @game.ask_for_hint()
-      :undo => @game.take_back()
-      :restart => @game.start_over()
+      :undo => await @game.take_back()
+      :restart => await @game.start_over()
     }
 
     // Enter flushes the row that has the focus, so that has to be the one whose forecast shows.
-    if @game.hint is some(plan) {
+    if order == :hint and @game.hint is some(plan) {
       roster.focus_row(plan[0])
     } else if roster.focused_row() is some(flock) {
       @game.aim_at(flock)
@@ -80,7 +79,7 @@ pub view Board(
   <Layout
     current={copy choice}
     class={if choice is :made(_) and morning.entries.size > short_chain { "tall-strip" }}
-    on.keydown={if @keys.press(event, help.commands) is some(order) { obey(order) }}
+    on.keydown={if @keys.press(event, help.commands) is some(order) { await obey(order) }}
   >
     view heading() {
       <h2>{morning.title}</h2>
@@ -122,6 +121,7 @@ pub view Board(
         />
       </div>
       if morning.entries.size <= short_roster { <help.Rules/> }
+      <dialog.ConfirmDialog/>
     }
   </Layout>
 }
@@ -155,10 +155,10 @@ view Controls(game: session, par: Int) {
     <button disabled={game.field.is_clear()} on.click={game.ask_for_hint()}>
       <Icon name={icons.lightbulb}/>"Hint"
     </button>
-    <button disabled={not game.can_undo} on.click={game.take_back()}>
+    <button disabled={not game.can_undo} on.click={await game.take_back()}>
       <Icon name={icons.undo_2}/>"Undo"
     </button>
-    <button disabled={not game.can_undo} on.click={game.start_over()}>
+    <button disabled={not game.can_undo} on.click={await game.start_over()}>
       <Icon name={icons.rotate_ccw}/>"Restart"
     </button>
   </div>
@@ -178,7 +178,7 @@ view Clearance(game: session, challenge: Puzzle, children: view()) {
       </p>
     </div>
     <div class="row">
-      <button on.click={game.start_over()}>"Play again"</button>
+      <button on.click={await game.start_over()}>"Play again"</button>
       children()
     </div>
   </section>

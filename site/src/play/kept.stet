@@ -21,6 +21,12 @@ pub helper kept_sorties(choice: Choice) {
   // What other tabs keep later is no business of this one's.
   pub var at_opening = @saved.value.sorties
 
+  pub fn read_now() -> Plan {
+    // A tab that has been asleep may not have heard of the latest sorties.
+    @saved.read_again()
+    @saved.value.sorties
+  }
+
   pub fn keep(attempt: Round) { save(@saved, @key, attempt) }
 }
 

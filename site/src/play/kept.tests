@@ -243,3 +243,73 @@ test "a link only asks if other sorties are kept at the moment of the move" {
   tab.click("Undo")
   expect tab.is_visible(question)
 }
+
+test "a link sees what's kept even if its tab slept, and doesn't ask about what can't be picked up" {
+  tab = open_tab(friends_link)
+  (sorties, asks) =
+    each(("[0]", true), ("[1]", true), ("[1,2]", false), ("[0,1]", false), ("7", false))
+  tab.store(:local, fourth, `{"sorties":` + sorties + "}", is_heard: false)
+  tab.click("Restart")
+  expect tab.is_visible(question) == asks
+    and position(tab) == if asks { at_friends_link } else { start }
+}
+
+test "a hint and its forecast outlast a question that's declined, and the focus stays" {
+  tab = tab_at_friends_link()
+  tab.click("Hint")
+  before = tab.screen()
+  tab.press(each("u", "r"))
+  tab.click("Keep my game")
+  expect tab.screen() == before and tab.is_focused("Hint") and tab.count(css(".hint")) == 1
+}
+
+test "after a key's move is agreed to, the focused row shows its forecast for the new position" {
+  tab = tab_at_friends_link()
+  tab.focus("Flush the Kittiwakes")
+  (key, forecast) = each(
+    ("u", "find no room, and stay at"),
+    ("r", "home to"),
+    ("enter", "find no room, and stay at"),
+  )
+  tab.press(key)
+  tab.press_in("Replace it", "enter")
+  wait(8s)
+  expect tab.is_focused("Flush the Kittiwakes") and tab.is_visible("If you flush the Kittiwakes")
+  expect tab.texts(css(".chain li")) == ["5 Kittiwakes {forecast} Runway B"]
+}
+
+test "a sortie that's agreed to by touch leaves no forecast for one more tap to fly" {
+  tab = tab_at_friends_link()
+  for _ in 0..2 { tab.tap("Flush the Kittiwakes") }
+  wait(1s)
+  tab.tap("Replace it")
+  wait(8s)
+  tab.tap("Flush the Kittiwakes")
+  expect position(tab) == "3: Dunes, Clover, Runway B"
+}
+
+test "neither a double click nor a held key answers the question" {
+  tab = tab_at_friends_link()
+  if each(false, true) {
+    tab.double_click(each("Undo", "Flush the Herring gulls", css("[data-target=kittiwake]")))
+  } else {
+    tab.focus("Undo")
+    tab.key_down("enter")
+    for _ in 0..3 { tab.key_repeat("enter") }
+    tab.key_up("enter")
+  }
+
+  expect tab.is_visible(question) and position(tab) == at_friends_link
+}
+
+test "leaving with the question open declines it" {
+  tab = open_tab("/?morning=4")
+  fly(tab, ["Herring gulls"])
+  tab.visit(friends_link)
+  choose(tab, each(1, 4))
+  tab.back()
+  tab.click("Restart")
+  expect tab.is_visible(question)
+  tab.forward()
+  expect tab.count(css("dialog")) == 0 and position(open_tab("/?morning=4")) == after_herring
+}

@@ -41,10 +41,10 @@ pub view Target(game: session, flock: Int, children: view(), ...button) {
       }
       // A double click is one sortie, even if the birds have already landed.
       :click if click_count == 2 => game.hurry()
-      :click | :second_tap => game.fly(flock)
+      :click | :second_tap => await game.fly(flock)
       :key => {
         // The mouse may have taken the forecast to another flock, and then a key looks first.
-        if game.forecast is none or game.aim == flock { game.fly(flock) }
+        if game.forecast is none or game.aim == flock { await game.fly(flock) }
         game.aim_at(flock)
       }
     }
@@ -60,7 +60,7 @@ pub view Target(game: session, flock: Int, children: view(), ...button) {
     on.focus={game.aim_at(flock)}
     on.blur={game.look_away(flock)}
     on.pointerdown={begin_press(taps(event))}
-    on.click={press(event.click_count)}
+    on.click={await press(event.click_count)}
     ...
   >
     children()

@@ -1,20 +1,30 @@
 // The state of the puzzle that's being played.
+import widgets/dialog
 import ../rules/airfield { Hop }
+import ../rules/position { would_lose_game }
 import ../rules/puzzle { Puzzle }
 import ../rules/round { Round }
 import ../rules/solver { Plan }
 import ../scene/playback { Playback }
 import ../sound
+import ./kept { kept_sorties }
 
 const hurried_speed = 4.0
 
 pub type Opening = fresh | picked_up | linked
 
-// Play starts after the `linked` sorties, or if there are none, the `kept` ones. `on.change` is
-// given the round as each sortie is launched or taken back, and `on.clear` as soon as its last one
-// is launched.
-pub helper session(challenge: Puzzle, kept: Plan, linked: Plan, on.change: Round, on.clear: Round) {
-  pub var attempt = Round.pick_up(challenge, if linked.is_empty() { kept } else { linked })
+// Play starts after the `linked` sorties, or if there are none, the `keeper`'s. The round is kept,
+// and `on.change` runs, as each sortie is launched or taken back. `on.clear` is given the round as
+// soon as its last one is launched.
+pub helper session(
+  challenge: Puzzle,
+  keeper: kept_sorties,
+  linked: Plan,
+  on.change,
+  on.clear: Round,
+) {
+  pub var attempt =
+    Round.pick_up(challenge, if linked.is_empty() { keeper.at_opening } else { linked })
 
   pub var opening: Opening = if not linked.is_empty() {
     :linked
@@ -25,6 +35,8 @@ pub helper session(challenge: Puzzle, kept: Plan, linked: Plan, on.change: Round
   }
 
   pub var has_changed = false
+
+  live is_at_link = @opening == :linked and not @has_changed
 
   // The flock that the player is thinking of flushing.
   pub var aim: Int? = none
@@ -81,6 +93,7 @@ pub helper session(challenge: Puzzle, kept: Plan, linked: Plan, on.change: Round
       return
     }
 
+    if not await may_move() { return }
     calm_down()
     @attempt.fly(flock)
     note_change()
@@ -98,6 +111,7 @@ pub helper session(challenge: Puzzle, kept: Plan, linked: Plan, on.change: Round
   }
 
   pub fn take_back() {
+    if not await may_move() { return }
     calm_down()
     if not @can_undo { return }
     @attempt.take_back()
@@ -105,15 +119,35 @@ pub helper session(challenge: Puzzle, kept: Plan, linked: Plan, on.change: Round
   }
 
   pub fn start_over() {
+    if not await may_move() { return }
     calm_down()
     if not @can_undo { return }
     @attempt.start_over()
     note_change()
   }
 
+  // Every move is kept, so one from a link's position may need the player's consent.
+  fn may_move() -> Bool {
+    from_link = if @is_at_link { @attempt.flown } else { [] }
+    if not would_lose_game(challenge, keeper.read_now(), from_link) { return true }
+    is_agreed = await dialog.confirm(
+      "Replace your own game?",
+      detail: "You have this morning half played. If you play on from the link, your own sorties will be lost.",
+      accept: "Replace it",
+      decline: "Keep my game",
+      is_destructive: true,
+    )
+
+    // As the question closes, a flock's button may get the focus back, and aim. That has to come
+    // before the move, which drops the aim.
+    await next_draw()
+    is_agreed
+  }
+
   fn note_change() {
     @has_changed = true
-    on.change(@attempt)
+    keeper.keep(@attempt)
+    on.change()
   }
 
   // Drops everything that was about the position that's being left.
