@@ -68,16 +68,57 @@ test "a link outranks what's kept, and looking at it leaves that as it was" {
   expect tab.texts(css(".picked-up")) == ["This morning was picked up where you left it."]
 }
 
-test "choosing the open morning leaves a link's position, and Back brings it again" {
+test "Mornings and Forward lead from a link to my own game, and Back brings the link's again" {
   tab = open_tab("/?morning=4&sorties=common_end")
   tab.click("Mornings")
   tab.click(css("dialog a[href='?morning=4']"))
-  expect position(tab) == "1: Dunes, Clover, Runway B" and tab.is_visible(from_link)
+  expect position(tab) == "0: Dunes, Runway F, Clover" and not tab.is_visible(from_link)
   fly(tab, ["Herring gulls"])
-  tab.click(each("Hint", "Flush the Kittiwakes"))
+  tab.click("Hint")
   tab.back()
   expect position(tab) == "1: Dunes, Clover, Runway B" and tab.is_visible(from_link)
-  expect tab.count(css(".flying, .falcon, .hint")) == 0
+  expect tab.count(css(".hint")) == 0
+  tab.click("Hint")
+  tab.forward()
+  expect position(tab) == "1: Café, Runway F, Clover" and tab.count(css(".hint")) == 0
+  expect tab.texts(css(".picked-up")) == ["This morning was picked up where you left it."]
+  fly(tab, ["Common gulls"])
+  expect tab.count(css(".award .earned")) == 3
+}
+
+test "Back to a link leaves none of my own birds in the air" {
+  tab = open_tab("/?morning=4&sorties=common_end")
+  tab.click("Mornings")
+  tab.click(css("dialog a[href='?morning=4']"))
+  tab.click("Flush the Kittiwakes")
+  expect tab.count(css(".falcon")) == 1
+  tab.back()
+  expect position(tab) == "1: Dunes, Clover, Runway B" and tab.count(css(".flying, .falcon")) == 0
+}
+
+test "Today leads from a link to my own game" {
+  tab = open_tab("/")
+  tab.click("Today")
+  first = tab.texts(css(".name"))[0].replace(" on the runway", "")
+  fly(tab, [first])
+  link = copy_position(tab)
+  fly(tab, [first])
+  own = position(tab)
+  tab.visit(link)
+  expect position(tab).starts_with("1: ") and own.starts_with("2: ")
+  tab.click("Today")
+  expect position(tab) == own
+  tab.reload()
+  expect position(tab) == own
+}
+
+test "so does a made morning's row in Mornings" {
+  tab = open_tab("/?title=Tea&flocks={tea}")
+  fly(tab, ["Kittiwakes"])
+  tab.visit("/?title=Tea&flocks={tea}&sorties=common_common_end")
+  tab.click("Mornings")
+  tab.click(css(".made a"))
+  expect position(tab) == "1: Dunes, Café, Runway F" and not tab.is_visible(from_link)
 }
 
 test "play from a link is kept, and a reload doesn't go back to the link's position" {
