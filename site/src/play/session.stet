@@ -64,6 +64,10 @@ pub helper session(
   tested claim if @sortie is some(playing) { playing.chain == @attempt.last_chain() }
   tested claim if @hint is some(plan) { plan == @attempt.hint() }
 
+  // The board has a link's position exactly while the address does.
+  tested claim @is_at_link == not linked.is_empty()
+  tested claim if @is_at_link { @attempt.flown == linked }
+
   pub fn aim_at(flock: Int) {
     claim never uses Round.fly
 

@@ -383,3 +383,90 @@ test "so they do when one has played on from the link that the other is looking 
   ]
   check_two_tabs(moves.map(((is_second, made)) => Turn { is_second, move: made, agrees }))
 }
+
+type Errand =
+  | back
+  | forward
+  | choose
+  | reload
+  | open_link(Quarry)
+  | undo(agrees: Bool)
+  | flush(agrees: Bool)
+  | play_elsewhere
+
+type Errands = List<Errand> where it.size <= 8
+
+const links: List<(Text, List<Int>)> = [
+  ("common_end", [1]),
+  ("common_kittiwakes_end", [1, 2]),
+  ("kittiwakes_end", [2]),
+]
+
+// The history has each address's sorties, and none for the player's own. Only the Kittiwakes are
+// flushed, which never clears the runway.
+test "by any route, the board has the address's sorties, or else my own game" (errands: Errands) {
+  set_time_limit(120s)
+  tab = open_tab("/?morning=4&sorties=common_end")
+  tab.click("Turn sound off")
+  var history: List<List<Int>> = [[1]], at = 0, own = List<Int>()
+  for errand in [Errand.choose, :flush(true), :back] + errands {
+    linked = copy history[at]
+    var goes_to: List<Int>? = none
+    match errand {
+      :back => if at > 0 {
+        tab.back()
+        at -= 1
+      }
+      :forward => if at + 1 < history.size {
+        tab.forward()
+        at += 1
+      }
+      :choose => if not linked.is_empty() {
+        tab.click("Mornings")
+        tab.click(css("dialog a[href='?morning=4']"))
+        goes_to = []
+      }
+      :reload => tab.reload()
+      :open_link(i) => if links[i].1 != linked {
+        tab.visit("/?morning=4&sorties={links[i].0}")
+        goes_to = links[i].1
+      }
+      :undo(agrees) | :flush(agrees) => {
+        var flown = if linked.is_empty() { copy own } else { copy linked }
+        if errand is :undo(_) {
+          tab.press("u")
+          _ = flown.pop()
+        } else {
+          fly(tab, ["Kittiwakes"])
+          flown.push(2)
+        }
+
+        is_asked = not linked.is_empty() and not own.is_empty() and own != linked
+        expect tab.is_visible("Replace your own game?") == is_asked
+        if is_asked {
+          tab.click(if agrees { "Replace it" } else { "Keep my game" })
+          wait(8s)
+        }
+
+        if agrees or not is_asked { (own, history[at]) = (flown, []) }
+      }
+      :play_elsewhere => if not linked.is_empty() {
+        own = [0, 2]
+        tab.store(:local, "falconer-sorties/morning 4", `{"sorties":[0,2]}`, is_heard: false)
+      }
+    }
+
+    if goes_to is some(sorties) {
+      at += 1
+      history.truncate(at)
+      history.push(sorties)
+    }
+
+    is_own = history[at].is_empty()
+    shown = if is_own { copy own } else { copy history[at] }
+    expect (tab.address() == "/?morning=4") == is_own
+    expect tab.is_visible("This position came from a link.") != is_own
+    expect tab.texts(css(".here")) == model_after(shown).map(flock => "now at {flock.at}")
+    expect tab.texts(css(".score dd")) == ["{shown.size}", "2"]
+  }
+}
