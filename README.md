@@ -43,14 +43,14 @@ It's written in Stet, whose pages are experimental, and it has been tried only i
 - The link opens at that position, whatever this browser has kept, with no birds in the air and no hint. A line says so until the next sortie, Undo or Restart. Its sorties count toward the feathers, Undo goes back through them, and Restart goes to the morning's start.
 - **Looking at a link leaves your own sorties as they were.** The first sortie, Undo or Restart is kept in their place, as it would be from any tab. It also takes `sorties` out of the address, so that a reload picks up from there, and doesn't go back to the link's position.
 - **That move asks first if it would replace your own game:** that is, if sorties that could be picked up are kept for the puzzle at that moment, and they differ from the link's, even by being fewer. Declining, Escape, Back and Forward change nothing that's kept, and the first two leave the board and its hint as they were. Agreeing replaces whatever is kept by then.
-- Choosing the open puzzle in Mornings leaves a link's position on the board. Going Back or Forward to an address that has `sorties` shows its position again.
+- **Going from a link's position to an address without `sorties` shows your own game,** as it's kept then, or the morning's start if you have none. That goes for Mornings, Today, Back and Forward. Going Back or Forward to an address that has `sorties` shows its position again.
 - The address is refused if `sorties` is empty, malformed or cut short, names a species that isn't in that morning, or clears the runway at any point. So is `sorties` with no `flocks`, `day` or `morning`, even beside `make`. If the puzzle is refused too, that's the reason given.
 
 ## What's kept
 
 - **Each unfinished puzzle's sorties are kept,** on their own, whether it's of the season, of a date or made. A sortie is kept as it's launched, and so are Undo and Restart. Restart can't be undone.
 - **Opening the puzzle, by any route but a link to a position, picks up exactly where it was left,** with no birds in the air and no hint. A line says so until the next sortie, Undo or Restart, and doesn't move the roster when it goes. Undo goes back through the kept sorties, and they all count toward the feathers.
-- A cleared puzzle opens fresh. If the clearing sortie is undone, it's unfinished again, and is kept. Choosing the puzzle that's already open leaves it as it is.
+- A cleared puzzle opens fresh. If the clearing sortie is undone, it's unfinished again, and is kept. During your own game, choosing the puzzle that's already open leaves it as it is.
 - Play in one tab never moves another's flocks. The latest sortie, Undo or Restart in any tab decides what's kept for a puzzle, and opening or closing a tab changes nothing. With no sortie to take back, U and R keep nothing, just as their buttons are disabled.
 - If what's kept can't be read or flown, or would clear the runway, that puzzle opens fresh and earns nothing by it. Other puzzles and the feathers aren't affected.
 - If nothing can be saved, play goes on, and a notice says so. Once it's dismissed, it doesn't come back with each sortie. A puzzle whose last change couldn't be saved opens fresh, and not at some earlier position.
@@ -101,7 +101,7 @@ It's written in Stet, whose pages are experimental, and it has been tried only i
 - The same flocks and starts give the same roster, largest first, and the same spelling. Any other difference gives another spelling.
 - Changing the title changes no flock, and changing the flocks doesn't change the title. What each change does is only tested.
 
-**Links to a position.** Whether the board shows a link's position or your own game is only tested, and REVIEWS.md has a case where Forward shows the wrong one.
+**Links to a position.** Whether the board shows a link's position or your own game is only tested.
 
 - Unless it's refused, an address with `sorties` is read as the same puzzle as it would be without them, and as just the sorties that it spells. No sorties are read from any other address.
 - A link's position is just what flying its sorties from the morning's start gives, and has earned no feathers.
@@ -140,6 +140,7 @@ It's written in Stet, whose pages are experimental, and it has been tried only i
 - That on the keyboard, the forecast is for the row that has the focus. Generated games compare it with the model after each key.
 - That each sortie, Undo and Restart is kept under the open puzzle's name, and read back as it opens. Generated games in two tabs, with reloads and full storage, are compared with the model. Damaged sorties, the notice of a failed save and a page that Back wakes from the browser's cache have tests too.
 - That the birds in the air are those of the last sortie, and that a hint is for the present position. Both are checked after each event of every page test.
+- That the board has a link's position exactly while the address has its sorties. That's checked after each event too. Generated routes through Back, Forward, Mornings, reloads and links are compared with a model of your own game.
 - Everything that's drawn or said: the picture, the forecast, the roster, the counts, the hints' words and the feathers. The tests count each flock's gulls in every morning of the season, and in every frame of two sorties. They also measure where Chromium draws a flock at each place. An arrow's head at an empty runway place is worked out from every other place, and measured in Chromium from three.
 - That a forecast, a hint or the going of the picked-up line doesn't move the roster, that whatever has the focus is in sight, and that the buttons can be read.
 - Which notes are played, that none is when sound is off, and where the plane starts and ends its climb.

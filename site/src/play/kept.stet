@@ -18,13 +18,11 @@ pub helper kept_sorties(choice: Choice) {
   live key = "falconer-sorties/{choice.saved_name()}"
   live saved = storage.slot(@key, Kept { sorties: [] }, shows_notice: @shows_notice)
 
-  // What other tabs keep later is no business of this one's.
-  pub var at_opening = @saved.value.sorties
-
-  pub fn read_now() -> Plan {
-    // A tab that has been asleep may not have heard of the latest sorties.
-    @saved.read_again()
-    @saved.value.sorties
+  // The slot wouldn't do, since it may have slept through another tab's save, or hold one that
+  // failed.
+  pub fn read() -> Plan {
+    text = Storage.get(:local, @key) else return []
+    json.try_decode<Kept>(text)?.sorties else []
   }
 
   pub fn keep(attempt: Round) { save(@saved, @key, attempt) }

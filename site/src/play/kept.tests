@@ -313,3 +313,19 @@ test "leaving with the question open declines it" {
   tab.forward()
   expect tab.count(css("dialog")) == 0 and position(open_tab("/?morning=4")) == after_herring
 }
+
+test "a game that couldn't be saved isn't asked about from a link, and opens fresh after it" {
+  tab = open_tab(friends_link)
+  tab.click("Turn sound off")
+  choose(tab, 4)
+  tab.set_storage_full(true)
+  fly(tab, ["Herring gulls"])
+  tab.back()
+  if each(false, true) {
+    tab.click("Undo")
+    expect position(tab) == after_common and not tab.is_visible(question)
+  } else {
+    tab.forward()
+    expect position(tab) == start
+  }
+}

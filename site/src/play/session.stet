@@ -13,6 +13,10 @@ const hurried_speed = 4.0
 
 pub type Opening = fresh | picked_up | linked
 
+fn opening_of(attempt: Round, linked: Plan) -> Opening {
+  if not linked.is_empty() { :linked } else if attempt.sorties() > 0 { :picked_up } else { :fresh }
+}
+
 // Play starts after the `linked` sorties, or if there are none, the `keeper`'s. The round is kept,
 // and `on.change` runs, as each sortie is launched or taken back. `on.clear` is given the round as
 // soon as its last one is launched.
@@ -23,17 +27,9 @@ pub helper session(
   on.change,
   on.clear: Round,
 ) {
-  pub var attempt =
-    Round.pick_up(challenge, if linked.is_empty() { keeper.at_opening } else { linked })
+  pub var attempt = Round.pick_up(challenge, if linked.is_empty() { keeper.read() } else { linked })
 
-  pub var opening: Opening = if not linked.is_empty() {
-    :linked
-  } else if @attempt.sorties() > 0 {
-    :picked_up
-  } else {
-    :fresh
-  }
-
+  pub var opening = opening_of(@attempt, linked)
   pub var has_changed = false
 
   live is_at_link = @opening == :linked and not @has_changed
@@ -133,7 +129,7 @@ pub helper session(
   // Every move is kept, so one from a link's position may need the player's consent.
   fn may_move() -> Bool {
     from_link = if @is_at_link { @attempt.flown } else { [] }
-    if not would_lose_game(challenge, keeper.read_now(), from_link) { return true }
+    if not would_lose_game(challenge, keeper.read(), from_link) { return true }
     is_agreed = await dialog.confirm(
       "Replace your own game?",
       detail: "You have this morning half played. If you play on from the link, your own sorties will be lost.",
@@ -163,14 +159,15 @@ pub helper session(
     @hint = none
   }
 
-  // Back or Forward may bring a link's sorties to the puzzle that's already open.
-  task follow_link {
-    run while not linked.is_empty()
+  // The address may gain or lose a link's sorties while its puzzle stays open.
+  task follow_address {
     restart on linked
 
+    // A move takes them out of the address too, and then this is already the player's own game.
+    if linked.is_empty() and not @is_at_link { return }
     calm_down()
-    @attempt = Round.pick_up(challenge, linked)
-    @opening = :linked
+    @attempt = Round.pick_up(challenge, if linked.is_empty() { keeper.read() } else { linked })
+    @opening = opening_of(@attempt, linked)
     @has_changed = false
   }
 
