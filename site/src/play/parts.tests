@@ -1,4 +1,5 @@
 import test_tabs { BrowserTab, css, open_tab, wait }
+import ../helpers { position }
 
 with test_tabs
 
@@ -93,4 +94,18 @@ test "if the mouse is on another flock, a key first shows the focused row's fore
   tab.press(key)
   expect tab.texts(css(".score dd")) == ["1", "2"]
   expect tab.texts(css(".here")) == ["now at Dunes", "now at Runway F", "now at Runway B"]
+}
+
+test "a tap that hurries the birds picks no flock, so flying again takes two more" {
+  tab = open_tab("/?morning=4")
+  for _ in 0..2 { tab.tap("Flush the Common gulls") }
+  wait(1s)
+  tab.tap("Flush the Herring gulls")
+  wait(1s)
+  expect position(tab) == "1: Dunes, Clover, Runway B" and tab.count(css(".flying, .arrow")) == 0
+  tab.tap("Flush the Herring gulls")
+  expect position(tab) == "1: Dunes, Clover, Runway B"
+  expect tab.is_visible("If you flush the Herring gulls")
+  tab.tap("Flush the Herring gulls")
+  expect position(tab) == "2: Café, Clover, Runway B"
 }
