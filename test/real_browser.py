@@ -133,6 +133,24 @@ def check_stylus(tab, button, can_hover, second_count):
     expect(tab, "a second tap", "1", FLOWN, "Sortie 1")
 
 
+def check_hurrying_stylus(tab, button, slides_off):
+    """A stylus focuses a button as it comes down, and may never click it."""
+    tab.open("/?morning=4")
+    for _ in range(2):
+        tab.tap(".roster li:nth-child(2) button")
+    tab.stylus("mousePressed", button, button="left", clickCount=1)
+    assert tab.evaluate('!!document.querySelector(".flying, .falcon")'), "the birds had landed"
+    tab.stylus("mouseReleased", "h1" if slides_off else button, button="left", clickCount=1)
+    while tab.evaluate('!!document.querySelector(".flying, .falcon")'):
+        time.sleep(0.05)
+    time.sleep(0.1)
+    expect(tab, "a tap in mid-flight", "1", FLOWN, "Sortie 1")
+    tab.tap(button, 2)
+    expect(tab, "one more tap", "1", FLOWN, "If you flush the Herring gulls")
+    tab.tap(button, 3)
+    expect(tab, "two more taps", "2", ["Café", "Clover", "Runway B"], "Sortie 2")
+
+
 def check_back(tab):
     """Back wakes a page that was left with a hint, whose morning has since been played on."""
     tab.open("/?morning=4")
@@ -268,6 +286,9 @@ with tempfile.TemporaryDirectory(ignore_cleanup_errors=True) as profile:
             # The browser counts a quick second tap as a double click.
             for can_hover, second_count in [(False, 1), (True, 1), (True, 2)]:
                 check_stylus(tab, button, can_hover, second_count)
+        check_hurrying_stylus(tab, ".roster li:first-child button", slides_off=True)
+        for button in [".roster li:first-child button", "[data-target=herring]"]:
+            check_hurrying_stylus(tab, button, slides_off=False)
         check_back(tab)
         check_largest(tab)
         check_refused_copy(tab)

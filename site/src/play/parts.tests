@@ -109,3 +109,40 @@ test "a tap that hurries the birds picks no flock, so flying again takes two mor
   tab.tap("Flush the Herring gulls")
   expect position(tab) == "2: Café, Clover, Runway B"
 }
+
+// A key leaves its row's forecast waiting for the landing, and so does a mouse that has moved.
+test "however a flight began, and wherever and whenever it's tapped, two more taps fly again" {
+  set_time_limit(120s)
+  tab = open_tab("/?morning=4")
+  tab.click("Turn sound off")
+  tab.set_frame_rate(4)
+  (row, gesture) = ("Flush the Common gulls", each(Gesture.two_taps, :enter, :click))
+  make(gesture, tab, row)
+  wait(600ms)
+  if gesture == :click { tab.point_at(row, 30.0, 10.0) }
+  tapped = each(row, "Flush the Kittiwakes", css("[data-target=common]"), css(".picture"))
+  is_lifted_late = each(false, true)
+  tab.finger_down(tapped, 20.0, 20.0)
+  if is_lifted_late { wait(2s) }
+  expect (tab.count(css(".flying, .falcon")) == 0) == is_lifted_late
+  tab.finger_up()
+  wait(1s)
+  expect position(tab) == "1: Dunes, Clover, Runway B" and tab.count(css(".flying, .arrow")) == 0
+
+  again = if tapped == css(".picture") { row } else { tapped }
+  tab.tap(again)
+  expect position(tab).starts_with("1: ") and tab.count(css(".arrow")) > 0
+  tab.tap(again)
+  expect position(tab).starts_with("2: ")
+}
+
+test "a finger that came down before the flight only hurries it, if it's lifted during it" {
+  tab = open_tab("/?morning=4")
+  tab.focus("Flush the Common gulls")
+  row = each("Flush the Common gulls", "Flush the Kittiwakes")
+  tab.finger_down(row, 20.0, 20.0)
+  tab.press("enter")
+  tab.finger_up()
+  wait(1s)
+  expect position(tab) == "1: Dunes, Clover, Runway B" and tab.count(css(".flying, .arrow")) == 0
+}
