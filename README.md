@@ -61,6 +61,7 @@ It's written in Stet, whose pages are experimental, and it has been tried only i
 
 - The H key moves the focus to the hinted flock's row, so Enter then flies the hint. The Hint button leaves the focus where it is. After U or R, a row that has the focus shows its forecast for the new position.
 - If the forecast that's shown is another flock's, Enter or Space first shows the focused row's, and a second press flies it.
+- A tap on the picture or the roster only hurries the birds if they're in the air as it comes down or as it's lifted. No forecast is left at the landing, even a key's or the mouse's, so flying again takes two more taps. Hint, Undo and Restart still work in mid-flight.
 - A stylus is just like a finger. It doesn't point by hovering, and its forecast stays when it's lifted.
 - Forecast arrows pass under the signs. One to an empty runway place ends on the runway, in the middle of that place, and any other stops short of where a flock would stand.
 - After a clearing sortie, "Runway clear" waits until the birds have landed. A forecast still says it beforehand.
@@ -136,7 +137,7 @@ It's written in Stet, whose pages are experimental, and it has been tried only i
 
 ## What's only tested
 
-- That each control does its own job and no other, and that a clearance is logged under the puzzle that's open, with or without reduced motion. Generated games on one morning are compared with a plain model, after each step. The mouse, touch and keys have tests too, as do Undo and Restart in mid-flight. A script has Chromium act as a stylus, but no real one has been tried.
+- That each control does its own job and no other, and that a clearance is logged under the puzzle that's open, with or without reduced motion. Generated games on one morning are compared with a plain model, after each step. The mouse, touch and keys have tests too, as do taps, Undo and Restart in mid-flight. A script has Chromium act as a stylus, but no real one has been tried.
 - That on the keyboard, the forecast is for the row that has the focus. Generated games compare it with the model after each key.
 - That each sortie, Undo and Restart is kept under the open puzzle's name, and read back as it opens. Generated games in two tabs, with reloads and full storage, are compared with the model. Damaged sorties, the notice of a failed save and a page that Back wakes from the browser's cache have tests too.
 - That the birds in the air are those of the last sortie, and that a hint is for the present position. Both are checked after each event of every page test.

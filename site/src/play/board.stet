@@ -19,7 +19,7 @@ import ../sharing { CopyLink }
 import ./commentary { Commentary, Tally }
 import ./hint { Advice }
 import ./kept { kept_sorties }
-import ./parts { Feathers, Target }
+import ./parts { Feathers, Target, taps }
 import ./roster { Roster }
 import ./session { session }
 
@@ -80,6 +80,7 @@ pub view Board(
     current={copy choice}
     class={if choice is :made(_) and morning.entries.size > short_chain { "tall-strip" }}
     on.keydown={if @keys.press(event, help.commands) is some(order) { await obey(order) }}
+    on.pointerdown={if taps(event) { @game.note_tap() }}
   >
     view heading() {
       <h2>{morning.title}</h2>

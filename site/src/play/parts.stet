@@ -7,10 +7,10 @@ import ../rules/round { Round }
 import ../scene/colors { color_of }
 import ./session { session }
 
-type Press = key | click | first_tap | second_tap
+type Press = key | click | first_tap | second_tap | tap_in_flight
 
 // A stylus is treated just as a finger is, even if it can hover.
-fn taps(pointer: PointerEvent) -> Bool { pointer.touch or pointer.pen }
+pub fn taps(pointer: PointerEvent) -> Bool { pointer.touch or pointer.pen }
 
 // A button that sends the falcon at a flock. Pointing at it, or focusing it, shows the forecast. A
 // finger can't point, so its first tap shows the forecast and its second one flies.
@@ -25,6 +25,8 @@ pub view Target(game: session, flock: Int, children: view(), ...button) {
   fn begin_press(is_tap: Bool) {
     @pointer_press = if not is_tap {
       :click
+    } else if game.is_flying {
+      :tap_in_flight
     } else if game.aim == flock {
       :second_tap
     } else {
@@ -35,10 +37,13 @@ pub view Target(game: session, flock: Int, children: view(), ...button) {
   fn press(click_count: Int) {
     kind = if click_count == 0 { Press.key } else { @pointer_press }
     match kind {
-      :first_tap => {
+      :tap_in_flight => game.hurry()
+      // A key or another finger may have flown the falcon since this one came down.
+      :first_tap | :second_tap if game.is_flying => {
         game.hurry()
-        game.aim_at(flock)
+        game.look_away(flock)
       }
+      :first_tap => game.aim_at(flock)
       // A double click is one sortie, even if the birds have already landed.
       :click if click_count == 2 => game.hurry()
       :click | :second_tap => await game.fly(flock)
@@ -60,6 +65,8 @@ pub view Target(game: session, flock: Int, children: view(), ...button) {
     on.focus={game.aim_at(flock)}
     on.blur={game.look_away(flock)}
     on.pointerdown={begin_press(taps(event))}
+    // This would give the button the focus, and so aim.
+    on.mousedown={if @pointer_press == :tap_in_flight { event.prevent_default() }}
     on.click={await press(event.click_count)}
     ...
   >

@@ -49,8 +49,9 @@ pub helper session(
 
   pub live field = @attempt.field
   pub live can_undo = @attempt.sorties() > 0
-  pub live is_won = @field.is_clear() and @sortie is none
-  pub live can_fly = not @field.is_clear() and @sortie is none
+  pub live is_flying = @sortie is not none
+  pub live is_won = @field.is_clear() and not @is_flying
+  pub live can_fly = not @field.is_clear() and not @is_flying
 
   // What a sortie at the flock that's aimed at would do.
   pub live forecast = if @can_fly { @aim.map(flock => @attempt.forecast(flock)) } else { none }
@@ -82,6 +83,11 @@ pub helper session(
   // A flock that moves from under a resting mouse mustn't take a key's forecast with it.
   pub fn point_away(flock: Int) {
     if @pointed == flock { look_away(flock) }
+  }
+
+  // After a tap in mid-flight, no forecast may be waiting at the landing for one more tap to fly.
+  pub fn note_tap() {
+    if @is_flying { @aim = none }
   }
 
   pub fn hurry() { @speed = hurried_speed }
