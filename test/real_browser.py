@@ -72,6 +72,10 @@ class Tab:
 
     def open(self, address):
         self.call("Page.navigate", url="about:blank")
+
+        # Chromium may never answer a navigation that starts before the last has arrived.
+        while self.evaluate("location.href") != "about:blank":
+            time.sleep(0.01)
         self.call("Storage.clearDataForOrigin", origin=ORIGIN, storageTypes="local_storage")
         self.visit(address)
         self.press("r")
