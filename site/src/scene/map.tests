@@ -84,3 +84,30 @@ test "an arrow to a runway place that's held still stops short of its gulls, whi
   head = tab.bounding_box(css(".arrow:has(+ .arrow) .head"))
   expect not tab.bounding_boxes(css(".gull")).any(gull => gull.overlaps(head))
 }
+
+// Each has an address, the flock to flush, and the place of each arrow that goes to an empty one.
+const cramped_forecasts: List<(Text, Text, List<Place?>)> = [
+  ("/?morning=10", "Black-backs", [Place.hay]),
+  ("/?morning=4&sorties=kittiwakes_end", "Kittiwakes", [Place.clover]),
+  ("/?flocks=herring.9.1.e.hay_little.2.2.d.hay.rocks_end", "Herring gulls", [none, Place.rocks]),
+]
+
+test "between the runway and the grass below it, every head is in sight, on a phone or a desktop" {
+  set_time_limit(120s)
+  (address, flushed, ends) = each(cramped_forecasts)
+  tab = open_tab(address)
+  (width, height) = each((390, 844), (1280, 800))
+  tab.resize(width, height)
+  tab.focus("Flush the {flushed}")
+  (picture, heads) = (tab.bounding_box(css(".picture")), tab.bounding_boxes(css(".arrow .head")))
+  scale = geometry.width / picture.width
+  expect heads.size == ends.size
+  for i, head in heads {
+    expect not tab.bounding_boxes(css(".sign, .gull, .size-badge")).any(it => it.overlaps(head))
+    middle = geometry.point(
+      (head.x + head.width / 2.0 - picture.x) * scale,
+      (head.y + head.height / 2.0 - picture.y) * scale,
+    )
+    if ends[i] is some(place) { expect middle.distance_to(spot(place)) < geometry.reach.y }
+  }
+}
