@@ -26,16 +26,24 @@ test "an arrow between any two places starts by one, ends by the other and stays
 // How far a head's corners are from the end of its shaft, with their outline.
 const head_reach = 19.5
 
-test "from anywhere, the whole head is on the runway at an empty place, and clear of every sign" {
-  for to in Place.all.filter(place => place.is_runway()) {
+test "from anywhere to anywhere, held or empty, no sign hides any of the head, and it's no stub" {
+  (from, to, is_empty) = (each(Place.all), each(Place.all), each(false, true))
+  points = shaft(Hop { flock: 0, from, to }, is_empty and to != from)
+  tip = points[points.size - 1]
+  expect Place.all.all(place => gap_to_sign(tip, place) > head_reach)
+  expect head_reach < tip.x < geometry.width - head_reach
+  expect head_reach < tip.y < geometry.height - head_reach
+  expect points.any(at => at.distance_to(tip) > 3.0 * head_reach)
+}
+
+test "an arrow to any empty place ends there, with its whole head on the runway if that's where it is" {
+  for to in Place.all {
     for from in Place.all.filter(place => place != to) {
       points = shaft(Hop { flock: 0, from, to }, true)
       tip = points[points.size - 1]
-      expect geometry.runway_top + head_reach < tip.y < geometry.runway_bottom - head_reach
       expect tip.distance_to(spot(to)) < geometry.reach.y
-      expect Place.all.all(place => gap_to_sign(tip, place) > head_reach)
-
-      // It's no stub.
+      expect (geometry.runway_top + head_reach < tip.y < geometry.runway_bottom - head_reach)
+        == to.is_runway()
       expect points[0].distance_to(tip) > 3.0 * head_reach
     }
   }
