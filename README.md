@@ -63,7 +63,7 @@ It's written in Stet, whose pages are experimental, and it has been tried only i
 - If the forecast that's shown is another flock's, Enter or Space first shows the focused row's, and a second press flies it.
 - A tap on the picture or the roster only hurries the birds if they're in the air as it comes down or as it's lifted. No forecast is left at the landing, even a key's or the mouse's, so flying again takes two more taps. Hint, Undo and Restart still work in mid-flight.
 - A stylus is just like a finger. It doesn't point by hovering, and its forecast stays when it's lifted.
-- Forecast arrows pass under the signs. One to an empty runway place ends on the runway, in the middle of that place, and any other stops short of where a flock would stand.
+- Forecast arrows pass under the signs, but no sign hides any of a head. One to an empty place ends in the middle of that place. One to a held place stops beside the flock, on a side that has room, and points at it. A place is held if a flock is on it as the chain starts, even one that the chain moves.
 - After a clearing sortie, "Runway clear" waits until the birds have landed. A forecast still says it beforehand.
 - On a phone on its side, the whole picture stays in sight, and the rest scrolls beside it.
 
@@ -142,7 +142,7 @@ It's written in Stet, whose pages are experimental, and it has been tried only i
 - That each sortie, Undo and Restart is kept under the open puzzle's name, and read back as it opens. Generated games in two tabs, with reloads and full storage, are compared with the model. Damaged sorties, the notice of a failed save and a page that Back wakes from the browser's cache have tests too.
 - That the birds in the air are those of the last sortie, and that a hint is for the present position. Both are checked after each event of every page test.
 - That the board has a link's position exactly while the address has its sorties. That's checked after each event too. Generated routes through Back, Forward, Mornings, reloads and links are compared with a model of your own game.
-- Everything that's drawn or said: the picture, the forecast, the roster, the counts, the hints' words and the feathers. The tests count each flock's gulls in every morning of the season, and in every frame of two sorties. They also measure where Chromium draws a flock at each place. An arrow's head at an empty runway place is worked out from every other place, and measured in Chromium from three.
+- Everything that's drawn or said: the picture, the forecast, the roster, the counts, the hints' words and the feathers. The tests count each flock's gulls in every morning of the season, and in every frame of two sorties. They also measure where Chromium draws a flock at each place. An arrow's head is worked out between every two places, held and empty, and checked against every sign at a phone's size. Six forecasts are measured in Chromium.
 - That a forecast, a hint or the going of the picked-up line doesn't move the roster, that whatever has the focus is in sight, and that the buttons can be read.
 - Which notes are played, that none is when sound is off, and where the plane starts and ends its climb.
 - Saving and loading the logbook, the names that it's saved under, and that a save keeps another tab's feathers. Generated logbooks mix good entries with damaged ones.

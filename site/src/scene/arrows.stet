@@ -1,17 +1,39 @@
 // The arrows that forecast a chain.
-import ../rules/airfield { Hop }
+import ../rules/airfield { Airfield, Hop }
 import ../rules/places { Place }
-import ./curves { arch }
+import ./curves { Curve, arch, swoop }
 import ./geometry { Point, point, spot }
 
 const samples = 100
 
-// On a phone, map.css draws the signs this much larger.
-const largest_lettering = 1.5
-
-// Where an arrow ends in an empty runway place, from its middle. That's between the runway's edge
-// and the place's sign, with room for the head whichever way it points.
+// Where an arrow ends in an empty place, from its middle. That's above the place's sign, and inside
+// the runway's edge, with room for the head whichever way it points.
 const touchdown = point(0, -10)
+
+// Where an arrow may stop short of a flock, from its middle. The last is under the place's sign.
+const upper_left = point(-40, -48)
+const upper_right = point(40, -48)
+const left = point(-80, -10)
+const right = point(80, -10)
+const below = point(0, 70)
+
+// The stops that have room for a head and the end of its shaft, among the signs and other flocks.
+table stops(place: Place) -> List<Point> {
+  :runway_a                  => [upper_left, left, below]
+  :runway_b or :runway_e     => [upper_right, below]
+  :runway_c or :runway_f     => [upper_left, upper_right, below]
+  :runway_d                  => [upper_left, below]
+  :clover or :hay            => [left, right, below]
+  :windsock or :radar        => [upper_left, upper_right, left, right]
+  :dunes or :jetty or :rocks => [upper_left, upper_right, left, right]
+  else                       => [upper_left, upper_right, left, right, below]
+}
+
+// Any shorter, and an arrow is little but a head.
+const shortest_shaft = 60.0
+
+// A head and a shaft touch if they're this close.
+const clearance = 28.0
 
 // Whether a point is far enough from a flock's middle to miss its gulls and its badge.
 fn misses(at: Point, middle: Point) -> Bool {
@@ -19,32 +41,45 @@ fn misses(at: Point, middle: Point) -> Bool {
     and at.distance_to(middle.plus(geometry.badge)) > 24.0
 }
 
-// Whether a place's sign would hide an arrow's head at this point.
-fn is_under_sign(at: Point, place: Place) -> Bool {
-  (middle, reach) = (spot(place).plus(geometry.sign), geometry.sign_reach(place))
-  (at.x - middle.x).abs() < largest_lettering * reach.x
-    and (at.y - middle.y).abs() < largest_lettering * reach.y + 4.0
+// The points of a line, from where it's clear of the flock that's leaving.
+fn departure(line: Curve) -> List<Point> {
+  List
+    .filled_by(samples + 1, i => line.at(F64(i) / F64(samples)))
+    .filter(at => misses(at, line.from))
 }
 
-// The points of an arch, from where it's clear of the flock that's leaving.
-fn departure(from: Place, to: Point) -> List<Point> {
-  line = arch(spot(from), to)
-  List.filled_by(samples, i => line.at(F64(i) / F64(samples))).filter(at => misses(at, line.from))
+// The line of a hop. One to a held place stops on the side that the flock would come in from,
+// unless another stop keeps its head from under the `later` arrows' points, or saves it from being
+// a stub.
+fn shaft(hop: Hop, is_to_empty_place: Bool, later: [Point]) -> List<Point> {
+  (from, middle) = (spot(hop.from), spot(hop.to))
+  if is_to_empty_place { return departure(arch(from, middle.plus(touchdown))) }
+  way_in = arch(from, middle).descent
+  lines = stops(hop.to).map(offset => departure(swoop(from, middle.plus(offset), middle)))
+  lines.min_by(line => {
+    tip = line[line.size - 1]
+    is_covered = later.any(at => at.distance_to(tip) < clearance)
+    is_stub = line.all(at => at.distance_to(tip) < shortest_shaft)
+    (is_covered, is_stub, tip.distance_to(way_in))
+  }) else panic("the place has no stop")
 }
 
-// The line of a hop, without the ends that would cover a flock or go under a sign. Stopping short
-// of an empty runway place could leave it on the grass, so there it goes all the way.
-fn shaft(hop: Hop, is_to_empty_place: Bool) -> List<Point> {
-  middle = spot(hop.to)
-  if is_to_empty_place and hop.to.is_runway() { return departure(hop.from, middle.plus(touchdown)) }
-  departure(hop.from, middle).filter(at => misses(at, middle) and not is_under_sign(at, hop.to))
+// The line of each hop. A later arrow is drawn over an earlier one, so it's placed first.
+pub fn shafts(field: Airfield, chain: [Hop]) -> List<List<Point>> {
+  var lines = List<List<Point>>(), later = List<Point>()
+  for hop in reverse chain {
+    line = shaft(hop, field.flock_at(hop.to) is none, later)
+    later.extend(line)
+    lines.insert(0, line)
+  }
+
+  lines
 }
 
-pub view Arrow(hop: Hop, is_to_empty_place: Bool, color: Literal) {
-  live points = shaft(hop, is_to_empty_place)
-  live path = "M" + @points.map(at => at.svg()).join("L")
-  live tip = @points[@points.size - 1]
-  live heading = @points[@points.size - 2].degrees_to(@tip)
+pub view Arrow(points: [Point], color: Literal) {
+  live path = "M" + points.map(at => at.svg()).join("L")
+  live tip = points[points.size - 1]
+  live heading = points[points.size - 2].degrees_to(@tip)
 
   <g class="arrow" style.--flock={color}>
     <path class="edge" d={@path}/>

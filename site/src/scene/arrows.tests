@@ -12,11 +12,12 @@ test "an arrow between any two places starts by one, ends by the other and stays
   is_rest_empty = each(false, true)
   for from in Place.all {
     for to in Place.all {
-      points = shaft(Hop { flock: 0, from, to }, is_rest_empty and to != from)
+      points = shaft(Hop { flock: 0, from, to }, is_rest_empty and to != from, [])
       expect points.size >= 2
       expect is_by(points[0], from)
       tip = points[points.size - 1]
-      expect is_by(tip, to) or gap_to_sign(tip, to) < 14.0
+      expect tip.distance_to(spot(to)) < 82.0
+      expect Place.all.min_by(place => tip.distance_to(spot(place))) == to
       expect gap_to_sign(tip, to) >= 0.0
       expect points.all(at => 0.0 < at.x < geometry.width and 0.0 < at.y < geometry.height)
     }
@@ -28,7 +29,7 @@ const head_reach = 19.5
 
 test "from anywhere to anywhere, held or empty, no sign hides any of the head, and it's no stub" {
   (from, to, is_empty) = (each(Place.all), each(Place.all), each(false, true))
-  points = shaft(Hop { flock: 0, from, to }, is_empty and to != from)
+  points = shaft(Hop { flock: 0, from, to }, is_empty and to != from, [])
   tip = points[points.size - 1]
   expect Place.all.all(place => gap_to_sign(tip, place) > head_reach)
   expect head_reach < tip.x < geometry.width - head_reach
@@ -39,12 +40,58 @@ test "from anywhere to anywhere, held or empty, no sign hides any of the head, a
 test "an arrow to any empty place ends there, with its whole head on the runway if that's where it is" {
   for to in Place.all {
     for from in Place.all.filter(place => place != to) {
-      points = shaft(Hop { flock: 0, from, to }, true)
+      points = shaft(Hop { flock: 0, from, to }, true, [])
       tip = points[points.size - 1]
       expect tip.distance_to(spot(to)) < geometry.reach.y
       expect (geometry.runway_top + head_reach < tip.y < geometry.runway_bottom - head_reach)
         == to.is_runway()
       expect points[0].distance_to(tip) > 3.0 * head_reach
     }
+  }
+}
+
+// Whether a point is within `margin` of the gulls or the badge of the largest flock, on a phone.
+fn is_near_flock(at: Point, place: Place, margin: F64) -> Bool {
+  middle = spot(place)
+  at.distance_to(middle.plus(geometry.badge)) < 22.5 + margin
+    or geometry.formation(12).any(stand => {
+      gull = middle.plus(stand)
+      (at.x - gull.x).abs() < 16.0 + margin and (at.y - gull.y + 11.0).abs() < 11.0 + margin
+    })
+}
+
+// Which stop is taken depends on the rest of the chain, so this tries them all.
+test "at any stop, the head is clear of every sign and flock, and points at its own" {
+  to = each(Place.all)
+  for offset in stops(to) {
+    stop = spot(to).plus(offset)
+    expect Place.all.all(place => gap_to_sign(stop, place) > head_reach)
+    expect Place.all.min_by(place => stop.distance_to(spot(place))) == to
+    for from in Place.all {
+      points = departure(swoop(spot(from), stop, spot(to)))
+      (before, tip) = (points[points.size - 2], points[points.size - 1])
+      expect tip.distance_to(stop) < 0.01
+      expect points.all(at => 0.0 < at.x < geometry.width and 0.0 < at.y < geometry.height)
+
+      // These are the head's corners, from how far each is ahead of the tip and to its side.
+      step = before.distance_to(tip)
+      (x, y) = ((tip.x - before.x) / step, (tip.y - before.y) / step)
+      for (ahead, aside) in [(9.0, 0.0), (-14.0, 11.0), (-14.0, -11.0)] {
+        corner = tip.plus(point(x * ahead - y * aside, y * ahead + x * aside))
+        expect not Place.all.any(place => is_near_flock(corner, place, 1.25))
+      }
+
+      expect tip.plus(point(x, y)).distance_to(spot(to)) < tip.distance_to(spot(to)) - 0.9
+    }
+  }
+}
+
+test "the arrow of a flock that's bumped doesn't cover the head that bumps it" {
+  set_time_limit(120s)
+  (from, to) = (each(Place.all), each(Place.all))
+  for onward in Place.all.filter(place => place != to and from != to) {
+    later = shaft(Hop { flock: 1, from: to, to: onward }, onward != from, [])
+    points = shaft(Hop { flock: 0, from, to }, false, later)
+    expect later.all(at => at.distance_to(points[points.size - 1]) > head_reach)
   }
 }

@@ -28,3 +28,14 @@ pub fn arch(from: Point, to: Point) -> Curve {
   lift = point((to.y - from.y) * bow, (from.x - to.x) * bow)
   framed(from, from.toward(to, 0.2).plus(lift), from.toward(to, 0.8).plus(lift), to)
 }
+
+// An arch that stops beside `target`, and is heading straight for it by then. If that's where it
+// started, it loops round from the other side.
+pub fn swoop(from: Point, stop: Point, target: Point) -> Curve {
+  if from.distance_to(target) < 1.0 {
+    climb = from.plus(point(if stop.x < from.x { 210 } else { -210 }, -190))
+    return framed(from, climb, target.toward(stop, 3.0), stop)
+  }
+
+  framed(from, arch(from, stop).climb, target.toward(stop, 2.0), stop)
+}

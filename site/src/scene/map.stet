@@ -3,7 +3,7 @@ import ../rules/airfield { Airfield, Hop }
 import ../rules/flocks { Flock }
 import ../rules/places { Place }
 import ../rules/setup { Entry }
-import ./arrows { Arrow }
+import ./arrows { Arrow, shafts }
 import ./birds { FlyingFlock, RestingFlock }
 import ./colors { color_of }
 import ./figures
@@ -14,18 +14,15 @@ import ./playback { Playback, Pose }
 pub view AirfieldMap(field: Airfield, forecast: [Hop], sortie: Playback?) {
   live is_cleared = field.is_clear() and sortie is none
   live aimed = forecast.first().map(hop => field.flocks[hop.flock])
+  live lines = shafts(field, forecast)
 
   <svg viewBox="0 0 {geometry.width} {geometry.height}" role="img" aria-label="The airfield">
     <Landscape is_sun_up={@is_cleared}/>
     <g transform={geometry.falconer.translation()}>
       <figures.Falconer has_falcon={sortie?.falcon() is none}/>
     </g>
-    for hop in forecast key hop.flock {
-      <Arrow
-        hop={hop}
-        is_to_empty_place={field.flock_at(hop.to) is none}
-        color={color_of(field.flocks[hop.flock].species)}
-      />
+    for i, hop in forecast key hop.flock {
+      <Arrow points={@lines[i]} color={color_of(field.flocks[hop.flock].species)}/>
     }
     // The signs come after the arrows, so that they can always be read.
     for place in Place.all if field.flocks.any(flock => flock.favorites.has(place)) {
