@@ -1,6 +1,6 @@
 #!/usr/bin/env python3
-"""Drives Chromium for what a page test lacks: a stylus, the back/forward cache, a real clock and
-a clipboard that refuses."""
+"""Drives Chromium for what a page test lacks: a stylus, the back/forward cache, a real clock,
+a clipboard that refuses and forced colors."""
 import functools
 import http.server
 import json
@@ -37,6 +37,22 @@ SHOWN = """[
   [...document.querySelectorAll(".here")].map(it => it.textContent.replace("now at ", "")),
   document.querySelector(".commentary strong")?.textContent,
 ]"""
+
+# Given a screenshot and a selector, this gives the contrast that each feather of each set is drawn at.
+FEATHER_CONTRASTS = """async (png, selector) => {
+  const picture = await createImageBitmap(new Blob([Uint8Array.from(atob(png), it => it.charCodeAt())]));
+  const canvas = new OffscreenCanvas(picture.width, picture.height).getContext("2d");
+  canvas.drawImage(picture, 0, 0);
+  const linear = byte => byte <= 10 ? byte / 255 / 12.92 : ((byte / 255 + 0.055) / 1.055) ** 2.4;
+  return [...document.querySelectorAll(selector)].map(set => [...set.children].map(feather => {
+    const box = feather.getBoundingClientRect(), shades = [];
+    const bytes = canvas.getImageData(box.x, box.y, box.width, box.height).data;
+    for (let at = 0; at < bytes.length; at += 4) {
+      shades.push(0.2126 * linear(bytes[at]) + 0.7152 * linear(bytes[at + 1]) + 0.0722 * linear(bytes[at + 2]));
+    }
+    return (Math.max(...shades) + 0.05) / (Math.min(...shades) + 0.05);
+  }));
+}"""
 
 
 class Tab:
@@ -258,6 +274,36 @@ def check_long_position(tab):
     assert tab.evaluate("window.copied") == link
 
 
+def emulate(tab, forced_colors, scheme):
+    media = {"forced-colors": forced_colors, "prefers-color-scheme": scheme, "prefers-reduced-motion": "reduce"}
+    tab.call("Emulation.setEmulatedMedia", features=[{"name": n, "value": v} for n, v in media.items()])
+
+
+def expect_feathers(tab, selector, counts):
+    """An earned feather stands out as text should. Any other is fainter than WCAG lets a sign be."""
+    tab.shown()
+    tab.evaluate("document.getAnimations().forEach(it => it.finish())")
+    png = tab.call("Page.captureScreenshot")["data"]
+    contrasts = tab.evaluate(f"({FEATHER_CONTRASTS})('{png}', '{selector}')")
+    seen = ["".join("x" if it >= 4.5 else "." if it < 3 else "?" for it in one) for one in contrasts]
+    wanted = [("x" * count).ljust(3, ".") for count in counts]
+    assert seen == wanted, f"{selector} shows {seen} and not {wanted}"
+
+
+def check_one_feather(tab):
+    tab.open("/?morning=1")
+    for row in [3] * 6 + [1]:
+        for _ in range(2):
+            tab.tap(f".roster li:nth-child({row}) button")
+    expect_feathers(tab, ".award .feathers", [1])
+    tab.click(".clearance a")
+    while tab.text(".caption") != "Morning 2 of 18":
+        time.sleep(0.05)
+    tab.click("[aria-label=Mornings]")
+    expect_feathers(tab, "dialog .feathers", [1] + [0] * 23)
+    assert tab.text(".total") == "1 of 54 feathers"
+
+
 class Site(http.server.SimpleHTTPRequestHandler):
     def log_message(self, *_):
         pass
@@ -298,6 +344,9 @@ with tempfile.TemporaryDirectory(ignore_cleanup_errors=True) as profile:
         check_refused_copy(tab)
         check_refused_position(tab)
         check_long_position(tab)
+        for scheme in ["light", "dark"]:
+            emulate(tab, "active", scheme)
+            check_one_feather(tab)
     finally:
         chromium.terminate()
         chromium.wait()
