@@ -304,6 +304,18 @@ def check_one_feather(tab):
     assert tab.text(".total") == "1 of 54 feathers"
 
 
+def check_all_feathers(tab):
+    """Each count, for the season, the dates and a made morning, whether or not it's the open one."""
+    flocks = "little.1.1.a.hay_end"
+    tab.open(f"/?flocks={flocks}")
+    today = tab.evaluate("document.querySelector('[aria-label=Today]').search.split('=')[1]")
+    best = {"morning 1": 1, "morning 2": 2, "morning 3": 3, f"day {today}": 2, f"made {flocks}": 1}
+    tab.evaluate(f"localStorage['falconer-logbook'] = '{json.dumps({'best': best})}'")
+    tab.visit("/?morning=2")
+    tab.click("[aria-label=Mornings]")
+    expect_feathers(tab, ".feathers", [1, 2, 3] + [0] * 15 + [2] + [0] * 5 + [1])
+
+
 class Site(http.server.SimpleHTTPRequestHandler):
     def log_message(self, *_):
         pass
@@ -344,8 +356,9 @@ with tempfile.TemporaryDirectory(ignore_cleanup_errors=True) as profile:
         check_refused_copy(tab)
         check_refused_position(tab)
         check_long_position(tab)
-        for scheme in ["light", "dark"]:
-            emulate(tab, "active", scheme)
+        for forced_colors, scheme in [("none", "light"), ("active", "light"), ("active", "dark")]:
+            emulate(tab, forced_colors, scheme)
+            check_all_feathers(tab)
             check_one_feather(tab)
     finally:
         chromium.terminate()
