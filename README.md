@@ -65,6 +65,7 @@ It's written in Stet, whose pages are experimental, and it has been tried only i
 - A stylus is just like a finger. It doesn't point by hovering, and its forecast stays when it's lifted.
 - Forecast arrows pass under the signs, but no sign hides any of a head. One to an empty place ends in the middle of that place. One to a held place stops beside the flock, on a side that has room, and points at it. A place is held if a flock is on it as the chain starts, even one that the chain moves.
 - After a clearing sortie, "Runway clear" waits until the birds have landed. A forecast still says it beforehand.
+- With forced colors, as in a high-contrast theme, an earned feather is solid, and any other is a faint outline.
 - On a phone on its side, the whole picture stays in sight, and the rest scrolls beside it.
 
 ## Where the brief is silent
@@ -143,7 +144,7 @@ It's written in Stet, whose pages are experimental, and it has been tried only i
 - That the birds in the air are those of the last sortie, and that a hint is for the present position. Both are checked after each event of every page test.
 - That the board has a link's position exactly while the address has its sorties. That's checked after each event too. Generated routes through Back, Forward, Mornings, reloads and links are compared with a model of your own game.
 - Everything that's drawn or said: the picture, the forecast, the roster, the counts, the hints' words and the feathers. The tests count each flock's gulls in every morning of the season, and in every frame of two sorties. They also measure where Chromium draws a flock at each place. An arrow's head is worked out between every two places, held and empty, and checked against every sign at a phone's size. Six forecasts are measured in Chromium.
-- That a forecast, a hint or the going of the picked-up line doesn't move the roster, that whatever has the focus is in sight, and that the buttons can be read.
+- That a forecast, a hint or the going of the picked-up line doesn't move the roster, that whatever has the focus is in sight, that the buttons can be read, and that earned feathers stand out from the rest, in plain and forced colors.
 - Which notes are played, that none is when sound is off, and where the plane starts and ends its climb.
 - Saving and loading the logbook, the names that it's saved under, and that a save keeps another tab's feathers. Generated logbooks mix good entries with damaged ones.
 - That all eighteen mornings can be cleared. Their pars are compared with those from a separate program. It's checked again as a morning opens, and the page would panic if one couldn't be.

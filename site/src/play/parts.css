@@ -15,3 +15,9 @@ button[aria-disabled="true"] { opacity: 1; cursor: default; }
 .feathers { display: inline-flex; gap: 0.1em; color: #4d5a80; }
 .feathers :global(svg) { display: block; width: 1em; height: 1em; }
 .earned { color: var(--runway); }
+
+/* Here every feather is given the same color. */
+@media (forced-colors: active) {
+  .feathers > :not(.earned) { opacity: 0.25; }
+  .earned :global(svg) { fill: currentColor; }
+}
