@@ -49,6 +49,14 @@ test "the first and last dates of the calendar can be played" {
   expect tab.stored(:local, "falconer-logbook") == `{"best":{"day ` + date + `":3}}`
 }
 
+test "a date in the year 0000 is captioned as its address spells it, and keeps its puzzle" {
+  tab = open_tab("/?day=0000-03-01")
+  expect position(tab) == "0: Runway F, Clover, Runway E, Hangar, Radar, Runway A"
+  expect tab.texts(css(".score dd"))[1] == "6" and tab.texts(css(".caption")) == ["0000-03-01"]
+  tab.visit("/?day=0001-03-01")
+  expect tab.texts(css(".caption")) == ["Mar 1, 1"]
+}
+
 test "today is the date where the player is" {
   // A test's clock starts at 09:00 UTC on 2027-03-01, which is still February in Pago Pago.
   tab = open_blank_tab()
