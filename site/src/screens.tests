@@ -57,6 +57,20 @@ test "a date in the year 0000 is captioned as its address spells it, and keeps i
   expect tab.texts(css(".caption")) == ["Mar 1, 1"]
 }
 
+// The years are those that a browser might write alike, without an era or a century.
+test "no two dates have the same caption" {
+  set_time_limit(120s)
+  day = each("01-01", "12-31")
+  tab = open_tab("/")
+  var captions = Set<Text>()
+  for year in [0, 1, 2, 99, 100, 1900, 1901, 1999, 2000, 2001, 9999] {
+    tab.visit("/?day={year.zero_pad(4)}-{day}")
+    caption = tab.texts(css(".caption"))[0]
+    expect not captions.has(caption)
+    captions.add(caption)
+  }
+}
+
 test "today is the date where the player is" {
   // A test's clock starts at 09:00 UTC on 2027-03-01, which is still February in Pago Pago.
   tab = open_blank_tab()
