@@ -33,6 +33,7 @@ It's written in Stet, whose pages are experimental, and it has been tried only i
 - Each flock gives its species, its size, its start's position on its list, and the list. They may come in any order, but only in just that spelling, so `Herring`, `08` and anything after `_end` are refused. A blank title is left out of a link.
 - `flocks` outranks `day`, which outranks `morning`, which outranks `make`. If a name is repeated, its first value counts. Other names are ignored, and so is a title beside `day` or `morning`.
 - If the one that counts is empty, malformed, cut short, outside the limits or has no par, the page says why, opens no puzzle, saves nothing and offers a link to `/`. So it does for a title that's too long, isn't UTF-8 or has no puzzle with it.
+- A date is captioned in the browser's own style, but one in the year 0000 as its address spells it.
 - `/` keeps its address, and opens the first morning with the fewest feathers. So it's the one to bookmark, and not the one to share.
 
 ## Links to a position

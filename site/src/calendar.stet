@@ -1,4 +1,4 @@
-// Today's date, where the player is.
+// Today's date, where the player is, and how a date is written for them.
 import locale
 import time { Date }
 
@@ -12,4 +12,9 @@ task follow_the_date {
     await sleep(1m)
     @today = local_date()
   }
+}
+
+// A browser writes the year 0000 as 1 BC, but without the BC.
+pub fn caption_of(date: Date) -> Text {
+  if date.year == 0 { "{date}" } else { locale.date(date) }
 }

@@ -1,8 +1,8 @@
 // The dialog for choosing a morning.
 import icons { Icon }
-import locale
 import time { Date }
 import widgets/dialog
+import ./calendar
 import ./opened { made_mornings }
 import ./play/parts { Feathers }
 import ./progress
@@ -49,7 +49,7 @@ pub view Picker(current: Choice?, today: Date, on.close) {
           <span class="numeral">{date.day}</span>
           <Feathers count={progress.book.feathers(:day(date))}/>
           <span class="title">
-            if days_ago == 0 { "Today" } else { {locale.date(date)} }
+            if days_ago == 0 { "Today" } else { {calendar.caption_of(date)} }
           </span>
         </a>
       }

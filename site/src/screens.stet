@@ -1,6 +1,5 @@
 // The board, set up for a morning of the season, a day's puzzle or a made morning.
 import icons { Icon }
-import locale
 import time { Date }
 import ./calendar
 import ./opened { NoteOpening }
@@ -38,7 +37,7 @@ pub view DailyMorning(date: Date, linked: Plan) {
   <Board
     morning={@morning}
     challenge={@challenge}
-    caption={locale.date(date)}
+    caption={calendar.caption_of(date)}
     choice={:day(date)}
     linked={linked}
   >
