@@ -144,14 +144,14 @@ It's written in Stet, whose pages are experimental, and it has been tried only i
 - That each sortie, Undo and Restart is kept under the open puzzle's name, and read back as it opens. Generated games in two tabs, with reloads and full storage, are compared with the model. Damaged sorties, the notice of a failed save and a page that Back wakes from the browser's cache have tests too.
 - That the birds in the air are those of the last sortie, and that a hint is for the present position. Both are checked after each event of every page test.
 - That the board has a link's position exactly while the address has its sorties. That's checked after each event too. Generated routes through Back, Forward, Mornings, reloads and links are compared with a model of your own game.
-- Everything that's drawn or said: the picture, the forecast, the roster, the counts, the hints' words and the feathers. The tests count each flock's gulls in every morning of the season, and in every frame of two sorties. They also measure where Chromium draws a flock at each place. An arrow's head is worked out between every two places, held and empty, and checked against every sign at a phone's size. Six forecasts are measured in Chromium.
+- Everything that's drawn or said: the picture, the forecast, the roster, the counts, the hints' words and the feathers. The tests count each flock's gulls in every morning of the season, and in every frame of two sorties. They also measure where Chromium draws a flock at each place. An arrow's head is worked out between every two places, held and empty, and checked against every sign at a phone's size. A few forecasts are measured in Chromium.
 - That a forecast, a hint or the going of the picked-up line doesn't move the roster, that whatever has the focus is in sight, that the buttons can be read, and that earned feathers stand out from the rest, in plain and forced colors.
 - Which notes are played, that none is when sound is off, and where the plane starts and ends its climb.
 - Saving and loading the logbook, the names that it's saved under, and that a save keeps another tab's feathers. Generated logbooks mix good entries with damaged ones.
 - That all eighteen mornings can be cleared. Their pars are compared with those from a separate program. It's checked again as a morning opens, and the page would panic if one couldn't be.
 - That an address always gives the same puzzle. The tests hold fingerprints of the season and of five months of dates. If one fails, shared links and saved feathers would now mean other puzzles.
 - Which part of an address counts, what's said when it's refused, and that nothing is then saved. Generated titles and drafts are written as links, and opened again.
-- What Copy position copies and when, the line about the link, that looking at a link keeps nothing, that a declined move changes nothing, and that play from it is kept and takes `sorties` out of the address. Generated rounds are written as links and opened again, and the two tabs' games open each other's positions. A script opens a link of 8,000 sorties within two seconds. The page sets no limit, but a host may refuse an address that long.
+- What Copy position copies and when, the line about the link, that looking at a link keeps nothing, that a declined move changes nothing, and that play from it is kept and takes `sorties` out of the address. Generated rounds are written as links and opened again, and the two tabs' games open each other's positions. A script opens a link of 8,000 sorties, asks about as many that are kept, and goes back to those, each within two seconds. The page sets no limit, but a host may refuse an address that long.
 - The maker's fields and picture, and that its par is the present draft's. Keeping the draft and the list of made mornings, with two tabs, damage and full storage.
 - That the largest mornings open, and get their par, within two seconds. A script times the ticket's hardest and the worst that a search could find, and each takes under half a second on a desktop. No real phone has been tried.
 - That a date's par is more than the number of flocks on its runway. The tests try a month of dates, and a few distant ones.

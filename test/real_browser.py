@@ -273,6 +273,18 @@ def check_long_position(tab):
     tab.shown()
     assert tab.evaluate("window.copied") == link
 
+    # Those sorties are now kept, and have to be flown again to ask about them, or to go back to them.
+    other = link.replace("herring_", "", 2)
+    for selector, text, step in [
+        (".score dd", "7998", lambda: tab.call("Page.navigate", url=other)),
+        ("dialog h2", "Replace your own game?", lambda: tab.click(".controls button:nth-of-type(2)")),
+        ("dialog h2", None, lambda: tab.click("dialog button")),
+        (".total", "0 of 54 feathers", lambda: tab.click("[aria-label=Mornings]")),
+        (".score dd", "8000", lambda: tab.click(".made [aria-current]")),
+    ]:
+        seconds = tab.seconds_until(selector, text, step)
+        assert seconds < 2, f"{text} took {seconds:.1f} s to show"
+
 
 def emulate(tab, forced_colors, scheme):
     media = {"forced-colors": forced_colors, "prefers-color-scheme": scheme, "prefers-reduced-motion": "reduce"}
