@@ -1,4 +1,5 @@
 import test_tabs { css, open_tab, wait }
+import ./helpers { score }
 
 with test_tabs
 
@@ -26,7 +27,7 @@ test "one click on the picture starts a chain that clears the first morning" {
   expect tab.is_visible("1 sortie. It can't be done in fewer.")
 
   tab.click(css("[data-target=kittiwake]"))
-  expect tab.texts(css(".score dd")) == ["1", "1"]
+  expect score(tab) == "Sorties 1, par 1"
 }
 
 test "Undo takes back one sortie, and Restart takes back all of them" {
@@ -39,10 +40,10 @@ test "Undo takes back one sortie, and Restart takes back all of them" {
   }
 
   tab.click("Undo")
-  expect tab.texts(css(".score dd")) == ["2", "1"]
+  expect score(tab) == "Sorties 2, par 1"
   expect tab.texts(css(".here"))[2] == "now at Runway E"
   tab.click("Restart")
-  expect tab.texts(css(".score dd")) == ["0", "1"]
+  expect score(tab) == "Sorties 0, par 1"
   expect tab.texts(css(".here"))[2] == "now at Hay" and tab.is_disabled("Undo")
 }
 

@@ -1,5 +1,5 @@
 import test_tabs { css, open_tab }
-import ./helpers { fly }
+import ./helpers { fly, score }
 
 with test_tabs
 
@@ -9,10 +9,10 @@ test "the keys do what the help says, even when nothing has the focus" {
   expect tab.count(css(".hint")) == 1
   fly(tab, ["Kittiwakes", "Kittiwakes", "Kittiwakes"])
   tab.press("u")
-  expect tab.texts(css(".score dd")) == ["2", "2"]
+  expect score(tab) == "Sorties 2, par 2"
   tab.press("r")
   tab.press("u")
-  expect tab.texts(css(".score dd")) == ["0", "2"]
+  expect score(tab) == "Sorties 0, par 2"
 }
 
 test "reading the rules leaves the game as it was" {
@@ -22,5 +22,5 @@ test "reading the rules leaves the game as it was" {
   expect tab.count(css("dialog .rules li")) == 3
   tab.press("r")
   tab.press("escape")
-  expect tab.count(css("dialog")) == 0 and tab.texts(css(".score dd")) == ["1", "7"]
+  expect tab.count(css("dialog")) == 0 and score(tab) == "Sorties 1, par 7"
 }

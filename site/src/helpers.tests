@@ -1,9 +1,36 @@
-import test_tabs { BrowserTab, css, wait }
+// What the page tests share.
+import test_tabs { BrowserTab, css, open_blank_tab, open_tab, wait }
 
-// Flushes each flock in turn, and waits for the birds to land.
-pub fn fly(tab: BrowserTab, names: [Str]) {
-  // Sound needs a real browser, which is slow for a long game. The tests of playback leave it on.
+// Sound needs a real browser, which is slow for a long game.
+pub fn turn_sound_off(tab: BrowserTab) {
   if tab.is_visible("Turn sound off") { tab.click("Turn sound off") }
+}
+
+pub fn quiet_tab(address: Str, is_reduced: Bool = false) -> BrowserTab {
+  tab = open_tab(address)
+  if is_reduced { tab.set_reduced_motion(true) }
+  turn_sound_off(tab)
+  tab
+}
+
+pub fn touch_screen(address: Str, width: Int, height: Int, is_reduced: Bool = false) -> BrowserTab {
+  tab = open_blank_tab()
+  tab.add_touch_screen()
+  tab.resize(width, height)
+  if is_reduced { tab.set_reduced_motion(true) }
+  tab.visit(address)
+  tab
+}
+
+// Opens one of the season's mornings from Mornings.
+pub fn choose(tab: BrowserTab, morning: Int) {
+  tab.click("Mornings")
+  tab.click(css("dialog a[href='?morning={morning}']"))
+}
+
+// Flushes each flock in turn, with the sound off, and waits for the birds to land.
+pub fn fly(tab: BrowserTab, names: [Str]) {
+  turn_sound_off(tab)
   tab.set_frame_rate(2)
   for name in names {
     tab.click("Flush the {name}")
@@ -27,13 +54,50 @@ pub fn total(tab: BrowserTab) -> Text {
   shown
 }
 
+fn sorties_and_par(tab: BrowserTab) -> (Text, Text) {
+  [sorties, par] = tab.texts(css(".score dd")) else panic("there's no score")
+  (sorties, par)
+}
+
+pub fn score(tab: BrowserTab) -> Text {
+  (sorties, par) = sorties_and_par(tab)
+  "Sorties {sorties}, par {par}"
+}
+
 // The count of sorties, and each flock's place.
 pub fn position(tab: BrowserTab) -> Text {
   places = tab.texts(css(".here")).join(", ").replace("now at ", "")
-  "{tab.texts(css(".score dd"))[0]}: {places}"
+  "{sorties_and_par(tab).0}: {places}"
 }
 
+pub const picked_up = "This morning was picked up where you left it."
+pub const from_link = "This position came from a link."
+pub const question = "Replace your own game?"
+
+// This is spelled apart from the page's own, since a change would lose every player's feathers.
+pub const logbook_key = "falconer-logbook"
+
+pub fn saved_logbook(tab: BrowserTab) -> Text? { tab.stored(:local, logbook_key) }
+
+pub fn store_logbook(tab: BrowserTab, text: Str, is_heard: Bool = true) {
+  tab.store(:local, logbook_key, text, is_heard: is_heard)
+}
+
+// Most tests play morning 4. Its roster is the Herring gulls, the Common gulls and the Kittiwakes,
+// and flushing the first two in that order clears it. These are some of its positions and links.
+pub const at_start = "0: Dunes, Runway F, Clover"
+pub const after_herring = "1: Café, Runway F, Clover"
+pub const after_common = "1: Dunes, Clover, Runway B"
+pub const at_friends_link = "2: Dunes, Clover, Runway B"
+pub const common_link = "/?morning=4&sorties=common_end"
+pub const friends_link = "/?morning=4&sorties=common_kittiwakes_end"
+pub const fourth_key = "falconer-sorties/morning 4"
+
 pub const tea = "kittiwakes.9.2.b.clover.dunes_herring.8.2.a.dunes.cafe_common.7.1.f.clover_end"
+
+// These are the same flocks, in another order.
+pub const tea_reversed =
+  "common.7.1.f.clover_herring.8.2.a.dunes.cafe_kittiwakes.9.2.b.clover.dunes_end"
 
 // This is a hard one for the solver. Its par is 11.
 pub const eight_flocks = "iceland.12.3.c.tower.hay.radar_laughing.12.2.cafe.tower.clover.hangar_"

@@ -1,5 +1,5 @@
 import test_tabs { BrowserTab, css, open_tab }
-import ./helpers { fly, position, tea, total }
+import ./helpers { fly, position, quiet_tab, tea, tea_reversed, total }
 
 with test_tabs
 
@@ -24,9 +24,7 @@ fn remove(tab: BrowserTab, title: Str) {
 test "a made morning is listed once, under its latest title, and removing it keeps its feathers" {
   tab = open_tab("/?title=Tea+time&flocks={tea}")
   fly(tab, ["Kittiwakes"])
-  tab.visit(
-    "/?title=Other&flocks=common.7.1.f.clover_herring.8.2.a.dunes.cafe_kittiwakes.9.2.b.clover.dunes_end"
-  )
+  tab.visit("/?title=Other&flocks={tea_reversed}")
   fly(tab, ["Common gulls"])
   expect listing(tab) == ["Other, Par 2, 3"] and total(tab) == "0 of 54 feathers"
   remove(tab, "Other")
@@ -89,8 +87,7 @@ test "a damaged entry costs nothing else, and opening its morning mends it" {
 }
 
 test "a made morning can be played when nothing can be saved" {
-  tab = open_tab("/")
-  tab.click("Turn sound off")
+  tab = quiet_tab("/")
   tab.set_storage_full(true)
   tab.visit("/?flocks={lone}")
   fly(tab, ["Little gulls"])

@@ -1,5 +1,5 @@
 import test_tabs { css, open_tab }
-import ./helpers { fly }
+import ./helpers { choose, fly, saved_logbook, score, store_logbook }
 
 with test_tabs
 
@@ -8,7 +8,7 @@ test "clearing a morning leads on to a fresh one, and a later visit starts there
   fly(tab, ["Herring gulls"])
   expect tab.is_focused("Next morning")
   tab.click("Next morning")
-  expect tab.is_visible("Morning 2 of 18") and tab.texts(css(".score dd")) == ["0", "3"]
+  expect tab.is_visible("Morning 2 of 18") and score(tab) == "Sorties 0, par 3"
   expect tab.is_disabled("Undo")
   expect open_tab("/").is_visible("Three in a row")
   tab.back()
@@ -19,8 +19,7 @@ test "the logbook keeps the best result for each morning" {
   tab = open_tab("/?morning=4")
   fly(tab, ["Common gulls", "Kittiwakes", "Herring gulls", "Kittiwakes"])
   expect tab.is_visible("4 sorties. That's 2 over par.") and tab.count(css(".award .earned")) == 2
-  tab.click("Mornings")
-  tab.click(css("a[href='?morning=1']"))
+  choose(tab, 1)
   fly(tab, ["Herring gulls"])
   tab.click("Play again")
   fly(tab, ["Kittiwakes", "Herring gulls"])
@@ -34,8 +33,7 @@ test "the logbook keeps the best result for each morning" {
 test "a clearance counts even if the player leaves before the birds have landed" {
   tab = open_tab("/")
   tab.click("Flush the Herring gulls")
-  tab.click("Mornings")
-  tab.click(css("a[href='?morning=7']"))
+  choose(tab, 7)
   expect tab.is_visible("Dead heat") and tab.count(css(".resting")) == 4
   tab.click("Mornings")
   expect tab.is_visible("3 of 54 feathers") and tab.count(css("a[aria-current] .earned")) == 0
@@ -52,14 +50,14 @@ test "two tabs add to one logbook" {
 
 test "a tab that slept through another's clearances keeps their feathers" {
   tab = open_tab("/")
-  tab.store(:local, "falconer-logbook", `{"best":{"morning 4":2}}`, is_heard: false)
+  store_logbook(tab, `{"best":{"morning 4":2}}`, is_heard: false)
   fly(tab, ["Herring gulls"])
-  expect tab.stored(:local, "falconer-logbook") == `{"best":{"morning 4":2,"morning 1":3}}`
+  expect saved_logbook(tab) == `{"best":{"morning 4":2,"morning 1":3}}`
 }
 
 test "a damaged logbook leads to the first morning" {
   tab = open_tab(each("/", "/?utm_source=x"))
-  tab.store(:local, "falconer-logbook", `{"best":{"morning 1":99}}`)
+  store_logbook(tab, `{"best":{"morning 1":99}}`)
   tab.reload()
   expect tab.is_visible("First light")
 }
@@ -75,7 +73,7 @@ test "feathers that an earlier visit saved are still found, by number and by dat
   tab = open_tab("/")
 
   // A test's clock starts on 2027-03-01.
-  tab.store(:local, "falconer-logbook", `{"best":{"morning 4":2,"day 2027-02-28":1}}`)
+  store_logbook(tab, `{"best":{"morning 4":2,"day 2027-02-28":1}}`)
   tab.reload()
   tab.click("Mornings")
   expect tab.count(css("a[href='?morning=4'] .earned")) == 2

@@ -1,19 +1,20 @@
 import json
 import test_tabs { BrowserTab, css, open_blank_tab }
-import ./helpers { fly, follow_hints, total }
+import ./helpers { fly, follow_hints, saved_logbook, store_logbook, total, turn_sound_off }
 import ./rules/puzzle { FeatherCount }
 
 with test_tabs
 
-const key = "falconer-logbook"
 const warning = "Some of your feathers couldn't be read."
 
 fn open_with(logbook_text: Str) -> BrowserTab {
   tab = open_blank_tab()
-  tab.store(:local, key, logbook_text)
+  store_logbook(tab, logbook_text)
   tab.visit("/")
   tab
 }
+
+fn set_aside(tab: BrowserTab) -> Text? { tab.stored(:local, "{helpers.logbook_key}.unread") }
 
 fn eight_feathers_and(third: Str) -> Text {
   `{"best":{"morning 1":3,"morning 2":3,"morning 3":` + third + `,"morning 4":2}}`
@@ -24,13 +25,13 @@ test "one damaged entry costs no other feather, and the page says so until the n
   tab = open_with(damaged)
   expect total(tab) == "8 of 54 feathers"
   expect tab.is_visible("Morning 3 of 18") and tab.is_visible(warning)
-  expect tab.stored(:local, key) == damaged
+  expect saved_logbook(tab) == damaged
 
   follow_hints(tab)
   expect not tab.is_visible(warning)
   tab.reload()
   expect total(tab) == "11 of 54 feathers" and not tab.is_visible(warning)
-  expect tab.stored(:local, "{key}.unread") == damaged
+  expect set_aside(tab) == damaged
 }
 
 test "a logbook that can't be read at all starts empty, and the page says so" {
@@ -39,7 +40,7 @@ test "a logbook that can't be read at all starts empty, and the page says so" {
   expect total(tab) == "0 of 54 feathers" and tab.is_visible(warning)
   fly(tab, ["Herring gulls"])
   expect total(tab) == "3 of 54 feathers" and not tab.is_visible(warning)
-  expect tab.stored(:local, "{key}.unread") == damaged
+  expect set_aside(tab) == damaged
 }
 
 test "a dismissed warning stays away until there's other damage, and the logbook is left alone" {
@@ -51,15 +52,15 @@ test "a dismissed warning stays away until there's other damage, and the logbook
   expect not tab.is_visible(warning)
   tab.reload()
   expect not tab.is_visible(warning) and total(tab) == "8 of 54 feathers"
-  expect tab.stored(:local, key) == damaged
+  expect saved_logbook(tab) == damaged
 
-  tab.store(:local, key, eight_feathers_and("-1"))
+  store_logbook(tab, eight_feathers_and("-1"))
   expect tab.is_visible(warning)
 }
 
 test "a damaged logbook that can't be saved keeps its feathers, and its warning until dismissed" {
   tab = open_with(eight_feathers_and("99"))
-  tab.click("Turn sound off")
+  turn_sound_off(tab)
   tab.set_storage_full(true)
   follow_hints(tab)
   expect total(tab) == "11 of 54 feathers" and tab.is_visible(warning)
@@ -115,7 +116,7 @@ test "whatever is damaged, just the readable feathers show, before and after a s
 
   // A tab that's asleep doesn't hear of the text, and only meets it as it saves.
   tab = open_with("\{}")
-  tab.store(:local, key, text, is_heard: is_heard)
+  store_logbook(tab, text, is_heard: is_heard)
   if is_heard {
     expect feathers_shown(tab) == readable and tab.is_visible(warning) == is_damaged
   }
@@ -123,5 +124,5 @@ test "whatever is damaged, just the readable feathers show, before and after a s
   fly(tab, ["Herring gulls"])
   tab.reload()
   expect feathers_shown(tab) == readable and not tab.is_visible(warning)
-  expect tab.stored(:local, "{key}.unread") == if is_damaged { some(text) } else { none }
+  expect set_aside(tab) == if is_damaged { some(text) } else { none }
 }

@@ -1,5 +1,8 @@
 import test_tabs { css, open_blank_tab, open_tab, wait }
-import ./helpers { copy_link, eight_flocks, fly, follow_hints, position, tea, total }
+import ./helpers {
+  copy_link, eight_flocks, fly, follow_hints, position, saved_logbook, score, tea, tea_reversed,
+  total,
+}
 
 with test_tabs
 
@@ -11,7 +14,7 @@ test "today's puzzle is logged apart from the season, and leads on to the day be
   follow_hints(tab)
   tab.click("The day before")
   expect tab.address() == "/?day={time.date(Clock.now() - 24h)}"
-  expect tab.texts(css(".score dd"))[0] == "0"
+  expect position(tab).starts_with("0: ")
   tab.click("Mornings")
   expect tab.count(css(".days a:first-child .earned")) == 3 and tab.count(css(".earned")) == 3
   expect tab.is_visible("0 of 54 feathers")
@@ -46,13 +49,13 @@ test "the first and last dates of the calendar can be played" {
   follow_hints(tab)
   expect tab.is_visible("Cleared for takeoff")
   expect tab.is_visible("The day before") == (date != "0000-01-01")
-  expect tab.stored(:local, "falconer-logbook") == `{"best":{"day ` + date + `":3}}`
+  expect saved_logbook(tab) == `{"best":{"day ` + date + `":3}}`
 }
 
 test "a date in the year 0000 is captioned as its address spells it, and keeps its puzzle" {
   tab = open_tab("/?day=0000-03-01")
   expect position(tab) == "0: Runway F, Clover, Runway E, Hangar, Radar, Runway A"
-  expect tab.texts(css(".score dd"))[1] == "6" and tab.texts(css(".caption")) == ["0000-03-01"]
+  expect score(tab) == "Sorties 0, par 6" and tab.texts(css(".caption")) == ["0000-03-01"]
   tab.visit("/?day=0001-03-01")
   expect tab.texts(css(".caption")) == ["Mar 1, 1"]
 }
@@ -83,21 +86,19 @@ test "the same flocks are the same puzzle, whatever their order or title" {
   tab = open_tab("/?title=Tea+time&flocks={tea}")
   expect tab.texts(css(".heading h2")) == ["Tea time"]
   fly(tab, ["Kittiwakes"])
-  tab.visit(
-    "/?title=Other&flocks=common.7.1.f.clover_herring.8.2.a.dunes.cafe_kittiwakes.9.2.b.clover.dunes_end"
-  )
+  tab.visit("/?title=Other&flocks={tea_reversed}")
   expect position(tab) == "1: Dunes, Café, Runway F" and tab.is_visible(css(".picked-up"))
   expect copy_link(tab) == "/?title=Other&flocks={tea}"
   fly(tab, ["Common gulls"])
   expect tab.count(css(".award .earned")) == 3 and total(tab) == "0 of 54 feathers"
-  expect tab.stored(:local, "falconer-logbook") == `{"best":{"made ` + tea + `":3}}`
+  expect saved_logbook(tab) == `{"best":{"made ` + tea + `":3}}`
 }
 
 test "a made morning's title is plain text, and its link opens the same" {
   tab = open_tab("/?title=%3Cb%3ECaf%C3%A9+%26+co&flocks=little.1.1.a.hay_end")
   for shown in [tab, open_tab(copy_link(tab), browser: "friend")] {
     expect shown.texts(css(".heading h2")) == ["<b>Café & co"]
-    expect shown.texts(css(".score dd")) == ["0", "1"]
+    expect score(shown) == "Sorties 0, par 1"
     expect shown.texts(css(".favorite")) == ["now at Runway A", "Hay"]
   }
 }

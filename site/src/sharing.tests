@@ -1,22 +1,24 @@
 import test_tabs { css, open_tab, wait }
-import ./helpers { copy_link, copy_position, fly, position, tea, total }
+import ./helpers {
+  after_common, after_herring, at_friends_link, at_start, choose, common_link, copy_link,
+  copy_position, fly, friends_link, from_link, picked_up, position, quiet_tab, saved_logbook, score,
+  tea, tea_reversed, total,
+}
 
 with test_tabs
 
-const from_link = "This position came from a link."
-
 test "a link opens at its position, saves nothing, and Undo goes back through its sorties" {
-  tab = open_tab("/?morning=4&sorties=common_kittiwakes_end")
-  expect position(tab) == "2: Dunes, Clover, Runway B" and tab.texts(css(".score dd"))[1] == "2"
+  tab = open_tab(friends_link)
+  expect position(tab) == at_friends_link and score(tab) == "Sorties 2, par 2"
   expect tab.is_visible(from_link) and tab.count(css(".flying, .falcon, .hint")) == 0
   expect tab.stored_keys(:local).is_empty()
   tab.click("Undo")
   tab.click("Undo")
-  expect position(tab) == "0: Dunes, Runway F, Clover" and not tab.is_visible(from_link)
+  expect position(tab) == at_start and not tab.is_visible(from_link)
 }
 
 test "a link's sorties count toward the hint and the feathers" {
-  tab = open_tab("/?morning=4&sorties=common_end")
+  tab = open_tab(common_link)
   tab.click("Hint")
   expect tab.texts(css(".hint"))
     == ["Flush the Herring gulls. You can finish in 2 more, 1 over par. Undo to do better."]
@@ -31,7 +33,7 @@ test "a link's sorties count toward the hint and the feathers" {
 test "a date's position opens, and is copied without a sortie that's undone" {
   tab = open_tab("/?day=2027-01-08&sorties=herring_little_herring_end")
   expect position(tab) == "3: Hay, Runway C, Runway E, Hangar, Clover, Café"
-  expect tab.texts(css(".score dd"))[1] == "6"
+  expect score(tab) == "Sorties 3, par 6"
   tab.click("Undo")
   expect copy_position(tab) == "/?day=2027-01-08&sorties=herring_little_end"
 }
@@ -44,56 +46,51 @@ test "Restart goes to the morning's start, and not to the link's position" {
 }
 
 test "a made morning's position opens, and Copy link still gives its start" {
-  tab = open_tab(
-    "/?title=Tea&flocks=common.7.1.f.clover_herring.8.2.a.dunes.cafe_kittiwakes.9.2.b.clover.dunes_end"
-      + "&sorties=kittiwakes_end"
-  )
+  tab = open_tab("/?title=Tea&flocks={tea_reversed}&sorties=kittiwakes_end")
   expect tab.texts(css(".heading h2")) == ["Tea"] and position(tab) == "1: Dunes, Café, Runway F"
   expect copy_link(tab) == "/?title=Tea&flocks={tea}"
   expect copy_position(tab) == "/?title=Tea&flocks={tea}&sorties=kittiwakes_end"
   fly(tab, ["Common gulls"])
   expect tab.count(css(".award .earned")) == 3
-  expect tab.stored(:local, "falconer-logbook") == `{"best":{"made ` + tea + `":3}}`
+  expect saved_logbook(tab) == `{"best":{"made ` + tea + `":3}}`
 }
 
 test "a link outranks what's kept, and looking at it leaves that as it was" {
   tab = open_tab("/?morning=4")
   fly(tab, ["Herring gulls"])
-  tab.visit("/?morning=4&sorties=common_end")
+  tab.visit(common_link)
   tab.reload()
-  expect position(tab) == "1: Dunes, Clover, Runway B"
+  expect position(tab) == after_common
   expect tab.texts(css(".picked-up")) == [from_link]
   tab.visit("/?morning=4")
-  expect position(tab) == "1: Café, Runway F, Clover"
-  expect tab.texts(css(".picked-up")) == ["This morning was picked up where you left it."]
+  expect position(tab) == after_herring
+  expect tab.texts(css(".picked-up")) == [picked_up]
 }
 
 test "Mornings and Forward lead from a link to my own game, and Back brings the link's again" {
-  tab = open_tab("/?morning=4&sorties=common_end")
-  tab.click("Mornings")
-  tab.click(css("dialog a[href='?morning=4']"))
-  expect position(tab) == "0: Dunes, Runway F, Clover" and not tab.is_visible(from_link)
+  tab = open_tab(common_link)
+  choose(tab, 4)
+  expect position(tab) == at_start and not tab.is_visible(from_link)
   fly(tab, ["Herring gulls"])
   tab.click("Hint")
   tab.back()
-  expect position(tab) == "1: Dunes, Clover, Runway B" and tab.is_visible(from_link)
+  expect position(tab) == after_common and tab.is_visible(from_link)
   expect tab.count(css(".hint")) == 0
   tab.click("Hint")
   tab.forward()
-  expect position(tab) == "1: Café, Runway F, Clover" and tab.count(css(".hint")) == 0
-  expect tab.texts(css(".picked-up")) == ["This morning was picked up where you left it."]
+  expect position(tab) == after_herring and tab.count(css(".hint")) == 0
+  expect tab.texts(css(".picked-up")) == [picked_up]
   fly(tab, ["Common gulls"])
   expect tab.count(css(".award .earned")) == 3
 }
 
 test "Back to a link leaves none of my own birds in the air" {
-  tab = open_tab("/?morning=4&sorties=common_end")
-  tab.click("Mornings")
-  tab.click(css("dialog a[href='?morning=4']"))
+  tab = open_tab(common_link)
+  choose(tab, 4)
   tab.click("Flush the Kittiwakes")
   expect tab.count(css(".falcon")) == 1
   tab.back()
-  expect position(tab) == "1: Dunes, Clover, Runway B" and tab.count(css(".flying, .falcon")) == 0
+  expect position(tab) == after_common and tab.count(css(".flying, .falcon")) == 0
 }
 
 test "Today leads from a link to my own game" {
@@ -128,8 +125,7 @@ test "play from a link is kept, and a reload doesn't go back to the link's posit
     ("/?day=2027-01-08", "herring_little_end"),
     ("/?title=Tea&flocks={tea}", "common_common_end"),
   )
-  tab = open_tab("{puzzle}&sorties={sorties}")
-  tab.click("Turn sound off")
+  tab = quiet_tab("{puzzle}&sorties={sorties}")
   (button, count) = each(("Flush the Herring gulls", "3: "), ("Undo", "1: "), ("Restart", "0: "))
   tab.click(button)
   left = position(tab)
@@ -140,7 +136,7 @@ test "play from a link is kept, and a reload doesn't go back to the link's posit
 
 test "the first sortie from a link plays out, and moves neither the roster nor the focus" {
   set_time_limit(120s)
-  tab = open_tab("/?morning=4&sorties=common_end")
+  tab = open_tab(common_link)
   tab.resize(each(320, 1280), 600)
   tab.focus("Flush the Herring gulls")
   roster = tab.bounding_box(css(".roster"))
@@ -154,8 +150,8 @@ test "Copy position has every sortie, even one that lands where it was" {
   tab = open_tab("/?morning=4")
   fly(tab, ["Common gulls", "Kittiwakes"])
   link = copy_position(tab)
-  expect link == "/?morning=4&sorties=common_kittiwakes_end"
-  expect position(open_tab(link, browser: "friend")) == "2: Dunes, Clover, Runway B"
+  expect link == friends_link
+  expect position(open_tab(link, browser: "friend")) == at_friends_link
 }
 
 test "Copy position names the morning at /, and needs a sortie and a runway that isn't clear" {

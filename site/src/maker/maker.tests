@@ -1,5 +1,7 @@
-import test_tabs { BrowserTab, css, open_blank_tab, open_tab }
-import ../helpers { copy_link, eight_flocks, fly, position, tea }
+import test_tabs { BrowserTab, css, open_tab }
+import ../helpers {
+  after_common, copy_link, eight_flocks, fly, position, saved_logbook, score, tea, touch_screen,
+}
 import ../rules/places { Place }
 import ../scene/geometry { spot }
 
@@ -23,7 +25,7 @@ test "Make opens a copy of morning 1, which can be played" {
   expect copy_link(tab) == "/?title=First%20light&flocks={first_light}"
   tab.click("Play")
   fly(tab, ["Herring gulls"])
-  expect tab.stored(:local, "falconer-logbook") == `{"best":{"made ` + first_light + `":3}}`
+  expect saved_logbook(tab) == `{"best":{"made ` + first_light + `":3}}`
   tab.click("Make your own")
   expect verdict(tab) == "Par 1"
 }
@@ -122,10 +124,7 @@ test "a morning can be made and shared when nothing can be saved" {
 test "on any screen, the picture and the par stay in sight, and so does whatever has the focus" {
   set_time_limit(120s)
   (width, height) = each((320, 640), (844, 390), (768, 1024), (1280, 800))
-  tab = open_blank_tab()
-  tab.add_touch_screen()
-  tab.resize(width, height)
-  tab.visit("/?make")
+  tab = touch_screen("/?make", width, height)
   tab.tap("Add a flock")
   tab.tap("Add a place for the Black-backs")
   expect tab.count(css(".flock:last-child li")) == 3 and not tab.overflows_horizontally(css("html"))
@@ -159,10 +158,9 @@ test "morning 4's start is changed and sent to a friend, and its own sorties are
   friend = open_tab(link, browser: "friend")
   expect friend.texts(css(".heading h2")) == ["Tea time"]
   expect friend.texts(css(".name")) == ["Kittiwakes", "Herring gulls", "Common gulls on the runway"]
-  expect position(friend) == "0: Clover, Dunes, Runway F"
-    and friend.texts(css(".score dd"))[1] == "2"
+  expect position(friend) == "0: Clover, Dunes, Runway F" and score(friend) == "Sorties 0, par 2"
   tab.visit("/?morning=4")
-  expect position(tab) == "1: Dunes, Clover, Runway B"
+  expect position(tab) == after_common
 }
 
 test "an unfinished draft says what's wrong, outlasts a reload, and is only replaced if agreed" {

@@ -1,5 +1,5 @@
-import test_tabs { css, open_blank_tab, open_tab, wait }
-import ../helpers { fly }
+import test_tabs { css, open_tab, wait }
+import ../helpers { fly, score, touch_screen }
 
 with test_tabs
 
@@ -11,7 +11,7 @@ test "pointing at a flock forecasts its chain, and moves nothing" {
   expect tab.count(css(".arrow")) == 3 and tab.texts(css(".tally")) == ["Runway clear"]
   expect tab.texts(css(".sign.listed")) == ["Runway C", "Terminal", "Rocks"]
   expect tab.texts(css(".favorite.next")) == ["Terminal held by 6", "Hay held by 3", "Jetty"]
-  expect tab.texts(css(".score dd")) == ["0", "1"]
+  expect score(tab) == "Sorties 0, par 1"
 
   tab.hover(css("h1"))
   expect tab.count(css(".arrow")) == 0 and tab.texts(css(".tally")) == ["1 flock on the runway"]
@@ -28,22 +28,17 @@ test "the keyboard gets a forecast too, before each sortie" {
 }
 
 test "a finger's first tap on a flock forecasts, and its second flies" {
-  tab = open_blank_tab()
-  tab.add_touch_screen()
-  tab.visit("/")
+  tab = touch_screen("/", 1280, 800)
   tab.tap("Flush the Kittiwakes")
   tab.tap(css("[data-target=common]"))
   expect tab.is_visible("If you flush the Common gulls")
-  expect tab.texts(css(".score dd")) == ["0", "1"]
+  expect score(tab) == "Sorties 0, par 1"
   tab.tap(css("[data-target=common]"))
-  expect tab.texts(css(".score dd")) == ["1", "1"]
+  expect score(tab) == "Sorties 1, par 1"
 }
 
 test "the busiest morning fits a phone, and a long forecast doesn't move the roster" {
-  tab = open_blank_tab()
-  tab.add_touch_screen()
-  tab.resize(375, 800)
-  tab.visit("/?morning=17")
+  tab = touch_screen("/?morning=17", 375, 800)
   before = tab.bounding_box("Flush the Iceland gulls")
   tab.tap("Flush the Iceland gulls")
   expect tab.count(css(".chain li")) == 4 and tab.is_visible("Tap them again to fly.")
@@ -67,7 +62,7 @@ test "a flock with no room anywhere circles back, and that still costs a sortie"
   tab = open_tab("/?morning=16")
   fly(tab, ["Kittiwakes"])
   expect tab.texts(css(".chain li")) == ["3 Kittiwakes find no room, and stay at Runway E"]
-  expect tab.texts(css(".score dd")) == ["1", "5"]
+  expect score(tab) == "Sorties 1, par 5"
 }
 
 test "each flock's button lies over it in the picture" {
@@ -98,10 +93,7 @@ test "the tally and the roster count the flocks on every stretch of the runway" 
 
 test "on a phone on its side, the whole picture and a forecast stay in sight" {
   (width, height) = each((844, 390), (932, 430), (667, 375))
-  tab = open_blank_tab()
-  tab.add_touch_screen()
-  tab.resize(width, height)
-  tab.visit("/?morning=18")
+  tab = touch_screen("/?morning=18", width, height)
   picture = tab.bounding_box(css(".picture"))
   expect picture.x >= 0.0 and picture.y >= 0.0 and picture.height > F64(height) / 2.0
   expect picture.y + picture.height <= F64(height) and not tab.overflows_horizontally(css("html"))

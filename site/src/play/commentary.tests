@@ -1,19 +1,15 @@
-import test_tabs { BrowserTab, css, open_blank_tab }
+import test_tabs { BrowserTab, css }
+import ../helpers { touch_screen }
 
 with test_tabs
 
 // The window is tall enough that nothing scrolls.
-fn touch_screen(address: Str, width: Int) -> BrowserTab {
-  tab = open_blank_tab()
-  tab.add_touch_screen()
-  tab.resize(width, 1500)
-  tab.set_reduced_motion(true)
-  tab.visit(address)
-  tab
+fn tall_screen(address: Str, width: Int) -> BrowserTab {
+  touch_screen(address, width, 1500, is_reduced: true)
 }
 
 test "a forecast of five hops doesn't move the roster on a small phone" {
-  tab = touch_screen("/?morning=17", 320)
+  tab = tall_screen("/?morning=17", 320)
   for _ in 0..2 { tab.tap("Flush the Herring gulls") }
   before = tab.bounding_box("Flush the Herring gulls")
   tab.tap("Flush the Herring gulls")
@@ -25,7 +21,7 @@ test "a forecast of five hops doesn't move the roster on a small phone" {
 test "no forecast or hint moves the roster, and each forecast is shown whole" {
   set_time_limit(120s)
   address = each("/?morning=17", "/?morning=18", "/?day=2028-06-25")
-  tab = touch_screen(address, each(320, 360, 601, 901))
+  tab = tall_screen(address, each(320, 360, 601, 901))
   rows = List.filled_by(tab.count(css(".entry")), i => css(".roster li:nth-child({i + 1}) button"))
   for _ in 0..2 {
     roster = tab.bounding_box(css(".roster"))
@@ -48,7 +44,7 @@ test "a made morning's forecast of eight hops is shown whole" {
   flocks = "black-backs.12.1.a.windsock_herring.11.2.b.windsock.terminal_"
     + "iceland.10.2.c.terminal.hangar_common.9.2.d.hangar.clover_laughing.8.2.e.clover.dunes_"
     + "ring-bills.7.2.f.dunes.rocks_kittiwakes.6.2.hay.rocks.radar_little.5.2.tower.radar_end"
-  tab = touch_screen("/?flocks={flocks}", each(320, 371, 601))
+  tab = tall_screen("/?flocks={flocks}", each(320, 371, 601))
   tab.tap("Flush the Black-backs")
   expect tab.count(css(".chain li")) == 8
   strip = tab.bounding_box(css(".commentary"))

@@ -1,5 +1,5 @@
 import test_tabs { css, open_tab, wait }
-import ../helpers { fly, follow_hints }
+import ../helpers { fly, follow_hints, quiet_tab, score }
 
 with test_tabs
 
@@ -37,13 +37,12 @@ test "asking for a hint doesn't move the roster" {
 }
 
 test "H and then Enter flushes the hinted flock, and U shows its forecast again" {
-  tab = open_tab("/?morning=4")
-  tab.click("Turn sound off")
+  tab = quiet_tab("/?morning=4")
   tab.focus("Flush the Kittiwakes")
   tab.press("h")
   tab.press("enter")
   expect tab.texts(css(".here")) == ["now at Café", "now at Runway F", "now at Clover"]
-  expect tab.texts(css(".score dd")) == ["1", "2"]
+  expect score(tab) == "Sorties 1, par 2"
 
   wait(each(0s, 4s))
   tab.press(each("u", "r"))

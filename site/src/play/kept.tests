@@ -1,19 +1,12 @@
 import test_tabs { BrowserTab, css, open_tab, wait }
-import ../helpers { fly, position, total }
+import ../helpers {
+  after_common, after_herring, at_friends_link, at_start, choose, common_link, fly, fourth_key,
+  friends_link, from_link, picked_up, position, question, quiet_tab, total,
+}
 
 with test_tabs
 
-const fourth = "falconer-sorties/morning 4"
-const start = "0: Dunes, Runway F, Clover"
-const after_herring = "1: Café, Runway F, Clover"
-const after_common = "1: Dunes, Clover, Runway B"
-const picked_up = "This morning was picked up where you left it."
 const unsaved = "Your changes couldn't be saved on this device."
-
-fn choose(tab: BrowserTab, morning: Int) {
-  tab.click("Mornings")
-  tab.click(css("dialog a[href='?morning={morning}']"))
-}
 
 test "a sortie is kept as it's launched, and so is its Undo" {
   tab = open_tab("/?morning=4")
@@ -24,9 +17,9 @@ test "a sortie is kept as it's launched, and so is its Undo" {
   expect position(tab) == after_common and tab.count(css(".flying, .falcon, .hint")) == 0
   expect tab.is_visible(picked_up)
   tab.click("Undo")
-  expect position(tab) == start
+  expect position(tab) == at_start
   tab.reload()
-  expect position(tab) == start and not tab.is_visible(picked_up)
+  expect position(tab) == at_start and not tab.is_visible(picked_up)
 }
 
 test "the line outlasts a hint and a forecast, and doesn't move the roster when it goes" {
@@ -53,7 +46,7 @@ test "each puzzle keeps its own sorties, which count toward its feathers" {
   expect position(tab) == "3: Café, Clover, Dunes"
   expect tab.is_visible("3 sorties. That's 1 over par.") and tab.count(css(".award .earned")) == 2
   tab.reload()
-  expect position(tab) == start and total(tab) == "2 of 54 feathers"
+  expect position(tab) == at_start and total(tab) == "2 of 54 feathers"
   tab.visit("/?day=2027-01-08")
   expect position(tab).starts_with("1: Windsock, ")
 }
@@ -82,13 +75,13 @@ test "a clearance that's undone is unfinished again, and Restart is kept too" {
   expect position(tab) == after_herring
   tab.click("Restart")
   tab.reload()
-  expect position(tab) == start and total(tab) == "3 of 54 feathers"
+  expect position(tab) == at_start and total(tab) == "3 of 54 feathers"
 }
 
 test "tabs don't move each other's flocks, and the latest sortie is the one that's kept" {
   (first, second) = (open_tab("/?morning=4"), open_tab("/?morning=4"))
   fly(first, ["Common gulls"])
-  expect position(second) == start
+  expect position(second) == at_start
   fly(second, ["Herring gulls"])
   expect position(first) == after_common
   first.close()
@@ -105,9 +98,9 @@ test "with nothing to take back, U and R don't wipe out another tab's sorties" {
 test "a tab that slept through another's sorties still has the last word" {
   tab = open_tab("/?morning=4")
   fly(tab, ["Common gulls"])
-  tab.store(:local, fourth, `{"sorties":[0]}`, is_heard: false)
+  tab.store(:local, fourth_key, `{"sorties":[0]}`, is_heard: false)
   tab.click("Undo")
-  expect position(open_tab("/?morning=4")) == start
+  expect position(open_tab("/?morning=4")) == at_start
 }
 
 test "damaged sorties open a fresh morning, earn nothing and harm nothing else" {
@@ -119,13 +112,13 @@ test "damaged sorties open a fresh morning, earn nothing and harm nothing else" 
   second = position(tab)
   choose(tab, 4)
   fly(tab, ["Common gulls"])
-  expect tab.stored(:local, fourth) == `{"sorties":[1]}`
+  expect tab.stored(:local, fourth_key) == `{"sorties":[1]}`
 
   sorties = each("gulls", "7", `[1,"x"]`, "[1.5]", "[1,3]", "[-1]", "[0,1]", "[0,1,1]")
   damaged = `{"sorties":` + sorties + "}"
-  tab.store(:local, fourth, damaged)
+  tab.store(:local, fourth_key, damaged)
   tab.reload()
-  expect position(tab) == start and tab.stored(:local, fourth) == damaged
+  expect position(tab) == at_start and tab.stored(:local, fourth_key) == damaged
   expect total(tab) == "3 of 54 feathers" and not tab.is_visible(picked_up)
   choose(tab, 2)
   expect position(tab) == second and second.starts_with("1: ")
@@ -137,8 +130,7 @@ test "damaged sorties open a fresh morning, earn nothing and harm nothing else" 
 
 test "when nothing can be saved, play goes on, and a dismissed notice stays away" {
   set_time_limit(120s)
-  tab = open_tab("/?morning=4")
-  tab.click("Turn sound off")
+  tab = quiet_tab("/?morning=4")
   if each(false, true) {
     fly(tab, ["Herring gulls"])
     tab.click("Undo")
@@ -170,7 +162,7 @@ test "a morning that couldn't be saved isn't picked up at an earlier position" {
   tab.click("Undo")
   fly(tab, ["Herring gulls"])
   expect tab.is_visible(unsaved)
-  expect position(open_tab("/?morning=4")) == start
+  expect position(open_tab("/?morning=4")) == at_start
 
   tab.set_storage_full(false)
   tab.click("Undo")
@@ -178,8 +170,7 @@ test "a morning that couldn't be saved isn't picked up at an earlier position" {
 }
 
 test "a tab whose save failed doesn't try it again later, over another's" {
-  tab = open_tab("/?morning=4")
-  tab.click("Turn sound off")
+  tab = quiet_tab("/?morning=4")
   tab.set_storage_full(true)
   fly(tab, ["Common gulls"])
   tab.set_storage_full(false)
@@ -190,11 +181,6 @@ test "a tab whose save failed doesn't try it again later, over another's" {
   tab.close()
   expect position(open_tab("/?morning=4")) == after_herring
 }
-
-const friends_link = "/?morning=4&sorties=common_kittiwakes_end"
-const at_friends_link = "2: Dunes, Clover, Runway B"
-const from_link = "This position came from a link."
-const question = "Replace your own game?"
 
 // A tab that has a sortie of its own kept, and is looking at a link with two others.
 fn tab_at_friends_link() -> BrowserTab {
@@ -232,13 +218,13 @@ test "once I agree, the move is made and kept, and the next one doesn't ask" {
 
 test "a link only asks if other sorties are kept at the moment of the move" {
   set_time_limit(120s)
-  tab = open_tab("/?morning=4&sorties=common_end")
+  tab = open_tab(common_link)
   fly(tab, ["Kittiwakes"])
   expect position(tab) == at_friends_link and not tab.is_visible(question)
   tab.visit(friends_link)
   tab.click("Undo")
   expect position(tab) == after_common and not tab.is_visible(question)
-  tab.visit("/?morning=4&sorties=common_end")
+  tab.visit(common_link)
   fly(open_tab("/?morning=4"), ["Herring gulls"])
   tab.click("Undo")
   expect tab.is_visible(question)
@@ -248,10 +234,10 @@ test "a link sees what's kept even if its tab slept, and doesn't ask about what 
   tab = open_tab(friends_link)
   (sorties, asks) =
     each(("[0]", true), ("[1]", true), ("[1,2]", false), ("[0,1]", false), ("7", false))
-  tab.store(:local, fourth, `{"sorties":` + sorties + "}", is_heard: false)
+  tab.store(:local, fourth_key, `{"sorties":` + sorties + "}", is_heard: false)
   tab.click("Restart")
   expect tab.is_visible(question) == asks
-    and position(tab) == if asks { at_friends_link } else { start }
+    and position(tab) == if asks { at_friends_link } else { at_start }
 }
 
 test "a hint and its forecast outlast a question that's declined, and the focus stays" {
@@ -315,8 +301,7 @@ test "leaving with the question open declines it" {
 }
 
 test "a game that couldn't be saved isn't asked about from a link, and opens fresh after it" {
-  tab = open_tab(friends_link)
-  tab.click("Turn sound off")
+  tab = quiet_tab(friends_link)
   choose(tab, 4)
   tab.set_storage_full(true)
   fly(tab, ["Herring gulls"])
@@ -326,6 +311,6 @@ test "a game that couldn't be saved isn't asked about from a link, and opens fre
     expect position(tab) == after_common and not tab.is_visible(question)
   } else {
     tab.forward()
-    expect position(tab) == start
+    expect position(tab) == at_start
   }
 }

@@ -1,5 +1,5 @@
 import test_tabs { BrowserTab, css, open_tab, wait }
-import ../helpers { position }
+import ../helpers { after_common, position, quiet_tab, score }
 
 with test_tabs
 
@@ -7,7 +7,7 @@ test "with reduced motion, a double click is still one sortie" {
   tab = open_tab("/?morning=4")
   tab.set_reduced_motion(true)
   tab.double_click("Flush the Herring gulls")
-  expect tab.texts(css(".score dd")) == ["1", "2"]
+  expect score(tab) == "Sorties 1, par 2"
 }
 
 type Gesture = click | double_click | two_taps | enter | space | held_enter
@@ -34,21 +34,21 @@ test "each way of flying the falcon is exactly one sortie, with or without motio
   tab = open_tab("/?morning=16")
   tab.set_reduced_motion(each(false, true))
   make(each(Gesture.all), tab, each("Flush the Kittiwakes", css("[data-target=kittiwake]")))
-  expect tab.texts(css(".score dd")) == ["1", "5"]
+  expect score(tab) == "Sorties 1, par 5"
 }
 
 test "a double click on a flock in the picture hurries it" {
   tab = open_tab("/")
   tab.double_click(css("[data-target=kittiwake]"))
   wait(600ms)
-  expect tab.count(css(".falcon")) == 0 and tab.texts(css(".score dd")) == ["1", "1"]
+  expect tab.count(css(".falcon")) == 0 and score(tab) == "Sorties 1, par 1"
 }
 
 test "one tap on the roster hurries the birds" {
   tab = open_tab("/")
   for _ in 0..3 { tab.tap("Flush the Kittiwakes") }
   wait(600ms)
-  expect tab.count(css(".falcon")) == 0 and tab.texts(css(".score dd")) == ["1", "1"]
+  expect tab.count(css(".falcon")) == 0 and score(tab) == "Sorties 1, par 1"
 }
 
 // At this moment the first flock has landed, the second is flying and the third is waiting. Left
@@ -78,21 +78,20 @@ test "a press on any flock, wherever it's drawn, hurries the sortie and isn't an
 
   expect tab.count(css(".flying")) > 0
   wait(500ms)
-  expect tab.count(css(".flying")) == 0 and tab.texts(css(".score dd")) == ["1", "3"]
+  expect tab.count(css(".flying")) == 0 and score(tab) == "Sorties 1, par 3"
 }
 
 test "if the mouse is on another flock, a key first shows the focused row's forecast" {
-  tab = open_tab("/?morning=4")
-  tab.click("Turn sound off")
+  tab = quiet_tab("/?morning=4")
   tab.focus("Flush the Kittiwakes")
   tab.hover(each("Flush the Herring gulls", css("[data-target=herring]")))
   key = each("enter", "space")
   tab.press(key)
-  expect tab.texts(css(".score dd")) == ["0", "2"]
+  expect score(tab) == "Sorties 0, par 2"
   expect tab.texts(css(".chain li")) == ["5 Kittiwakes home to Runway B"]
 
   tab.press(key)
-  expect tab.texts(css(".score dd")) == ["1", "2"]
+  expect score(tab) == "Sorties 1, par 2"
   expect tab.texts(css(".here")) == ["now at Dunes", "now at Runway F", "now at Runway B"]
 }
 
@@ -102,9 +101,9 @@ test "a tap that hurries the birds picks no flock, so flying again takes two mor
   wait(1s)
   tab.tap("Flush the Herring gulls")
   wait(1s)
-  expect position(tab) == "1: Dunes, Clover, Runway B" and tab.count(css(".flying, .arrow")) == 0
+  expect position(tab) == after_common and tab.count(css(".flying, .arrow")) == 0
   tab.tap("Flush the Herring gulls")
-  expect position(tab) == "1: Dunes, Clover, Runway B"
+  expect position(tab) == after_common
   expect tab.is_visible("If you flush the Herring gulls")
   tab.tap("Flush the Herring gulls")
   expect position(tab) == "2: Café, Clover, Runway B"
@@ -113,8 +112,7 @@ test "a tap that hurries the birds picks no flock, so flying again takes two mor
 // A key leaves its row's forecast waiting for the landing, and so does a mouse that has moved.
 test "however a flight began, and wherever and whenever it's tapped, two more taps fly again" {
   set_time_limit(120s)
-  tab = open_tab("/?morning=4")
-  tab.click("Turn sound off")
+  tab = quiet_tab("/?morning=4")
   tab.set_frame_rate(4)
   (row, gesture) = ("Flush the Common gulls", each(Gesture.two_taps, :enter, :click))
   make(gesture, tab, row)
@@ -127,7 +125,7 @@ test "however a flight began, and wherever and whenever it's tapped, two more ta
   expect (tab.count(css(".flying, .falcon")) == 0) == is_lifted_late
   tab.finger_up()
   wait(1s)
-  expect position(tab) == "1: Dunes, Clover, Runway B" and tab.count(css(".flying, .arrow")) == 0
+  expect position(tab) == after_common and tab.count(css(".flying, .arrow")) == 0
 
   again = if tapped == css(".picture") { row } else { tapped }
   tab.tap(again)
@@ -144,5 +142,5 @@ test "a finger that came down before the flight only hurries it, if it's lifted 
   tab.press("enter")
   tab.finger_up()
   wait(1s)
-  expect position(tab) == "1: Dunes, Clover, Runway B" and tab.count(css(".flying, .arrow")) == 0
+  expect position(tab) == after_common and tab.count(css(".flying, .arrow")) == 0
 }

@@ -1,5 +1,8 @@
 import test_tabs { BrowserTab, css, open_tab, wait }
-import ../helpers { copy_position, fly }
+import ../helpers {
+  choose, common_link, copy_position, fly, fourth_key, from_link, picked_up, question, quiet_tab,
+  saved_logbook, score,
+}
 
 with test_tabs
 
@@ -22,13 +25,12 @@ test "the flocks fly in turn, and the plane waits until the last has landed" {
 }
 
 test "nothing says that the runway is clear until the birds have landed, but it already counts" {
-  tab = open_tab("/?morning=1")
-  tab.click("Turn sound off")
+  tab = quiet_tab("/?morning=1")
   tab.click("Flush the Herring gulls")
   for _ in 0..5 {
     wait(500ms)
     expect not tab.has_text(css("body"), "Runway clear")
-    expect saved(tab) == `{"best":{"morning 1":3}}`
+    expect saved_logbook(tab) == `{"best":{"morning 1":3}}`
   }
 
   wait(1s)
@@ -51,7 +53,7 @@ test "a second click hurries the birds along, and isn't another sortie" {
   tab = open_tab("/")
   tab.double_click("Flush the Kittiwakes")
   wait(600ms)
-  expect tab.texts(css(".score dd")) == ["1", "1"]
+  expect score(tab) == "Sorties 1, par 1"
   expect tab.attribute(css("[data-flock=kittiwake]"), "transform") == "translate(520.0 658.0)"
 }
 
@@ -73,42 +75,33 @@ test "with reduced motion the flocks land at once, and the next click is another
   expect tab.attribute(css("[data-flock=kittiwake]"), "transform") == "translate(520.0 658.0)"
   expect tab.count(css(".falcon")) == 0
   tab.click("Flush the Kittiwakes")
-  expect tab.texts(css(".score dd")) == ["2", "1"]
+  expect score(tab) == "Sorties 2, par 1"
   tab.click("Undo")
   expect tab.texts(css(".here"))[2] == "now at Jetty"
 }
 
-fn quiet_tab(is_reduced: Bool) -> BrowserTab {
-  tab = open_tab("/")
-  if is_reduced { tab.set_reduced_motion(true) }
-  tab.click("Turn sound off")
-  tab
-}
-
-fn saved(tab: BrowserTab) -> Text? { tab.stored(:local, "falconer-logbook") }
-
 test "with or without motion, only a clearance is saved, and with the feathers that it shows" {
   set_time_limit(120s)
-  tab = quiet_tab(each(false, true))
+  tab = quiet_tab("/", is_reduced: each(false, true))
   (wasted, feathers) = each((0, 3), (1, 2), (3, 1))
   for _ in 0..wasted { fly(tab, ["Kittiwakes"]) }
 
   // A forecast of a clear runway isn't a clearance, and nor is a hint.
   tab.hover("Flush the Herring gulls")
   tab.click("Hint")
-  expect tab.texts(css(".tally")) == ["Runway clear"] and saved(tab) is none
+  expect tab.texts(css(".tally")) == ["Runway clear"] and saved_logbook(tab) is none
 
   fly(tab, ["Herring gulls"])
   expect tab.count(css(".award .earned")) == feathers
-  expect saved(tab) == `{"best":{"morning 1":` + "{feathers}}}"
+  expect saved_logbook(tab) == `{"best":{"morning 1":` + "{feathers}}}"
 }
 
 test "a sortie that was taken back doesn't cost a feather" {
-  tab = quiet_tab(each(false, true))
+  tab = quiet_tab("/", is_reduced: each(false, true))
   fly(tab, ["Kittiwakes"])
   tab.click(each("Undo", "Restart"))
   fly(tab, ["Herring gulls"])
-  expect saved(tab) == `{"best":{"morning 1":3}}`
+  expect saved_logbook(tab) == `{"best":{"morning 1":3}}`
 }
 
 // A plain model of the fourth morning, written from the brief. It shares no code with the game.
@@ -154,8 +147,7 @@ type Steps = List<Step> where it.size <= 12
 
 // Takes the steps on the page and in the model, and compares them after each.
 fn check_play(steps: [Step], is_reduced: Bool) {
-  tab = quiet_tab(is_reduced)
-  tab.visit("/?morning=4")
+  tab = quiet_tab("/?morning=4", is_reduced: is_reduced)
   var flocks = fourth_morning, earlier = List<List<ModelFlock>>(), best = 0
   for step in steps {
     match step {
@@ -191,9 +183,10 @@ fn check_play(steps: [Step], is_reduced: Bool) {
     }
 
     expect tab.texts(css(".here")) == flocks.map(flock => "now at {flock.at}")
-    expect tab.texts(css(".score dd")) == ["{sorties}", "2"]
+    expect score(tab) == "Sorties {sorties}, par 2"
     expect tab.is_visible("Cleared for takeoff") == is_model_clear(flocks)
-    expect saved(tab) == if best > 0 { some(`{"best":{"morning 4":` + "{best}}}") } else { none }
+    expect saved_logbook(tab)
+      == if best > 0 { some(`{"best":{"morning 4":` + "{best}}}") } else { none }
   }
 }
 
@@ -217,8 +210,7 @@ type Keys = List<Key> where it.size <= 12
 
 test "on the keyboard, the forecast is always for the row that Enter would flush" (keys: Keys) {
   set_time_limit(120s)
-  tab = quiet_tab(false)
-  tab.visit("/?morning=4")
+  tab = quiet_tab("/?morning=4")
   tab.set_frame_rate(2)
   rows = fourth_morning.map(flock => "Flush the {flock.name}")
   tab.focus(rows[2])
@@ -261,8 +253,7 @@ test "on the keyboard, the forecast is always for the row that Enter would flush
 
 // The browser says that the pointer has left a flock when it's the flock that moved.
 test "a mouse that's resting on the picture doesn't take away a key's forecast" {
-  tab = quiet_tab(true)
-  tab.visit("/?morning=4")
+  tab = quiet_tab("/?morning=4", is_reduced: true)
   tab.press_in("Flush the Herring gulls", "enter")
   tab.hover(css("[data-target=herring]"))
   tab.press(each("u", "r"))
@@ -298,15 +289,14 @@ fn can_copy(model: ModelTab) -> Bool {
 
 fn expect_to_show(tab: BrowserTab, model: ModelTab) {
   expect tab.texts(css(".here")) == model_after(model.flown).map(flock => "now at {flock.at}")
-  expect tab.texts(css(".score dd")) == ["{model.flown.size}", "2"]
-  expect tab.is_visible("This morning was picked up where you left it.") == model.is_picked_up
-  expect tab.is_visible("This position came from a link.") == model.is_linked
+  expect score(tab) == "Sorties {model.flown.size}, par 2"
+  expect tab.is_visible(picked_up) == model.is_picked_up
+  expect tab.is_visible(from_link) == model.is_linked
   expect tab.is_disabled("Copy position") != can_copy(model)
 }
 
 fn check_two_tabs(turns: [Turn]) {
-  tabs = [quiet_tab(false), open_tab("/?morning=4")]
-  tabs[0].visit("/?morning=4")
+  tabs = [quiet_tab("/?morning=4"), open_tab("/?morning=4")]
   var models = [ModelTab {}, ModelTab {}], kept = List<Int>(), is_full = false
   for Turn { is_second, move, agrees } in turns {
     which = if is_second { 1 } else { 0 }
@@ -327,9 +317,8 @@ fn check_two_tabs(turns: [Turn]) {
       }
       :reload => tab.reload()
       :look_at_another => {
-        tab.click("Mornings")
-        tab.click(css("dialog a[href='?morning=1']"))
-        expect tab.texts(css(".score dd")) == ["0", "1"]
+        choose(tab, 1)
+        expect score(tab) == "Sorties 0, par 1"
         tab.back()
       }
       :fill_or_empty_storage => {
@@ -347,7 +336,7 @@ fn check_two_tabs(turns: [Turn]) {
       models[which] = ModelTab { flown: kept, is_picked_up: not kept.is_empty() }
     } else if flown != models[which].flown {
       is_asked = models[which].is_linked and not kept.is_empty() and kept != models[which].flown
-      expect tab.is_visible("Replace your own game?") == is_asked
+      expect tab.is_visible(question) == is_asked
       if is_asked {
         tab.click(if agrees { "Replace it" } else { "Keep my game" })
         wait(8s)
@@ -406,8 +395,7 @@ const links: List<(Text, List<Int>)> = [
 // flushed, which never clears the runway.
 test "by any route, the board has the address's sorties, or else my own game" (errands: Errands) {
   set_time_limit(120s)
-  tab = open_tab("/?morning=4&sorties=common_end")
-  tab.click("Turn sound off")
+  tab = quiet_tab(common_link)
   var history: List<List<Int>> = [[1]], at = 0, own = List<Int>()
   for errand in [Errand.choose, :flush(true), :back] + errands {
     linked = copy history[at]
@@ -422,8 +410,7 @@ test "by any route, the board has the address's sorties, or else my own game" (e
         at += 1
       }
       :choose => if not linked.is_empty() {
-        tab.click("Mornings")
-        tab.click(css("dialog a[href='?morning=4']"))
+        choose(tab, 4)
         goes_to = []
       }
       :reload => tab.reload()
@@ -442,7 +429,7 @@ test "by any route, the board has the address's sorties, or else my own game" (e
         }
 
         is_asked = not linked.is_empty() and not own.is_empty() and own != linked
-        expect tab.is_visible("Replace your own game?") == is_asked
+        expect tab.is_visible(question) == is_asked
         if is_asked {
           tab.click(if agrees { "Replace it" } else { "Keep my game" })
           wait(8s)
@@ -452,7 +439,7 @@ test "by any route, the board has the address's sorties, or else my own game" (e
       }
       :play_elsewhere => if not linked.is_empty() {
         own = [0, 2]
-        tab.store(:local, "falconer-sorties/morning 4", `{"sorties":[0,2]}`, is_heard: false)
+        tab.store(:local, fourth_key, `{"sorties":[0,2]}`, is_heard: false)
       }
     }
 
@@ -465,8 +452,8 @@ test "by any route, the board has the address's sorties, or else my own game" (e
     is_own = history[at].is_empty()
     shown = if is_own { copy own } else { copy history[at] }
     expect (tab.address() == "/?morning=4") == is_own
-    expect tab.is_visible("This position came from a link.") != is_own
+    expect tab.is_visible(from_link) != is_own
     expect tab.texts(css(".here")) == model_after(shown).map(flock => "now at {flock.at}")
-    expect tab.texts(css(".score dd")) == ["{shown.size}", "2"]
+    expect score(tab) == "Sorties {shown.size}, par 2"
   }
 }

@@ -1,4 +1,5 @@
 import test_tabs { BrowserTab, css, open_tab, wait }
+import ../helpers { quiet_tab }
 import ../rules/flocks { Flock }
 import ../rules/season
 
@@ -33,8 +34,7 @@ test "every flock of the season is drawn whole, whatever its size" {
 
 test "the largest flocks stay whole in every frame of a flight, and so do those that they bump" {
   set_time_limit(120s)
-  tab = open_tab("/?morning=9")
-  tab.click("Turn sound off")
+  tab = quiet_tab("/?morning=9")
   always(
     () => flocks_of(9).all(flock => is_whole(tab, flock)),
     () => {
