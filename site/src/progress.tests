@@ -1,9 +1,82 @@
 import json
-import test_tabs { BrowserTab, css, open_blank_tab }
-import ./helpers { fly, follow_hints, saved_logbook, store_logbook, total, turn_sound_off }
+import test_tabs { BrowserTab, css, open_blank_tab, open_tab }
+import ./helpers {
+  choose, fly, follow_hints, quiet_tab, saved_logbook, store_logbook, total, turn_sound_off,
+}
 import ./rules/puzzle { FeatherCount }
 
 with test_tabs
+
+test "with or without motion, only a clearance is saved, and with the feathers that it shows" {
+  set_time_limit(120s)
+  tab = quiet_tab("/", is_reduced: each(false, true))
+  (wasted, feathers) = each((0, 3), (1, 2), (3, 1))
+  for _ in 0..wasted { fly(tab, ["Kittiwakes"]) }
+
+  // A forecast of a clear runway isn't a clearance, and nor is a hint.
+  tab.hover("Flush the Herring gulls")
+  tab.click("Hint")
+  expect tab.texts(css(".tally")) == ["Runway clear"] and saved_logbook(tab) is none
+
+  fly(tab, ["Herring gulls"])
+  expect tab.count(css(".award .earned")) == feathers
+  expect saved_logbook(tab) == `{"best":{"morning 1":` + "{feathers}}}"
+}
+
+test "a sortie that was taken back doesn't cost a feather" {
+  tab = quiet_tab("/", is_reduced: each(false, true))
+  fly(tab, ["Kittiwakes"])
+  tab.click(each("Undo", "Restart"))
+  fly(tab, ["Herring gulls"])
+  expect saved_logbook(tab) == `{"best":{"morning 1":3}}`
+}
+
+test "the logbook keeps the best result for each morning" {
+  tab = open_tab("/?morning=4")
+  fly(tab, ["Common gulls", "Kittiwakes", "Herring gulls", "Kittiwakes"])
+  expect tab.is_visible("4 sorties. That's 2 over par.") and tab.count(css(".award .earned")) == 2
+  choose(tab, 1)
+  fly(tab, ["Herring gulls"])
+  tab.click("Play again")
+  fly(tab, ["Kittiwakes", "Herring gulls"])
+  tab.reload()
+  tab.click("Mornings")
+  expect tab.is_visible("5 of 54 feathers")
+  expect tab.count(css("a[href='?morning=1'] .earned")) == 3
+  expect tab.count(css("a[href='?morning=4'] .earned")) == 2
+}
+
+test "a clearance counts even if the player leaves before the birds have landed" {
+  tab = open_tab("/")
+  tab.click("Flush the Herring gulls")
+  choose(tab, 7)
+  expect tab.is_visible("Dead heat") and tab.count(css(".resting")) == 4
+  tab.click("Mornings")
+  expect tab.is_visible("3 of 54 feathers") and tab.count(css("a[aria-current] .earned")) == 0
+}
+
+test "two tabs add to one logbook" {
+  (first, second) = (open_tab("/"), open_tab("/?morning=4"))
+  fly(second, ["Herring gulls"])
+  first.click("Flush the Herring gulls")
+  second.click("Flush the Common gulls")
+  first.click("Mornings")
+  expect first.is_visible("6 of 54 feathers")
+}
+
+test "a tab that slept through another's clearances keeps their feathers" {
+  tab = open_tab("/")
+  store_logbook(tab, `{"best":{"morning 4":2}}`, is_heard: false)
+  fly(tab, ["Herring gulls"])
+  expect saved_logbook(tab) == `{"best":{"morning 4":2,"morning 1":3}}`
+}
+
+test "the game goes on when nothing can be saved" {
+  tab = open_tab("/")
+  tab.set_storage_full(true)
+  fly(tab, ["Herring gulls"])
+  expect tab.is_visible("Cleared for takeoff")
+}
 
 const warning = "Some of your feathers couldn't be read."
 
@@ -41,6 +114,13 @@ test "a logbook that can't be read at all starts empty, and the page says so" {
   fly(tab, ["Herring gulls"])
   expect total(tab) == "3 of 54 feathers" and not tab.is_visible(warning)
   expect set_aside(tab) == damaged
+}
+
+test "a damaged logbook leads to the first morning" {
+  tab = open_tab(each("/", "/?utm_source=x"))
+  store_logbook(tab, `{"best":{"morning 1":99}}`)
+  tab.reload()
+  expect tab.is_visible("First light")
 }
 
 test "a dismissed warning stays away until there's other damage, and the logbook is left alone" {

@@ -6,6 +6,18 @@ import ./helpers {
 
 with test_tabs
 
+test "clearing a morning leads on to a fresh one, and a later visit starts there" {
+  tab = open_tab("/")
+  fly(tab, ["Herring gulls"])
+  expect tab.is_focused("Next morning")
+  tab.click("Next morning")
+  expect tab.is_visible("Morning 2 of 18") and score(tab) == "Sorties 0, par 3"
+  expect tab.is_disabled("Undo")
+  expect open_tab("/").is_visible("Three in a row")
+  tab.back()
+  expect tab.is_visible("First light")
+}
+
 test "today's puzzle is logged apart from the season, and leads on to the day before" {
   set_time_limit(120s)
   tab = open_tab("/")

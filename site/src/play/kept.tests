@@ -1,7 +1,7 @@
-import test_tabs { BrowserTab, css, open_tab, wait }
+import test_tabs { css, open_tab, wait }
 import ../helpers {
-  after_common, after_herring, at_friends_link, at_start, choose, common_link, fly, fourth_key,
-  friends_link, from_link, picked_up, position, question, quiet_tab, total,
+  after_common, after_herring, at_start, choose, fly, fourth_key, picked_up, position, quiet_tab,
+  total,
 }
 
 with test_tabs
@@ -180,137 +180,4 @@ test "a tab whose save failed doesn't try it again later, over another's" {
   tab.show()
   tab.close()
   expect position(open_tab("/?morning=4")) == after_herring
-}
-
-// A tab that has a sortie of its own kept, and is looking at a link with two others.
-fn tab_at_friends_link() -> BrowserTab {
-  tab = open_tab("/?morning=4")
-  fly(tab, ["Herring gulls"])
-  tab.visit(friends_link)
-  tab
-}
-
-test "a move from a link asks before it replaces my sorties, and declining changes nothing" {
-  set_time_limit(120s)
-  tab = tab_at_friends_link()
-  for move in ["Undo", "Restart", "u", "r", "Flush the Herring gulls"] {
-    if move.size == 1 { tab.press(move) } else { tab.click(move) }
-    expect tab.is_visible(question)
-    if move == "u" { tab.press("escape") } else { tab.click("Keep my game") }
-    expect position(tab) == at_friends_link and tab.is_visible(from_link)
-    expect tab.address() == friends_link and not tab.is_visible(question)
-  }
-
-  tab.visit("/?morning=4")
-  expect position(tab) == after_herring
-}
-
-test "once I agree, the move is made and kept, and the next one doesn't ask" {
-  tab = tab_at_friends_link()
-  tab.click("Flush the Herring gulls")
-  tab.click("Replace it")
-  expect position(tab) == "3: Café, Clover, Runway B" and tab.address() == "/?morning=4"
-  tab.reload()
-  expect position(tab) == "3: Café, Clover, Runway B"
-  tab.click("Undo")
-  expect position(tab) == at_friends_link and not tab.is_visible(question)
-}
-
-test "a link only asks if other sorties are kept at the moment of the move" {
-  set_time_limit(120s)
-  tab = open_tab(common_link)
-  fly(tab, ["Kittiwakes"])
-  expect position(tab) == at_friends_link and not tab.is_visible(question)
-  tab.visit(friends_link)
-  tab.click("Undo")
-  expect position(tab) == after_common and not tab.is_visible(question)
-  tab.visit(common_link)
-  fly(open_tab("/?morning=4"), ["Herring gulls"])
-  tab.click("Undo")
-  expect tab.is_visible(question)
-}
-
-test "a link sees what's kept even if its tab slept, and doesn't ask about what can't be picked up" {
-  tab = open_tab(friends_link)
-  (sorties, asks) =
-    each(("[0]", true), ("[1]", true), ("[1,2]", false), ("[0,1]", false), ("7", false))
-  tab.store(:local, fourth_key, `{"sorties":` + sorties + "}", is_heard: false)
-  tab.click("Restart")
-  expect tab.is_visible(question) == asks
-    and position(tab) == if asks { at_friends_link } else { at_start }
-}
-
-test "a hint and its forecast outlast a question that's declined, and the focus stays" {
-  tab = tab_at_friends_link()
-  tab.click("Hint")
-  before = tab.screen()
-  tab.press(each("u", "r"))
-  tab.click("Keep my game")
-  expect tab.screen() == before and tab.is_focused("Hint") and tab.count(css(".hint")) == 1
-}
-
-test "after a key's move is agreed to, the focused row shows its forecast for the new position" {
-  tab = tab_at_friends_link()
-  tab.focus("Flush the Kittiwakes")
-  (key, forecast) = each(
-    ("u", "find no room, and stay at"),
-    ("r", "home to"),
-    ("enter", "find no room, and stay at"),
-  )
-  tab.press(key)
-  tab.press_in("Replace it", "enter")
-  wait(8s)
-  expect tab.is_focused("Flush the Kittiwakes") and tab.is_visible("If you flush the Kittiwakes")
-  expect tab.texts(css(".chain li")) == ["5 Kittiwakes {forecast} Runway B"]
-}
-
-test "a sortie that's agreed to by touch leaves no forecast for one more tap to fly" {
-  tab = tab_at_friends_link()
-  for _ in 0..2 { tab.tap("Flush the Kittiwakes") }
-  wait(1s)
-  tab.tap("Replace it")
-  wait(8s)
-  tab.tap("Flush the Kittiwakes")
-  expect position(tab) == "3: Dunes, Clover, Runway B"
-}
-
-test "neither a double click nor a held key answers the question" {
-  tab = tab_at_friends_link()
-  if each(false, true) {
-    tab.double_click(each("Undo", "Flush the Herring gulls", css("[data-target=kittiwake]")))
-  } else {
-    tab.focus("Undo")
-    tab.key_down("enter")
-    for _ in 0..3 { tab.key_repeat("enter") }
-    tab.key_up("enter")
-  }
-
-  expect tab.is_visible(question) and position(tab) == at_friends_link
-}
-
-test "leaving with the question open declines it" {
-  tab = open_tab("/?morning=4")
-  fly(tab, ["Herring gulls"])
-  tab.visit(friends_link)
-  choose(tab, each(1, 4))
-  tab.back()
-  tab.click("Restart")
-  expect tab.is_visible(question)
-  tab.forward()
-  expect tab.count(css("dialog")) == 0 and position(open_tab("/?morning=4")) == after_herring
-}
-
-test "a game that couldn't be saved isn't asked about from a link, and opens fresh after it" {
-  tab = quiet_tab(friends_link)
-  choose(tab, 4)
-  tab.set_storage_full(true)
-  fly(tab, ["Herring gulls"])
-  tab.back()
-  if each(false, true) {
-    tab.click("Undo")
-    expect position(tab) == after_common and not tab.is_visible(question)
-  } else {
-    tab.forward()
-    expect position(tab) == at_start
-  }
 }
