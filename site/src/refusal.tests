@@ -1,4 +1,5 @@
 import test_tabs { css, open_tab }
+import ./helpers { choose, fly }
 
 with test_tabs
 
@@ -53,6 +54,30 @@ test "so does a bad link to a position" {
     ("morning=19&sorties=common", no_such_morning),
   )
   check_refusal(query, reason)
+}
+
+test "flocks, a title and sorties each have their own reasons, and the flocks' comes first" {
+  (query, reason) = each(
+    ("flocks=puffins.1.1.a.hay_end", "The link has a species that doesn't come here."),
+    ("flocks=little.1.1.a.hay_end&sorties=puffins_end", no_species),
+    ("title=Caf%C3&flocks=little.1.1.a.hay_end", "The link's title can't be read."),
+    (
+      "title=Caf%C3&flocks=little.1.1.a.moon_end&sorties=puffins_end",
+      "The link has a place that isn't on this airfield.",
+    ),
+  )
+  check_refusal(query, reason)
+}
+
+test "the way on from a refusal counts feathers that were won since the page opened" {
+  tab = open_tab("/?morning=19")
+  expect tab.texts(css(".reason")) == [no_such_morning]
+  choose(tab, 1)
+  fly(tab, ["Herring gulls"])
+  tab.back()
+  expect tab.texts(css(".reason")) == [no_such_morning]
+  tab.click("Go to the airfield")
+  expect tab.is_visible("Morning 2 of 18") and tab.address() == "/"
 }
 
 fn check_refusal(query: Str, reason: Str) {

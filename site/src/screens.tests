@@ -18,6 +18,15 @@ test "clearing a morning leads on to a fresh one, and a later visit starts there
   expect tab.is_visible("First light")
 }
 
+test "the season's last morning leads on to today's" {
+  set_time_limit(120s)
+  tab = open_tab("/?morning=18")
+  follow_hints(tab)
+  expect score(tab) == "Sorties 7, par 7" and tab.is_focused("Today's gulls")
+  tab.click("Today's gulls")
+  expect tab.address() == "/?day={time.date(Clock.now())}" and position(tab).starts_with("0: ")
+}
+
 test "today's puzzle is logged apart from the season, and leads on to the day before" {
   set_time_limit(120s)
   tab = open_tab("/")

@@ -154,6 +154,70 @@ test "once I agree, the move is made and kept, and the next one doesn't ask" {
   expect position(tab) == at_friends_link and not tab.is_visible(question)
 }
 
+test "a clearance from a link earns nothing until I agree, and then leaves no sorties kept" {
+  tab = open_tab("/?morning=4")
+  fly(tab, ["Common gulls"])
+  tab.visit("/?morning=4&sorties=herring_end")
+  fly(tab, ["Common gulls"])
+  expect tab.is_visible(question)
+  tab.click("Keep my game")
+  expect total(tab) == "0 of 54 feathers"
+  fly(tab, ["Common gulls"])
+  tab.click("Replace it")
+  expect position(tab) == "2: Café, Clover, Dunes" and total(tab) == "3 of 54 feathers"
+  tab.reload()
+  expect position(tab) == at_start
+}
+
+test "a made morning's link asks about my game, whatever its title and the order of its flocks" {
+  tab = open_tab("/?title=Tea&flocks={tea}")
+  fly(tab, ["Kittiwakes"])
+  tab.visit("/?title=Other&flocks={tea_reversed}&sorties=herring_herring_end")
+  expect position(tab) == "2: Clover, Runway A, Runway F"
+  tab.click("Undo")
+  expect tab.is_visible(question)
+  tab.click("Replace it")
+  expect position(tab) == "1: Clover, Café, Runway F"
+  expect tab.address() == "/?title=Other&flocks={tea}"
+  tab.reload()
+  expect position(tab) == "1: Clover, Café, Runway F" and tab.is_visible(picked_up)
+}
+
+test "the keys do nothing under the question, and agreeing replaces what's been kept since" {
+  first = tab_at_friends_link()
+  first.click("Undo")
+  asking = first.screen()
+  for key in ["h", "u", "r"] {
+    first.press(key)
+    expect first.screen() == asking
+      and first.is_visible(question)
+      and first.count(css(".hint")) == 0
+  }
+
+  second = open_tab("/?morning=4")
+  fly(second, ["Kittiwakes"])
+  expect position(second) == "2: Café, Runway F, Dunes"
+  first.click("Replace it")
+  expect position(first) == after_common and not first.is_visible(question)
+  expect position(second) == "2: Café, Runway F, Dunes"
+  second.reload()
+  expect position(second) == after_common and second.is_visible(picked_up)
+}
+
+test "Change this morning from a link asks nothing, copies the start and leaves both games" {
+  tab = open_tab("/?morning=4")
+  fly(tab, ["Herring gulls"])
+  tab.visit(common_link)
+  tab.click("Change this morning")
+  expect tab.count(css("dialog")) == 0 and tab.texts(css(".verdict")) == ["Par 2"]
+  starts = tab.texts(css("[aria-label^='Start of'] option:checked"))
+  expect starts == ["Dunes", "Runway F", "Clover"]
+  tab.back()
+  expect position(tab) == after_common and tab.is_visible(from_link)
+  tab.visit("/?morning=4")
+  expect position(tab) == after_herring and tab.is_visible(picked_up)
+}
+
 test "a link only asks if other sorties are kept at the moment of the move" {
   set_time_limit(120s)
   tab = open_tab(common_link)

@@ -144,3 +144,17 @@ test "a finger that came down before the flight only hurries it, if it's lifted 
   wait(1s)
   expect position(tab) == after_common and tab.count(css(".flying, .arrow")) == 0
 }
+
+test "a tap on Hint in mid-flight lands the birds, and one tap then flies the hint" {
+  tab = open_tab("/?morning=4")
+  for _ in 0..2 { tab.tap("Flush the Common gulls") }
+  wait(1s)
+  expect tab.count(css(".flying")) == 1
+  tab.tap("Hint")
+  expect position(tab) == after_common and tab.count(css(".flying, .falcon")) == 0
+  expect tab.texts(css(".hint"))
+    == ["Flush the Herring gulls. You can finish in 2 more, 1 over par. Undo to do better."]
+  expect tab.is_visible("If you flush the Herring gulls")
+  tab.tap("Flush the Herring gulls")
+  expect position(tab) == "2: Café, Clover, Runway B"
+}
