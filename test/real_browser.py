@@ -16,14 +16,15 @@ START = ["Dunes", "Runway F", "Clover"]
 FLOWN = ["Dunes", "Clover", "Runway B"]
 FORECAST = "If you flush the Common gulls"
 
-# The ticket's hardest morning, and the most work that a search could find for the solver: 15,028
-# arrangements, none of them clear.
+# A made morning of eight flocks, whose par of 11 is a long search for the solver.
 HARD = (
     "iceland.12.3.c.tower.hay.radar_laughing.12.2.cafe.tower.clover.hangar_"
     "little.12.1.terminal.clover.tower.rocks_black-backs.9.1.a.e.f.windsock_"
     "common.9.4.d.e.hay.radar_ring-bills.8.3.jetty.hangar.clover.radar_"
     "kittiwakes.8.1.dunes.e.windsock.rocks_herring.5.1.b.windsock.f.hay_end"
 )
+
+# The most work that a search could find for the solver: 15,028 arrangements, none of them clear.
 HOPELESS = (
     "black-backs.12.1.a.b.c.d_herring.11.1.e.rocks.windsock.clover_"
     "iceland.10.1.f.rocks.clover.windsock_common.9.1.hangar.b.c.d_"
@@ -37,6 +38,14 @@ SHOWN = """[
   [...document.querySelectorAll(".here")].map(it => it.textContent.replace("now at ", "")),
   document.querySelector(".commentary strong")?.textContent,
 ]"""
+
+# Clicks the first control that has a label, and gives how many have it.
+CLICK_ON = """label => {
+  const found = [...document.querySelectorAll("button:not([aria-hidden]), a")]
+    .filter(it => (it.ariaLabel ?? it.textContent.trim()) === label);
+  found[0]?.click();
+  return found.length;
+}"""
 
 # Given a screenshot and a selector, this gives the contrast that each feather of each set is drawn at.
 FEATHER_CONTRASTS = """async (png, selector) => {
@@ -111,6 +120,11 @@ class Tab:
     def click(self, selector):
         self.evaluate(f"document.querySelector('{selector}').click()")
 
+    def click_on(self, label):
+        """Clicks the one button or link that has this name."""
+        count = self.evaluate(f"({CLICK_ON})({json.dumps(label)})")
+        assert count == 1, f"{count} controls are named {label}"
+
     def seconds_until(self, selector, text, step):
         start = time.monotonic()
         step()
@@ -135,6 +149,11 @@ class Tab:
             self.stylus(kind, selector, button="left", clickCount=count)
 
 
+def row(species):
+    """The selector of a flock's button in the roster."""
+    return f'.roster [aria-label="Flush the {species}"]'
+
+
 def expect(tab, step, *wanted):
     shown = tab.shown()
     assert shown == list(wanted), f"after {step}, the page shows {shown} and not {wanted}"
@@ -157,7 +176,7 @@ def check_hurrying_stylus(tab, button, slides_off):
     """A stylus focuses a button as it comes down, and may never click it."""
     tab.open("/?morning=4")
     for _ in range(2):
-        tab.tap(".roster li:nth-child(2) button")
+        tab.tap(row("Common gulls"))
     tab.stylus("mousePressed", button, button="left", clickCount=1)
     assert tab.evaluate('!!document.querySelector(".flying, .falcon")'), "the birds had landed"
     tab.stylus("mouseReleased", "h1" if slides_off else button, button="left", clickCount=1)
@@ -178,7 +197,7 @@ def check_back(tab):
     tab.evaluate("window.is_first = true")
     tab.visit("/?morning=4&again")
     for _ in range(2):
-        tab.tap(".roster li:nth-child(2) button")
+        tab.tap(row("Common gulls"))
     expect(tab, "playing on", "1", FLOWN, "Sortie 1")
 
     history = tab.call("Page.getNavigationHistory")
@@ -212,7 +231,7 @@ def check_largest(tab):
     for selector, text, step in [
         (".reason", "The runway can't be cleared.", opening(HOPELESS)),
         (".score div + div dd", "11", opening(HARD)),
-        (".verdict", "Par 11", lambda: tab.click(".extras button")),
+        (".verdict", "Par 11", lambda: tab.click_on("Change this morning")),
         (".verdict", "Par 8", resize),
     ]:
         seconds = tab.seconds_until(selector, text, step)
@@ -235,7 +254,7 @@ def check_refused_copy(tab):
     address = "/?title=Tea&flocks=little.1.1.a.hay_end"
     tab.open(address)
     refuse_to_copy(tab)
-    tab.click(".extras button:nth-of-type(2)")
+    tab.click_on("Copy link")
     while tab.evaluate("document.activeElement.value") != ORIGIN + address:
         time.sleep(0.1)
     tab.press("h")
@@ -248,12 +267,12 @@ def check_refused_position(tab):
     address = "/?morning=4&sorties=common_end"
     tab.visit(address)
     refuse_to_copy(tab)
-    tab.click(".extras button:nth-of-type(2)")
+    tab.click_on("Copy position")
     while tab.evaluate("document.activeElement.value") != ORIGIN + address:
         time.sleep(0.1)
-    tab.click(".roster li:nth-child(3) button")
+    tab.click_on("Flush the Kittiwakes")
     expect(tab, "a sortie", "2", FLOWN, "Sortie 2")
-    tab.click(".controls button:nth-of-type(2)")
+    tab.click_on("Undo")
     expect(tab, "Undo", "1", FLOWN, "Sortie 1")
     assert tab.text(".by-hand") is None
 
@@ -263,13 +282,13 @@ def check_long_position(tab):
     link = f"{ORIGIN}/?flocks={HARD}&sorties={'herring_' * 8000}end"
     for text, step in [
         ("8000", lambda: tab.call("Page.navigate", url=link)),
-        ("7999", lambda: tab.click(".controls button:nth-of-type(2)")),
-        ("8000", lambda: tab.click(".roster li:last-child button")),
+        ("7999", lambda: tab.click_on("Undo")),
+        ("8000", lambda: tab.click_on("Flush the Herring gulls")),
     ]:
         seconds = tab.seconds_until(".score dd", text, step)
         assert seconds < 2, f"{text} sorties took {seconds:.1f} s to show"
     tab.evaluate("navigator.clipboard.writeText = async text => { window.copied = text }")
-    tab.click(".extras button:nth-of-type(3)")
+    tab.click_on("Copy position")
     tab.shown()
     assert tab.evaluate("window.copied") == link
 
@@ -277,9 +296,9 @@ def check_long_position(tab):
     other = link.replace("herring_", "", 2)
     for selector, text, step in [
         (".score dd", "7998", lambda: tab.call("Page.navigate", url=other)),
-        ("dialog h2", "Replace your own game?", lambda: tab.click(".controls button:nth-of-type(2)")),
-        ("dialog h2", None, lambda: tab.click("dialog button")),
-        (".total", "0 of 54 feathers", lambda: tab.click("[aria-label=Mornings]")),
+        ("dialog h2", "Replace your own game?", lambda: tab.click_on("Undo")),
+        ("dialog h2", None, lambda: tab.click_on("Keep my game")),
+        (".total", "0 of 54 feathers", lambda: tab.click_on("Mornings")),
         (".score dd", "8000", lambda: tab.click(".made [aria-current]")),
     ]:
         seconds = tab.seconds_until(selector, text, step)
@@ -304,14 +323,14 @@ def expect_feathers(tab, selector, counts):
 
 def check_one_feather(tab):
     tab.open("/?morning=1")
-    for row in [3] * 6 + [1]:
+    for species in ["Kittiwakes"] * 6 + ["Herring gulls"]:
         for _ in range(2):
-            tab.tap(f".roster li:nth-child({row}) button")
+            tab.tap(row(species))
     expect_feathers(tab, ".award .feathers", [1])
-    tab.click(".clearance a")
+    tab.click_on("Next morning")
     while tab.text(".caption") != "Morning 2 of 18":
         time.sleep(0.05)
-    tab.click("[aria-label=Mornings]")
+    tab.click_on("Mornings")
     expect_feathers(tab, "dialog .feathers", [1] + [0] * 23)
     assert tab.text(".total") == "1 of 54 feathers"
 
@@ -324,7 +343,7 @@ def check_all_feathers(tab):
     best = {"morning 1": 1, "morning 2": 2, "morning 3": 3, f"day {today}": 2, f"made {flocks}": 1}
     tab.evaluate(f"localStorage['falconer-logbook'] = '{json.dumps({'best': best})}'")
     tab.visit("/?morning=2")
-    tab.click("[aria-label=Mornings]")
+    tab.click_on("Mornings")
     expect_feathers(tab, ".feathers", [1, 2, 3] + [0] * 15 + [2] + [0] * 5 + [1])
 
 
@@ -356,12 +375,12 @@ with tempfile.TemporaryDirectory(ignore_cleanup_errors=True) as profile:
     )
     try:
         tab = Tab(chromium)
-        for button in [".roster li:nth-child(2) button", "[data-target=common]"]:
+        for button in [row("Common gulls"), "[data-target=common]"]:
             # The browser counts a quick second tap as a double click.
             for can_hover, second_count in [(False, 1), (True, 1), (True, 2)]:
                 check_stylus(tab, button, can_hover, second_count)
-        check_hurrying_stylus(tab, ".roster li:first-child button", slides_off=True)
-        for button in [".roster li:first-child button", "[data-target=herring]"]:
+        check_hurrying_stylus(tab, row("Herring gulls"), slides_off=True)
+        for button in [row("Herring gulls"), "[data-target=herring]"]:
             check_hurrying_stylus(tab, button, slides_off=False)
         check_back(tab)
         check_largest(tab)
