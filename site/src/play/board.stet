@@ -72,7 +72,7 @@ pub view Board(
     if order == :hint and @game.hint is some(plan) {
       roster.focus_row(plan[0])
     } else if roster.focused_row() is some(flock) {
-      @game.aim_at(flock)
+      @game.aim.look_at(flock)
     }
   }
 
@@ -98,8 +98,12 @@ pub view Board(
     }
     view picture() {
       // Birds that have yet to land aren't under their buttons, so the whole picture hurries them.
-      <div role="presentation" data-allow-double-press="" on.click={@game.hurry()}>
-        <AirfieldMap field={@game.field} forecast={@game.forecast_hops} sortie={@game.sortie}/>
+      <div role="presentation" data-allow-double-press="" on.click={@game.flight.hurry()}>
+        <AirfieldMap
+          field={@game.field}
+          forecast={@game.forecast_hops}
+          sortie={@game.flight.sortie}
+        />
       </div>
       <MapTargets game={@game}/>
     }

@@ -25,9 +25,9 @@ pub view Target(game: session, flock: Int, children: view(), ...button) {
   fn begin_press(is_tap: Bool) {
     @pointer_press = if not is_tap {
       :click
-    } else if game.is_flying {
+    } else if game.flight.is_under_way {
       :tap_in_flight
-    } else if game.aim == flock {
+    } else if game.aim.flock == flock {
       :second_tap
     } else {
       :first_tap
@@ -37,20 +37,20 @@ pub view Target(game: session, flock: Int, children: view(), ...button) {
   fn press(click_count: Int) {
     kind = if click_count == 0 { Press.key } else { @pointer_press }
     match kind {
-      :tap_in_flight => game.hurry()
+      :tap_in_flight => game.flight.hurry()
       // A key or another finger may have flown the falcon since this one came down.
-      :first_tap | :second_tap if game.is_flying => {
-        game.hurry()
-        game.look_away(flock)
+      :first_tap | :second_tap if game.flight.is_under_way => {
+        game.flight.hurry()
+        game.aim.look_away(flock)
       }
-      :first_tap => game.aim_at(flock)
+      :first_tap => game.aim.look_at(flock)
       // A double click is one sortie, even if the birds have already landed.
-      :click if click_count == 2 => game.hurry()
+      :click if click_count == 2 => game.flight.hurry()
       :click | :second_tap => await game.fly(flock)
       :key => {
         // The mouse may have taken the forecast to another flock, and then a key looks first.
-        if game.forecast is none or game.aim == flock { await game.fly(flock) }
-        game.aim_at(flock)
+        if game.forecast is none or game.aim.flock == flock { await game.fly(flock) }
+        game.aim.look_at(flock)
       }
     }
   }
@@ -60,10 +60,10 @@ pub view Target(game: session, flock: Int, children: view(), ...button) {
     class="plain"
     aria-label="Flush the {game.field.flocks[flock].species.label}"
     aria-disabled={game.is_won}
-    on.pointermove={if not taps(event) { game.point_at(flock) }}
-    on.pointerleave={if not taps(event) { game.point_away(flock) }}
-    on.focus={game.aim_at(flock)}
-    on.blur={game.look_away(flock)}
+    on.pointermove={if not taps(event) { game.aim.point_at(flock) }}
+    on.pointerleave={if not taps(event) { game.aim.point_away(flock) }}
+    on.focus={game.aim.look_at(flock)}
+    on.blur={game.aim.look_away(flock)}
     on.pointerdown={begin_press(taps(event))}
     // This would give the button the focus, and so aim.
     on.mousedown={if @pointer_press == :tap_in_flight { event.prevent_default() }}

@@ -1,15 +1,13 @@
 // The state of the puzzle that's being played.
 import widgets/dialog
-import ../rules/airfield { Hop }
 import ../rules/position { would_lose_game }
 import ../rules/puzzle { Puzzle }
 import ../rules/round { Round }
 import ../rules/solver { Plan }
-import ../scene/playback { Playback }
 import ../sound
+import ./aim { aiming }
+import ./flight { flight_clock }
 import ./kept { kept_sorties }
-
-const hurried_speed = 4.0
 
 pub type Opening = fresh | picked_up | linked
 
@@ -34,68 +32,43 @@ pub helper session(
 
   live is_at_link = @opening == :linked and not @has_changed
 
-  // The flock that the player is thinking of flushing.
-  pub var aim: Int? = none
-
-  // The flock that the mouse has last moved over, in this position.
-  var pointed: Int? = none
-
   // A shortest way to finish from here, if the player has asked for it.
   pub var hint: Plan? = none
 
-  // The sortie that's being shown. The attempt already has its outcome, so it's safe to cut short.
-  pub var sortie: Playback? = none
-  var speed = 1.0
+  pub live aim = aiming()
+  pub live flight = flight_clock()
 
   pub live field = @attempt.field
   pub live can_undo = @attempt.sorties() > 0
-  pub live is_flying = @sortie is not none
-  pub live is_won = @field.is_clear() and not @is_flying
-  pub live can_fly = not @field.is_clear() and not @is_flying
+  pub live is_won = @field.is_clear() and not @flight.is_under_way
+  pub live can_fly = not @field.is_clear() and not @flight.is_under_way
 
   // What a sortie at the flock that's aimed at would do.
-  pub live forecast = if @can_fly { @aim.map(flock => @attempt.forecast(flock)) } else { none }
+  pub live forecast = if @can_fly {
+    @aim.flock.map(flock => @attempt.forecast(flock))
+  } else {
+    none
+  }
+
   pub live forecast_hops = @forecast?.chain else []
 
   // The birds in the air are those of the last sortie, and a hint is never left over.
-  tested claim if @sortie is some(playing) { playing.chain == @attempt.last_chain() }
+  tested claim if @flight.sortie is some(playing) { playing.chain == @attempt.last_chain() }
   tested claim if @hint is some(plan) { plan == @attempt.hint() }
 
   // The board has a link's position exactly while the address does.
   tested claim @is_at_link == not linked.is_empty()
   tested claim if @is_at_link { @attempt.flown == linked }
 
-  pub fn aim_at(flock: Int) {
-    claim never uses Round.fly
-
-    @aim = flock
-  }
-
-  pub fn look_away(flock: Int) {
-    if @aim == flock { @aim = none }
-  }
-
-  pub fn point_at(flock: Int) {
-    aim_at(flock)
-    @pointed = flock
-  }
-
-  // A flock that moves from under a resting mouse mustn't take a key's forecast with it.
-  pub fn point_away(flock: Int) {
-    if @pointed == flock { look_away(flock) }
-  }
-
   // After a tap in mid-flight, no forecast may be waiting at the landing for one more tap to fly.
   pub fn note_tap() {
-    if @is_flying { @aim = none }
+    if @flight.is_under_way and @aim.flock is some(flock) { @aim.look_away(flock) }
   }
-
-  pub fn hurry() { @speed = hurried_speed }
 
   // While birds are in the air, this only hurries them.
   pub fn fly(flock: Int) {
     if not @can_fly {
-      hurry()
+      @flight.hurry()
       return
     }
 
@@ -104,16 +77,15 @@ pub helper session(
     @attempt.fly(flock)
     note_change()
     if @field.is_clear() { on.clear(@attempt) }
-    if not Window.matches_media("(prefers-reduced-motion: reduce)") {
-      play_out(@attempt.last_chain())
-    }
+    @flight.launch(@attempt.last_chain())
   }
 
   pub fn ask_for_hint() {
     if @field.is_clear() { return }
     calm_down()
-    @hint = @attempt.hint()
-    @aim = @hint?.first()
+    plan = @attempt.hint()
+    @hint = plan
+    @aim.look_at(plan[0])
   }
 
   pub fn take_back() {
@@ -158,10 +130,8 @@ pub helper session(
 
   // Drops everything that was about the position that's being left.
   fn calm_down() {
-    play_out.stop()
-    @sortie = none
-    @aim = none
-    @pointed = none
+    @flight.cut_short()
+    @aim.reset()
     @hint = none
   }
 
@@ -181,25 +151,5 @@ pub helper session(
     run while @is_won
 
     sound.chime()
-  }
-
-  action play_out(chain: List<Hop>) {
-    restart if running
-
-    @speed = 1.0
-    @sortie = Playback { chain, seconds: 0.0 }
-    var seconds = 0.0, takeoffs = 0, last_frame = await Window.next_frame()
-    while seconds < playback.duration(chain) {
-      now = await Window.next_frame()
-      seconds += @speed * (now - last_frame) / 1000.0
-      last_frame = now
-      @sortie = Playback { chain, seconds }
-      if takeoffs < chain.size and seconds >= playback.takeoff_time(takeoffs) {
-        sound.takeoff(takeoffs)
-        takeoffs += 1
-      }
-    }
-
-    @sortie = none
   }
 }
