@@ -12,8 +12,8 @@ import ./rules/address
 import ./rules/daily
 import ./rules/draft { Draft }
 import ./rules/logbook { Logbook }
-import ./rules/position
 import ./rules/round { Round }
+import ./rules/source
 import ./rules/spelling { spell }
 import ./screens { DailyMorning, MadeMorning, SeasonMorning }
 import ./sound { Speaker, WebAudio }
@@ -37,7 +37,7 @@ claim before drafting.replace_with(other) {
 // Sorties are only kept once it's been found that no other game would be lost, or the player
 // agrees.
 claim before kept.save(_, _, _) {
-  position.would_lose_game returned false or dialog.confirm returned true
+  source.would_lose_game returned false or dialog.confirm returned true
 }
 
 claim never uses Storage.set except [
@@ -67,17 +67,24 @@ view Page() at "/" {
   }
 
   live visit = address.visit_of(router.url, @first_morning)
-  live linked = @visit.sorties
 
   match @visit.route {
-    :morning(number) => <SeasonMorning key={(number, @wakings)} number={number} linked={@linked}/>
-    :day(date) => <DailyMorning key={(date.day_number(), @wakings)} date={date} linked={@linked}/>
+    :morning(number) => <SeasonMorning
+      key={(number, @wakings)}
+      number={number}
+      source={@visit.source}
+    />
+    :day(date) => <DailyMorning
+      key={(date.day_number(), @wakings)}
+      date={date}
+      source={@visit.source}
+    />
     :made(title, lineup, challenge) => <MadeMorning
       key={(spell(lineup), @wakings)}
       title={title}
       lineup={lineup}
       challenge={challenge}
-      linked={@linked}
+      source={@visit.source}
     />
     :maker => <Maker/>
     :refused(reason) => <Refusal

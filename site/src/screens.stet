@@ -9,9 +9,9 @@ import ./rules/daily
 import ./rules/lineup { Lineup }
 import ./rules/puzzle { Puzzle }
 import ./rules/season { Morning }
-import ./rules/solver { Plan }
+import ./rules/source { Source }
 
-pub view SeasonMorning(number: season.Number, linked: Plan) {
+pub view SeasonMorning(number: season.Number, source: Source) {
   live morning = season.numbered(number)
   live challenge = @morning.puzzle()
 
@@ -20,7 +20,7 @@ pub view SeasonMorning(number: season.Number, linked: Plan) {
     challenge={@challenge}
     caption="Morning {number} of {season.length}"
     choice={:morning(number)}
-    linked={linked}
+    source={source}
   >
     if number < season.length {
       <Onward href="?morning={number + 1}">"Next morning"</Onward>
@@ -30,7 +30,7 @@ pub view SeasonMorning(number: season.Number, linked: Plan) {
   </Board>
 }
 
-pub view DailyMorning(date: Date, linked: Plan) {
+pub view DailyMorning(date: Date, source: Source) {
   live morning = daily.morning_of(date)
   live challenge = @morning.puzzle()
 
@@ -39,7 +39,7 @@ pub view DailyMorning(date: Date, linked: Plan) {
     challenge={@challenge}
     caption={calendar.caption_of(date)}
     choice={:day(date)}
-    linked={linked}
+    source={source}
   >
     if date.plus_days(-1) is some(day_before) {
       <Onward href="?day={day_before}">"The day before"</Onward>
@@ -47,7 +47,7 @@ pub view DailyMorning(date: Date, linked: Plan) {
   </Board>
 }
 
-pub view MadeMorning(title: Title, lineup: Lineup, challenge: Puzzle, linked: Plan) {
+pub view MadeMorning(title: Title, lineup: Lineup, challenge: Puzzle, source: Source) {
   live morning = Morning {
     title: address.shown_title(title),
     brief: "These flocks were placed by hand. Can you make par?",
@@ -60,7 +60,7 @@ pub view MadeMorning(title: Title, lineup: Lineup, challenge: Puzzle, linked: Pl
     challenge={challenge}
     caption="Made by a player"
     choice={:made(lineup)}
-    linked={linked}
+    source={source}
   >
     <Onward href="?make">"Make your own"</Onward>
   </Board>

@@ -12,7 +12,7 @@ import ../rules/logbook { Choice }
 import ../rules/puzzle { Puzzle }
 import ../rules/round { Round }
 import ../rules/season { Morning }
-import ../rules/solver { Plan }
+import ../rules/source { Source }
 import ../scene/geometry { spot }
 import ../scene/map { AirfieldMap }
 import ../sharing { CopyLink }
@@ -29,14 +29,14 @@ const short_roster = 5
 // The strip has room for this many hops. A made morning's chain may have one for every flock.
 const short_chain = 5
 
-// The children say where to go next, and are shown once the runway is clear. `linked` has the
-// sorties that are in the address, if any are.
+// The children say where to go next, and are shown once the runway is clear. `source` is the game
+// that the address asks for.
 pub view Board(
   choice: Choice,
   morning: Morning,
   challenge: Puzzle,
   caption: Str,
-  linked: Plan,
+  source: Source,
   children: view(),
 ) {
   var keys = shortcuts.Listener()
@@ -45,8 +45,8 @@ pub view Board(
   live game = session(
     challenge,
     @keeper,
-    linked,
-    on.change: leave_link(),
+    source,
+    on.leave_link: leave_link(),
     on.clear: progress.record(choice, value),
   )
 
@@ -56,9 +56,7 @@ pub view Board(
 
   // Play has moved on from the link's position, so a reload mustn't go back to it.
   fn leave_link() {
-    if not linked.is_empty() {
-      router.replace(address.link_to_puzzle(choice, morning.title))
-    }
+    router.replace(address.link_to_puzzle(choice, morning.title))
   }
 
   fn obey(order: Order) {
@@ -86,14 +84,8 @@ pub view Board(
       <h2>{morning.title}</h2>
       <p class="caption">{caption}</p>
       <Advice brief={morning.brief} game={@game} par={challenge.par()}/>
-      if @game.opening != :fresh {
-        <p class="picked-up" class.gone={@game.has_changed} role="status">
-          if @game.opening == :linked {
-            "This position came from a link."
-          } else {
-            "This morning was picked up where you left it."
-          }
-        </p>
+      if @game.greeting is some(line) {
+        <p class="picked-up" class.gone={line.is_gone} role="status">{line.text}</p>
       }
     }
     view picture() {
@@ -126,6 +118,8 @@ pub view Board(
         />
       </div>
       if morning.entries.size <= short_roster { <help.Rules/> }
+      // This shows two questions: the session's about replacing a game, and ChangeThisMorning's
+      // about replacing the draft.
       <dialog.ConfirmDialog/>
     }
   </Layout>

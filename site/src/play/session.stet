@@ -1,36 +1,33 @@
-// The state of the puzzle that's being played.
+// The game that's on the board, and the player's moves in it.
 import widgets/dialog
-import ../rules/position { would_lose_game }
 import ../rules/puzzle { Puzzle }
 import ../rules/round { Round }
 import ../rules/solver { Plan }
+import ../rules/source { Source, would_lose_game }
 import ../sound
 import ./aim { aiming }
 import ./flight { flight_clock }
 import ./kept { kept_sorties }
 
-pub type Opening = fresh | picked_up | linked
+// A line that says where a position came from. It goes at the first move, but keeps its room.
+pub data Greeting { text: Text, is_gone: Bool = false }
 
-fn opening_of(attempt: Round, linked: Plan) -> Opening {
-  if not linked.is_empty() { :linked } else if attempt.sorties() > 0 { :picked_up } else { :fresh }
-}
+const picked_up = Greeting { text: "This morning was picked up where you left it." }
+const from_link = Greeting { text: "This position came from a link." }
 
-// Play starts after the `linked` sorties, or if there are none, the `keeper`'s. The round is kept,
-// and `on.change` runs, as each sortie is launched or taken back. `on.clear` is given the round as
-// soon as its last one is launched.
+// `source` says whose game it is. A link's position becomes the player's own with their first move.
+data OnBoard { source: Source, attempt: Round, greeting: Greeting? }
+
+// `asked` is the game that the address asks for. `on.leave_link` has to take the link's sorties out
+// of it. `on.clear` is given the round as soon as its last sortie is launched.
 pub helper session(
   challenge: Puzzle,
   keeper: kept_sorties,
-  linked: Plan,
-  on.change,
+  asked: Source,
+  on.leave_link,
   on.clear: Round,
 ) {
-  pub var attempt = Round.pick_up(challenge, if linked.is_empty() { keeper.read() } else { linked })
-
-  pub var opening = opening_of(@attempt, linked)
-  pub var has_changed = false
-
-  live is_at_link = @opening == :linked and not @has_changed
+  var on_board = pick_up()
 
   // A shortest way to finish from here, if the player has asked for it.
   pub var hint: Plan? = none
@@ -38,27 +35,45 @@ pub helper session(
   pub live aim = aiming()
   pub live flight = flight_clock()
 
+  pub live attempt = @on_board.attempt
+  pub live greeting = @on_board.greeting
   pub live field = @attempt.field
   pub live can_undo = @attempt.sorties() > 0
   pub live is_won = @field.is_clear() and not @flight.is_under_way
   pub live can_fly = not @field.is_clear() and not @flight.is_under_way
 
   // What a sortie at the flock that's aimed at would do.
-  pub live forecast = if @can_fly {
-    @aim.flock.map(flock => @attempt.forecast(flock))
-  } else {
-    none
-  }
-
+  pub live forecast = if @can_fly { @aim.flock.map(it => @attempt.forecast(it)) } else { none }
   pub live forecast_hops = @forecast?.chain else []
 
   // The birds in the air are those of the last sortie, and a hint is never left over.
   tested claim if @flight.sortie is some(playing) { playing.chain == @attempt.last_chain() }
   tested claim if @hint is some(plan) { plan == @attempt.hint() }
 
-  // The board has a link's position exactly while the address does.
-  tested claim @is_at_link == not linked.is_empty()
-  tested claim if @is_at_link { @attempt.flown == linked }
+  // The board has a link's position, and says so, exactly while the address does.
+  tested claim @on_board.source == asked and (@greeting == from_link) == (asked is :link(_))
+  tested claim if asked is :link(sorties) { @attempt.flown == sorties }
+
+  fn pick_up() -> OnBoard {
+    opened = Round.pick_up(challenge, if asked is :link(sorties) { sorties } else { keeper.read() })
+    line: Greeting? = match asked {
+      :link(_) => from_link
+      :own_game if opened.sorties() > 0 => picked_up
+      :own_game => none
+    }
+
+    OnBoard { source: asked, attempt: opened, greeting: line }
+  }
+
+  // Back, Forward and Mornings may ask for another game while its puzzle stays open. A move from a
+  // link changes the address too, but to the game that's already here.
+  task follow_address {
+    restart on asked
+
+    if asked == @on_board.source { return }
+    calm_down()
+    @on_board = pick_up()
+  }
 
   // After a tap in mid-flight, no forecast may be waiting at the landing for one more tap to fly.
   pub fn note_tap() {
@@ -74,10 +89,23 @@ pub helper session(
 
     if not await may_move() { return }
     calm_down()
-    @attempt.fly(flock)
-    note_change()
+    @on_board.attempt.fly(flock)
+    keep_move()
     if @field.is_clear() { on.clear(@attempt) }
     @flight.launch(@attempt.last_chain())
+  }
+
+  pub fn take_back() { await go_back(Round.take_back) }
+
+  pub fn start_over() { await go_back(Round.start_over) }
+
+  // With no sortie to take back, this drops the hint but keeps nothing.
+  fn go_back(rewind: fn(edit Round)) {
+    if not await may_move() { return }
+    calm_down()
+    if not @can_undo { return }
+    rewind(edit @on_board.attempt)
+    keep_move()
   }
 
   pub fn ask_for_hint() {
@@ -88,26 +116,10 @@ pub helper session(
     @aim.look_at(plan[0])
   }
 
-  pub fn take_back() {
-    if not await may_move() { return }
-    calm_down()
-    if not @can_undo { return }
-    @attempt.take_back()
-    note_change()
-  }
-
-  pub fn start_over() {
-    if not await may_move() { return }
-    calm_down()
-    if not @can_undo { return }
-    @attempt.start_over()
-    note_change()
-  }
-
-  // Every move is kept, so one from a link's position may need the player's consent.
+  // Every move is kept, so one from a link's position may need the player's consent. The question
+  // shows in the board's ConfirmDialog.
   fn may_move() -> Bool {
-    from_link = if @is_at_link { @attempt.flown } else { [] }
-    if not would_lose_game(challenge, keeper.read(), from_link) { return true }
+    if not would_lose_game(challenge, keeper.read(), @on_board.source) { return true }
     is_agreed = await dialog.confirm(
       "Replace your own game?",
       detail: "You have this morning half played. If you play on from the link, your own sorties will be lost.",
@@ -122,10 +134,14 @@ pub helper session(
     is_agreed
   }
 
-  fn note_change() {
-    @has_changed = true
+  // Whatever was on the board is the player's own game from now on.
+  fn keep_move() {
     keeper.keep(@attempt)
-    on.change()
+    if edit @on_board.greeting is some(line) { line.is_gone = true }
+    if @on_board.source is :link(_) {
+      @on_board.source = :own_game
+      on.leave_link()
+    }
   }
 
   // Drops everything that was about the position that's being left.
@@ -133,18 +149,6 @@ pub helper session(
     @flight.cut_short()
     @aim.reset()
     @hint = none
-  }
-
-  // The address may gain or lose a link's sorties while its puzzle stays open.
-  task follow_address {
-    restart on linked
-
-    // A move takes them out of the address too, and then this is already the player's own game.
-    if linked.is_empty() and not @is_at_link { return }
-    calm_down()
-    @attempt = Round.pick_up(challenge, if linked.is_empty() { keeper.read() } else { linked })
-    @opening = opening_of(@attempt, linked)
-    @has_changed = false
   }
 
   task announce_clearance {

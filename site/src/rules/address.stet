@@ -9,7 +9,7 @@ import ./position { is_spelled, read_sorties, spell_sorties }
 import ./puzzle { Puzzle }
 import ./round { Round }
 import ./season
-import ./solver { Plan }
+import ./source { Source }
 import ./spelling { read_flocks, spell }
 
 pub const max_title = 40
@@ -52,18 +52,19 @@ pub type Route =
 
 const no_such_morning = "There's no such morning. They're numbered from 1 to {season.length}."
 
-// `sorties` are those of a link to a position. Any other address has none.
-pub data Visit { route: Route, sorties: Plan = [] }
+// Only a link to a position asks for any game but the player's own.
+pub data Visit { route: Route, source: Source = :own_game }
 
 // An address that asks for nothing opens the morning `by_default`.
 pub fn visit_of(address: Str, by_default: season.Number) -> Visit {
   // Sorties never change which puzzle opens, and it only opens if they leave something to play.
   claim match value_of(params_of(address), "sorties") {
-    none => result.route == route_of(address, by_default) and result.sorties.is_empty()
+    none => result.route == route_of(address, by_default) and result.source == :own_game
     some(text) => result.route is :refused(_)
       or result.route == route_of(address, by_default)
         and result.route.puzzle() is some(challenge)
-        and is_spelled(challenge.start, result.sorties, text.utf8_lossy())
+        and result.source is :link(sorties)
+        and is_spelled(challenge.start, sorties, text.utf8_lossy())
   }
 
   (route, params) = (route_of(address, by_default), params_of(address))
@@ -77,7 +78,7 @@ pub fn visit_of(address: Str, by_default: season.Number) -> Visit {
     return Visit { route: :refused(misspelling.reason) }
   }
 
-  Visit { route, sorties }
+  Visit { route, source: :link(sorties) }
 }
 
 fn Route.puzzle(self) -> Puzzle? {

@@ -10,7 +10,8 @@ fn opened(address: Str) -> Text {
     :refused(_) => "refused"
   }
 
-  shown + visit.sorties.map(flock => ", flush {flock}").join("")
+  :link(sorties) = visit.source else return shown
+  shown + sorties.map(flock => ", flush {flock}").join("")
 }
 
 test opened {
@@ -91,7 +92,7 @@ fn check_position(start: Str, picks: [u8]) {
   link = link_to_position(choice, title, attempt)
   expect (link is none) == (picks.is_empty() or attempt.field.is_clear())
   if link is some(whole) {
-    expect visit_of(whole, 1) == Visit { route, sorties: attempt.flown }
+    expect visit_of(whole, 1) == Visit { route, source: :link(attempt.flown) }
   }
 }
 

@@ -80,18 +80,6 @@ pub fn read_sorties(challenge: Puzzle, text: Str) -> Plan {
   plan
 }
 
-// Whether a move from the `linked` sorties would replace a different game, which could be picked
-// up. Without any, it's the player's own game that's being played.
-pub fn would_lose_game(challenge: Puzzle, kept: [Int], linked: [Int]) -> Bool {
-  claim result
-    == (not linked.is_empty()
-      and not kept.is_empty()
-      and is_unfinished(challenge.start, kept)
-      and kept != linked)
-
-  not linked.is_empty() and kept != linked and Round.pick_up(challenge, kept).sorties() > 0
-}
-
 proof fn sorties_split_back(start: Airfield, plan: [Int]) {
   require is_plan(start, plan)
   claim spelling_of(start, plan).parts('_') == words_of(start, plan)
