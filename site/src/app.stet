@@ -5,7 +5,7 @@ import ./maker/drafting
 import ./maker/maker { Maker }
 import ./opened
 import ./play/kept
-import ./play/parts { Target }
+import ./play/target { Target }
 import ./progress
 import ./refusal { Refusal }
 import ./rules/address

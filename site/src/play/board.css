@@ -4,8 +4,6 @@
 .picked-up { width: 100%; margin: 0; color: #9df0a8; font-size: 0.85rem; }
 .gone { visibility: hidden; }
 
-.on-map { position: absolute; width: 13%; height: 14.5%; min-height: 0; translate: -50% -58%; background: none; }
-
 .controls { display: flex; flex-wrap: wrap; align-items: center; gap: 6px; }
 .controls button { font-size: 0.875rem; }
 .extras { --gap: 6px; }

@@ -13,15 +13,15 @@ import ../rules/puzzle { Puzzle }
 import ../rules/round { Round }
 import ../rules/season { Morning }
 import ../rules/source { Source }
-import ../scene/geometry { spot }
 import ../scene/map { AirfieldMap }
 import ../sharing { CopyLink }
 import ./commentary { Commentary, Tally }
 import ./hint { Advice }
 import ./kept { kept_sorties }
-import ./parts { Feathers, Target, taps }
+import ./parts { Feathers }
 import ./roster { Roster }
 import ./session { session }
+import ./target { PictureTargets, drop_waiting_aim }
 
 // A roster of up to this many flocks leaves room for the rules beneath it.
 const short_roster = 5
@@ -78,7 +78,7 @@ pub view Board(
     current={copy choice}
     class={if choice is :made(_) and morning.entries.size > short_chain { "tall-strip" }}
     on.keydown={if @keys.press(event, help.commands) is some(order) { await obey(order) }}
-    on.pointerdown={if taps(event) { @game.note_tap() }}
+    on.pointerdown={drop_waiting_aim(@game, event)}
   >
     view heading() {
       <h2>{morning.title}</h2>
@@ -89,15 +89,13 @@ pub view Board(
       }
     }
     view picture() {
-      // Birds that have yet to land aren't under their buttons, so the whole picture hurries them.
-      <div role="presentation" data-allow-double-press="" on.click={@game.flight.hurry()}>
+      <PictureTargets game={@game}>
         <AirfieldMap
           field={@game.field}
           forecast={@game.forecast_hops}
           sortie={@game.flight.sortie}
         />
-      </div>
-      <MapTargets game={@game}/>
+      </PictureTargets>
     }
     view strip() {
       if @game.is_won {
@@ -123,23 +121,6 @@ pub view Board(
       <dialog.ConfirmDialog/>
     }
   </Layout>
-}
-
-// These lie over the flocks in the picture. The keyboard and screen readers use the roster instead.
-view MapTargets(game: session) {
-  for i, flock in game.field.flocks key i {
-    center = spot(game.field.place_of(i))
-    <Target
-      game={game}
-      flock={i}
-      class="on-map"
-      data-target={flock.species.name}
-      tabindex="-1"
-      aria-hidden="true"
-      style.left="{100.0 * center.x / geometry.width}%"
-      style.top="{100.0 * center.y / geometry.height}%"
-    ></Target>
-  }
 }
 
 view Controls(game: session, par: Int) {

@@ -1,5 +1,3 @@
-button[aria-disabled="true"] { opacity: 1; cursor: default; }
-
 .token {
   display: inline-grid;
   place-items: center;

@@ -3,8 +3,9 @@ import icons { Icon }
 import ../rules/airfield { Airfield, Hop }
 import ../rules/flocks { home_rank }
 import ../scene/colors { color_of }
-import ./parts { Target, Token }
+import ./parts { Token }
 import ./session { session }
+import ./target { Target }
 
 // There's a row for each flock, in order.
 const rows = ".roster .entry"

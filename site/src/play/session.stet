@@ -75,11 +75,6 @@ pub helper session(
     @on_board = pick_up()
   }
 
-  // After a tap in mid-flight, no forecast may be waiting at the landing for one more tap to fly.
-  pub fn note_tap() {
-    if @flight.is_under_way and @aim.flock is some(flock) { @aim.look_away(flock) }
-  }
-
   // While birds are in the air, this only hurries them.
   pub fn fly(flock: Int) {
     if not @can_fly {
