@@ -1,6 +1,6 @@
 // The frame of a screen that has the picture, with a strip under it, beside a heading and a desk.
 import ./masthead { Masthead }
-import ./rules/logbook { Choice }
+import ./rules/choice { Choice }
 
 pub view Layout(
   current: Choice?,

@@ -4,7 +4,7 @@ import ./calendar
 import ./help { Help }
 import ./picker { Picker }
 import ./progress
-import ./rules/logbook { Choice }
+import ./rules/choice { Choice }
 import ./sound
 
 pub view Masthead(current: Choice?) {

@@ -7,7 +7,7 @@ import ./opened { made_mornings }
 import ./play/parts { Feathers }
 import ./progress
 import ./rules/address
-import ./rules/logbook { Choice }
+import ./rules/choice { Choice }
 import ./rules/puzzle { max_feathers }
 import ./rules/season
 

@@ -1,6 +1,7 @@
 // The player's logbook, which is kept in the browser.
 import storage
-import ./rules/logbook { Choice, Logbook }
+import ./rules/choice { Choice }
+import ./rules/logbook { Logbook }
 import ./rules/round { Round }
 
 const logbook_key = "falconer-logbook"

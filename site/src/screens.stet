@@ -7,8 +7,9 @@ import ./play/board { Board }
 import ./rules/address { Title }
 import ./rules/daily
 import ./rules/lineup { Lineup }
+import ./rules/morning { Morning }
 import ./rules/puzzle { Puzzle }
-import ./rules/season { Morning }
+import ./rules/season
 import ./rules/source { Source }
 
 pub view SeasonMorning(number: season.Number, source: Source) {

@@ -2,24 +2,24 @@
 import browser
 import icons { Icon }
 
-data Attempt { link: Href, was_copied: Bool }
+data Copying { link: Href, was_copied: Bool }
 
 // The link of whichever button was pressed last, since the clipboard only holds one.
 var latest: Href? = none
 
 // Without a link, the button is disabled.
 pub view CopyLink(link: Href?, label: Str = "Copy link") {
-  var attempt: Attempt? = none
+  var copying: Copying? = none
 
   // What became of an earlier link says nothing about this one.
-  live outcome = if @attempt?.link == link and @latest == link { @attempt } else { none }
+  live outcome = if @copying?.link == link and @latest == link { @copying } else { none }
 
   action copy_link(path: Href) {
     restart if running
 
-    @attempt = none
+    @copying = none
     @latest = path
-    @attempt = Attempt { link: path, was_copied: await Clipboard.write(window.origin + Str(path)) }
+    @copying = Copying { link: path, was_copied: await Clipboard.write(window.origin + Str(path)) }
   }
 
   // Undo may bring the same link back, and its field mustn't then take the focus again.
@@ -27,7 +27,7 @@ pub view CopyLink(link: Href?, label: Str = "Copy link") {
     restart on link
 
     copy_link.stop()
-    @attempt = none
+    @copying = none
   }
 
   <button disabled={link is none} on.click={if link is some(path) { copy_link(path) }}>

@@ -5,7 +5,7 @@ import storage
 import widgets/dialog
 import ../rules/address
 import ../rules/draft { Change, Design, Draft }
-import ../rules/season { Morning }
+import ../rules/morning { Morning }
 
 live saved = storage.slot("falconer-draft", Draft())
 

@@ -8,10 +8,10 @@ import ../layout { Layout }
 import ../maker/drafting { ChangeThisMorning }
 import ../progress
 import ../rules/address
-import ../rules/logbook { Choice }
+import ../rules/choice { Choice }
+import ../rules/morning { Morning }
 import ../rules/puzzle { Puzzle }
 import ../rules/round { Round }
-import ../rules/season { Morning }
 import ../rules/source { Source }
 import ../scene/map { AirfieldMap }
 import ../sharing { CopyLink }

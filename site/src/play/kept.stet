@@ -1,7 +1,7 @@
 // The sorties of each unfinished puzzle, which are kept in the browser.
 import json { Json }
 import storage
-import ../rules/logbook { Choice }
+import ../rules/choice { Choice }
 import ../rules/round { Round }
 import ../rules/solver { Plan }
 

@@ -2,9 +2,9 @@
 import time { Date }
 import unicode
 import url
+import ./choice { Choice }
 import ./daily
 import ./lineup { Lineup }
-import ./logbook { Choice }
 import ./position { is_spelled, read_sorties, spell_sorties }
 import ./puzzle { Puzzle }
 import ./round { Round }

@@ -7,10 +7,10 @@ import time { Date }
 import ./airfield { Airfield }
 import ./dull
 import ./flocks { Flock, GullCount, Species, home_rank }
+import ./morning { Morning }
 import ./places { Place }
 import ./puzzle { Puzzle }
 import ./round { Round }
-import ./season { Morning }
 import ./setup { Entry, is_playable }
 
 const flock_count = 6

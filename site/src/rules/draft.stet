@@ -3,8 +3,9 @@ import json { Json }
 import ./address { Title, max_title, shown_title, untitled }
 import ./flocks { Flock, GullCount, Species, home_rank }
 import ./lineup { Lineup, is_within_limits }
+import ./morning { Morning }
 import ./places { Place }
-import ./season { Morning }
+import ./season
 import ./setup { Entry }
 
 // The flocks are in the order they were added, so that none moves while it's being changed.

@@ -1,6 +1,7 @@
 import time
 import ./daily
 import ./helpers { layout }
+import ./season
 
 fn fourth_after(changes: [Change]) -> Draft {
   var draft = Draft()

@@ -1,6 +1,6 @@
 import codec
 import sha256
-import ./season { Morning }
+import ./morning { Morning }
 
 // A line for each flock, which has all that makes the puzzle what it is.
 pub fn layout(morning: Morning) -> List<Text> {

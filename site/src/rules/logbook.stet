@@ -1,30 +1,9 @@
 // The most feathers that the player has won on each puzzle.
 import json { Json }
-import time { Date }
-import ./lineup { Lineup }
+import ./choice { Choice, no_two_puzzles_share_a_name }
 import ./puzzle { FeatherCount }
 import ./round { Round }
 import ./season
-import ./spelling
-
-// Which puzzle is meant.
-pub type Choice = morning(season.Number) | day(Date) | made(Lineup)
-
-pub fn Choice.saved_name(self) -> Text {
-  match self {
-    :morning(number) => "morning {number}"
-    :day(date) => "day {date}"
-    :made(lineup) => "made {spelling.spell(lineup)}"
-  }
-}
-
-pub proof fn no_two_puzzles_share_a_name(one: Choice, other: Choice) {
-  claim one == other or one.saved_name() != other.saved_name()
-
-  if (one, other) is (:made(first), :made(second)) {
-    spelling.no_two_lineups_are_spelled_alike(first, second)
-  }
-}
 
 pub type Logbook { best: Map<Text, FeatherCount> = Map() }
   // Playing never costs a feather that was already won.

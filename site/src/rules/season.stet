@@ -1,6 +1,6 @@
 // The season's eighteen mornings, in order.
-import ./puzzle { Puzzle }
-import ./setup { Entry, airfield_of, flock }
+import ./morning { Morning }
+import ./setup { Entry, flock }
 
 pub const length = 18
 
@@ -9,12 +9,6 @@ pub type Number = Int where 1 <= it <= length
 pub const numbers: List<Number> = List.filled_by(length, i => Number(i + 1))
 
 pub fn numbered(number: Number) -> Morning { mornings[number - 1] }
-
-pub data Morning { title: Text, brief: Text, entries: List<Entry> }
-
-pub fn Morning.puzzle(self) -> Puzzle {
-  Puzzle.of(airfield_of(@entries)) else panic("a morning can't be cleared")
-}
 
 fn morning(title: Str, brief: Str, take entries: List<Entry>) -> Morning {
   Morning { title, brief, entries }

@@ -37,68 +37,68 @@ pub spec fn has_room(flocks: [Flock]) -> Bool {
 }
 
 // An arrangement of the flocks that the search has reached, and how it got there.
-type Route { field: Airfield, plan: Plan }
+type Trail { field: Airfield, plan: Plan }
 
-spec fn is_true_route(start: Airfield, route: Route) -> Bool {
-  is_plan(start, route.plan) and identical(route.field, played(start, route.plan))
+spec fn is_true_trail(start: Airfield, trail: Trail) -> Bool {
+  is_plan(start, trail.plan) and identical(trail.field, played(start, trail.plan))
 }
 
-spec fn is_reached(routes: [Route], field: Airfield, sorties: Int) -> Bool {
-  any route in routes { identical(route.field, field) and route.plan.size <= sorties }
+spec fn is_reached(trails: [Trail], field: Airfield, sorties: Int) -> Bool {
+  any trail in trails { identical(trail.field, field) and trail.plan.size <= sorties }
 }
 
-spec fn is_explored(routes: [Route], route: Route) -> Bool {
-  not route.field.is_clear() and every flock in 0..route.field.flocks.size {
-    is_reached(routes, after(route.field, flock), route.plan.size + 1)
+spec fn is_explored(trails: [Trail], trail: Trail) -> Bool {
+  not trail.field.is_clear() and every flock in 0..trail.field.flocks.size {
+    is_reached(trails, after(trail.field, flock), trail.plan.size + 1)
   }
 }
 
-// Once all the routes of up to some length are explored, no plan of that length clears the runway.
-proof fn no_shortcut(start: Airfield, routes: [Route], plan: [Int]) {
-  require is_plan(start, plan) and is_reached(routes, start, 0)
-  require every route in routes { route.plan.size > plan.size or is_explored(routes, route) }
-  claim is_reached(routes, played(start, plan), plan.size)
+// Once all the trails of up to some length are explored, no plan of that length clears the runway.
+proof fn no_shortcut(start: Airfield, trails: [Trail], plan: [Int]) {
+  require is_plan(start, plan) and is_reached(trails, start, 0)
+  require every trail in trails { trail.plan.size > plan.size or is_explored(trails, trail) }
+  claim is_reached(trails, played(start, plan), plan.size)
   claim not clears(start, plan)
 
-  if not plan.is_empty() { no_shortcut(start, routes, plan[..plan.size - 1]) }
+  if not plan.is_empty() { no_shortcut(start, trails, plan[..plan.size - 1]) }
 }
 
-// A breadth-first search. Its routes are in order of length, and `seen` has their ranks.
-type Search { start: Airfield, routes: List<Route>, seen: Set<List<Int>> }
-  claim is_reached(@routes, @start, 0)
-  claim every route in @routes { is_true_route(@start, route) }
+// A breadth-first search. Its trails are in order of length, and `seen` has their ranks.
+type Search { start: Airfield, trails: List<Trail>, seen: Set<List<Int>> }
+  claim is_reached(@trails, @start, 0)
+  claim every trail in @trails { is_true_trail(@start, trail) }
   claim every ranks in @seen {
-    any route in @routes { route.field.ranks == ranks }
+    any trail in @trails { trail.field.ranks == ranks }
   }
-  claim every j in 0..@routes.size {
-    every i in 0..j { @routes[i].plan.size <= @routes[j].plan.size }
+  claim every j in 0..@trails.size {
+    every i in 0..j { @trails[i].plan.size <= @trails[j].plan.size }
   }
 
-// Keeps a route, unless another already leads to the same arrangement.
-fn Search.reach(edit self, take route: Route) {
-  proved require is_true_route(@start, route)
-  proved require every other in @routes { other.plan.size <= route.plan.size }
+// Keeps a trail, unless another already leads to the same arrangement.
+fn Search.reach(edit self, take trail: Trail) {
+  proved require is_true_trail(@start, trail)
+  proved require every other in @trails { other.plan.size <= trail.plan.size }
   claim identical(@start, old @start)
-  claim identical(@routes, old @routes) or identical(@routes, old @routes + [route])
-  claim is_reached(@routes, route.field, route.plan.size)
+  claim identical(@trails, old @trails) or identical(@trails, old @trails + [trail])
+  claim is_reached(@trails, trail.field, trail.plan.size)
 
-  if @seen.has(route.field.ranks) { return }
-  @seen.add(route.field.ranks)
-  @routes.push(route)
+  if @seen.has(trail.field.ranks) { return }
+  @seen.add(trail.field.ranks)
+  @trails.push(trail)
 }
 
 // Tries each sortie that could come next.
-fn Search.explore(edit self, route: Route) {
-  proved require is_true_route(@start, route) and not route.field.is_clear()
-  proved require every other in @routes { other.plan.size <= route.plan.size + 1 }
+fn Search.explore(edit self, trail: Trail) {
+  proved require is_true_trail(@start, trail) and not trail.field.is_clear()
+  proved require every other in @trails { other.plan.size <= trail.plan.size + 1 }
   claim identical(@start, old @start)
-  claim old @routes.size <= @routes.size
-    and every i in 0..old @routes.size { identical(@routes[i], (old @routes)[i]) }
-  claim every other in @routes { other.plan.size <= route.plan.size + 1 }
-  claim is_explored(@routes, route)
+  claim old @trails.size <= @trails.size
+    and every i in 0..old @trails.size { identical(@trails[i], (old @trails)[i]) }
+  claim every other in @trails { other.plan.size <= trail.plan.size + 1 }
+  claim is_explored(@trails, trail)
 
-  for flock in 0..route.field.flocks.size {
-    @reach(Route { field: after(route.field, flock), plan: route.plan + [flock] })
+  for flock in 0..trail.field.flocks.size {
+    @reach(Trail { field: after(trail.field, flock), plan: trail.plan + [flock] })
   }
 }
 
@@ -112,35 +112,35 @@ pub fn solve(start: Airfield) -> Plan? {
   // There are no dead ends: if there's room for every flock, there's a way to get them there.
   claim (result is not none) == has_room(start.flocks)
 
-  first = Route { field: start, plan: [] }
-  var search = Search { start, routes: [first], seen: Set.of([start.ranks]) }
+  first = Trail { field: start, plan: [] }
+  var search = Search { start, trails: [first], seen: Set.of([start.ranks]) }
   var explored = 0
-  while explored < search.routes.size and not search.routes[explored].field.is_clear() {
-    // The routes that are waiting are at most one sortie longer, which keeps them in order.
-    invariant explored == search.routes.size
-      or every route in search.routes { route.plan.size <= search.routes[explored].plan.size + 1 }
-    invariant every i in 0..explored { is_explored(search.routes, search.routes[i]) }
+  while explored < search.trails.size and not search.trails[explored].field.is_clear() {
+    // The trails that are waiting are at most one sortie longer, which keeps them in order.
+    invariant explored == search.trails.size
+      or every trail in search.trails { trail.plan.size <= search.trails[explored].plan.size + 1 }
+    invariant every i in 0..explored { is_explored(search.trails, search.trails[i]) }
 
-    search.explore(copy search.routes[explored])
+    search.explore(copy search.trails[explored])
     explored += 1
   }
 
-  routes = search.routes
+  trails = search.trails
   prove every plan: Plan {
     if clears(start, plan) {
-      explored < routes.size and routes[explored].plan.size <= plan.size
+      explored < trails.size and trails[explored].plan.size <= plan.size
     }
   } by {
-    if explored == routes.size or plan.size < routes[explored].plan.size {
-      no_shortcut(start, routes, plan)
+    if explored == trails.size or plan.size < trails[explored].plan.size {
+      no_shortcut(start, trails, plan)
     }
   }
 
   prove every goal: Airfield {
-    if identical(goal.flocks, start.flocks) and goal.is_clear() { explored < routes.size }
+    if identical(goal.flocks, start.flocks) and goal.is_clear() { explored < trails.size }
   } by {
-    if explored == routes.size { no_shortcut(start, routes, plan_between(start, goal)) }
+    if explored == trails.size { no_shortcut(start, trails, plan_between(start, goal)) }
   }
 
-  routes.get(explored)?.plan
+  trails.get(explored)?.plan
 }
