@@ -14,8 +14,7 @@ import ./rules/draft { Draft }
 import ./rules/logbook { Logbook }
 import ./rules/round { Round }
 import ./rules/source
-import ./rules/spelling { spell }
-import ./screens { DailyMorning, MadeMorning, SeasonMorning }
+import ./screens { PuzzleScreen }
 import ./sound { Speaker, WebAudio }
 
 with Speaker = WebAudio {}
@@ -69,21 +68,9 @@ view Page() at "/" {
   live visit = address.visit_of(router.url, @first_morning)
 
   match @visit.route {
-    :morning(number) => <SeasonMorning
-      key={(number, @wakings)}
-      number={number}
-      source={@visit.source}
-    />
-    :day(date) => <DailyMorning
-      key={(date.day_number(), @wakings)}
-      date={date}
-      source={@visit.source}
-    />
-    :made(title, lineup, challenge) => <MadeMorning
-      key={(spell(lineup), @wakings)}
-      title={title}
-      lineup={lineup}
-      challenge={challenge}
+    :play(request) => <PuzzleScreen
+      key={(request.choice.saved_name(), @wakings)}
+      request={request}
       source={@visit.source}
     />
     :maker => <Maker/>

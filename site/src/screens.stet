@@ -1,70 +1,46 @@
 // The board, set up for a morning of the season, a day's puzzle or a made morning.
 import icons { Icon }
-import time { Date }
 import ./calendar
 import ./opened { NoteOpening }
 import ./play/board { Board }
-import ./rules/address { Title }
-import ./rules/daily
-import ./rules/lineup { Lineup }
-import ./rules/morning { Morning }
-import ./rules/puzzle { Puzzle }
+import ./rules/address { Request }
+import ./rules/choice { Choice }
 import ./rules/season
 import ./rules/source { Source }
 
-pub view SeasonMorning(number: season.Number, source: Source) {
-  live morning = season.numbered(number)
-  live challenge = @morning.puzzle()
+pub view PuzzleScreen(request: Request, source: Source) {
+  live prepared = request.prepare()
 
-  <Board
-    morning={@morning}
-    challenge={@challenge}
-    caption="Morning {number} of {season.length}"
-    choice={:morning(number)}
-    source={source}
-  >
-    if number < season.length {
-      <Onward href="?morning={number + 1}">"Next morning"</Onward>
-    } else {
-      <Onward href="?day={calendar.today}">"Today's gulls"</Onward>
-    }
-  </Board>
-}
-
-pub view DailyMorning(date: Date, source: Source) {
-  live morning = daily.morning_of(date)
-  live challenge = @morning.puzzle()
-
-  <Board
-    morning={@morning}
-    challenge={@challenge}
-    caption={calendar.caption_of(date)}
-    choice={:day(date)}
-    source={source}
-  >
-    if date.plus_days(-1) is some(day_before) {
-      <Onward href="?day={day_before}">"The day before"</Onward>
-    }
-  </Board>
-}
-
-pub view MadeMorning(title: Title, lineup: Lineup, challenge: Puzzle, source: Source) {
-  live morning = Morning {
-    title: address.shown_title(title),
-    brief: "These flocks were placed by hand. Can you make par?",
-    entries: lineup.entries,
+  if request.choice is :made(lineup) {
+    <NoteOpening title={request.title} lineup={lineup} par={@prepared.challenge.par()}/>
   }
-
-  <NoteOpening title={title} lineup={lineup} par={challenge.par()}/>
   <Board
-    morning={@morning}
-    challenge={challenge}
-    caption="Made by a player"
-    choice={:made(lineup)}
+    choice={request.choice}
+    morning={@prepared.morning}
+    challenge={@prepared.challenge}
+    caption={caption_of(request.choice)}
     source={source}
   >
-    <Onward href="?make">"Make your own"</Onward>
+    match request.choice {
+      :morning(number) => if number < season.length {
+        <Onward href="?morning={number + 1}">"Next morning"</Onward>
+      } else {
+        <Onward href="?day={calendar.today}">"Today's gulls"</Onward>
+      }
+      :day(date) => if date.plus_days(-1) is some(day_before) {
+        <Onward href="?day={day_before}">"The day before"</Onward>
+      }
+      :made(_) => <Onward href="?make">"Make your own"</Onward>
+    }
   </Board>
+}
+
+fn caption_of(choice: Choice) -> Text {
+  match choice {
+    :morning(number) => "Morning {number} of {season.length}"
+    :day(date) => calendar.caption_of(date)
+    :made(_) => "Made by a player"
+  }
 }
 
 view Onward(children: view(), ...a) {

@@ -1,4 +1,5 @@
 import test_tabs { css, open_blank_tab, open_tab, wait }
+import time
 import ./helpers {
   copy_link, eight_flocks, fly, follow_hints, position, saved_logbook, score, tea, tea_reversed,
   total,

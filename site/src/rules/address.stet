@@ -5,6 +5,7 @@ import url
 import ./choice { Choice }
 import ./daily
 import ./lineup { Lineup }
+import ./morning { Morning }
 import ./position { is_spelled, read_sorties, spell_sorties }
 import ./puzzle { Puzzle }
 import ./round { Round }
@@ -43,12 +44,34 @@ pub fn link_to_position(choice: Choice, title: Title, attempt: Round) -> Href? {
   link
 }
 
-pub type Route =
-  | morning(season.Number)
-  | day(Date)
-  | made(title: Title, lineup: Lineup, puzzle: Puzzle)
-  | maker
-  | refused(reason: Text)
+// The puzzle that an address asks for. Only a made morning has a title there, and it comes
+// `solved`, since its address is refused unless it has a par.
+pub type Request {
+  pub readonly choice: Choice,
+  pub readonly title: Title = "",
+  solved: Puzzle? = none,
+}
+
+pub data Prepared { morning: Morning, challenge: Puzzle }
+
+// This can take a moment. It's apart from reading the address so that the page needn't do it again
+// when only the sorties there change.
+pub fn Request.prepare(self) -> Prepared {
+  written = match @choice {
+    :morning(number) => season.numbered(number)
+    :day(date) => daily.morning_of(date)
+    :made(lineup) => Morning {
+      title: shown_title(@title),
+      brief: "These flocks were placed by hand. Can you make par?",
+      entries: lineup.entries,
+    }
+  }
+
+  challenge = @solved else written.puzzle()
+  Prepared { morning: written, challenge }
+}
+
+pub type Route = play(Request) | maker | refused(reason: Text)
 
 const no_such_morning = "There's no such morning. They're numbered from 1 to {season.length}."
 
@@ -62,9 +85,9 @@ pub fn visit_of(address: Str, by_default: season.Number) -> Visit {
     none => result.route == route_of(address, by_default) and result.source == :own_game
     some(text) => result.route is :refused(_)
       or result.route == route_of(address, by_default)
-        and result.route.puzzle() is some(challenge)
+        and result.route is :play(request)
         and result.source is :link(sorties)
-        and is_spelled(challenge.start, sorties, text.utf8_lossy())
+        and is_spelled(request.prepare().challenge.start, sorties, text.utf8_lossy())
   }
 
   (route, params) = (route_of(address, by_default), params_of(address))
@@ -73,30 +96,22 @@ pub fn visit_of(address: Str, by_default: season.Number) -> Visit {
     return Visit { route: :refused("The link has sorties, but doesn't say of which morning.") }
   }
 
-  challenge = route.puzzle() else return Visit { route }
-  sorties = read_sorties(challenge, spelled.utf8_lossy()) catch misspelling {
+  :play(request) = route else return Visit { route }
+  sorties = read_sorties(request.prepare().challenge, spelled.utf8_lossy()) catch misspelling {
     return Visit { route: :refused(misspelling.reason) }
   }
 
   Visit { route, source: :link(sorties) }
 }
 
-fn Route.puzzle(self) -> Puzzle? {
-  match self {
-    :morning(number) => season.numbered(number).puzzle()
-    :day(date) => daily.morning_of(date).puzzle()
-    :made(_, _, puzzle) => puzzle
-    :maker | :refused(_) => none
-  }
-}
-
 // What an address asks for, apart from its sorties.
 pub fn route_of(address: Str, by_default: season.Number) -> Route {
   // Whatever the address says, a made morning's puzzle is its own, and has a flock to shift.
-  claim if result is :made(_, lineup, puzzle) {
-    puzzle.start.flocks == lineup.entries.map(entry => entry.flock)
-      and puzzle.start.ranks == lineup.entries.map(entry => entry.rank)
-      and not puzzle.start.is_clear()
+  claim if result is :play(request) and request.choice is :made(lineup) {
+    start = request.prepare().challenge.start
+    start.flocks == lineup.entries.map(entry => entry.flock)
+      and start.ranks == lineup.entries.map(entry => entry.rank)
+      and not start.is_clear()
   }
 
   params = params_of(address)
@@ -105,19 +120,22 @@ pub fn route_of(address: Str, by_default: season.Number) -> Route {
   }
 
   if value_of(params, "day") is some(day) {
-    return :day(Date.parse(day.utf8_lossy()) else return :refused("There's no such date."))
+    date = Date.parse(day.utf8_lossy()) else return :refused("There's no such date.")
+    return :play(Request { choice: :day(date) })
   }
 
   if value_of(params, "morning") is some(morning) {
-    number = morning.utf8_lossy().to_int() else return :refused(no_such_morning)
-    return :morning(season.Number.of(number) else return :refused(no_such_morning))
+    typed = morning.utf8_lossy().to_int() else return :refused(no_such_morning)
+    number = season.Number.of(typed) else return :refused(no_such_morning)
+    return :play(Request { choice: :morning(number) })
   }
 
   if value_of(params, "title") is not none {
     return :refused("The link has a title but no flocks, so it may have been cut short.")
   }
 
-  if value_of(params, "make") is none { :morning(by_default) } else { :maker }
+  if value_of(params, "make") is not none { return :maker }
+  :play(Request { choice: :morning(by_default) })
 }
 
 fn params_of(address: Str) -> List<url.ByteParam> {
@@ -134,7 +152,7 @@ fn made_route(flocks: Str, title_bytes: [u8]) -> Route {
   typed = title_bytes.utf8() else return :refused("The link's title can't be read.")
   title = Title.of(typed) else return :refused("A title can have at most {max_title} characters.")
   match lineup.judge() {
-    :playable(puzzle) => :made(title, lineup, puzzle)
+    :playable(puzzle) => :play(Request { choice: :made(lineup), title, solved: puzzle })
     :flawed(flaw) => :refused(flaw.reason())
   }
 }

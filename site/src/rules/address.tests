@@ -3,9 +3,9 @@ const lone = "little.1.1.a.hay_end"
 fn opened(address: Str) -> Text {
   visit = visit_of(address, 7)
   shown = match visit.route {
-    :morning(number) => "morning {number}"
-    :day(date) => "day {date}"
-    :made(title, _, puzzle) => "{shown_title(title)}, par {puzzle.par()}"
+    :play(request) if request.choice is :made(_) =>
+      "{shown_title(request.title)}, par {request.prepare().challenge.par()}"
+    :play(request) => request.choice.saved_name()
     :maker => "maker"
     :refused(_) => "refused"
   }
@@ -63,9 +63,8 @@ test "a title may have 40 characters, however many bytes they take" {
 
 fn check_link(title: Title) {
   lineup = read_flocks(lone)
-  :made(read_title, read_lineup, _) =
-    route_of(link_to(title, lineup), 7) else panic("it didn't open")
-  expect shown_title(read_title) == shown_title(title) and read_lineup == lineup
+  :play(request) = route_of(link_to(title, lineup), 7) else panic("it didn't open")
+  expect shown_title(request.title) == shown_title(title) and request.choice == :made(lineup)
 }
 
 test "a link opens with the title that it was made with" (typed: Text) {
@@ -79,17 +78,11 @@ test "so it does if the title looks like part of an address" {
 // Plays the picks, and has a friend open the link to where they lead.
 fn check_position(start: Str, picks: [u8]) {
   route = route_of(start, 7)
-  (choice, title): (Choice, Title) = match route {
-    :morning(number) => (:morning(number), "")
-    :day(date) => (:day(date), "")
-    :made(typed, lineup, _) => (:made(lineup), typed)
-    :maker | :refused(_) => panic("there's no puzzle")
-  }
-
-  var attempt = Round(route.puzzle() else panic("there's no puzzle"))
+  :play(request) = route else panic("there's no puzzle")
+  var attempt = Round(request.prepare().challenge)
   for pick in picks { attempt.fly(Int(pick) % attempt.field.flocks.size) }
 
-  link = link_to_position(choice, title, attempt)
+  link = link_to_position(request.choice, request.title, attempt)
   expect (link is none) == (picks.is_empty() or attempt.field.is_clear())
   if link is some(whole) {
     expect visit_of(whole, 1) == Visit { route, source: :link(attempt.flown) }

@@ -74,10 +74,10 @@ test "whatever is changed, a draft can be saved, and its link opens it or says w
 
   made = Lineup.of(draft.design.entries) else panic("the draft is outside the limits")
   match (address.route_of(address.link_to(draft.design.title, made), 1), made.judge()) {
-    (:made(title, read, puzzle), :playable(own)) => expect shown_title(title)
-        == shown_title(draft.design.title)
-      and read == made
-      and puzzle == own
+    (:play(request), :playable(own)) => {
+      expect shown_title(request.title) == shown_title(draft.design.title)
+      expect request.choice == :made(made) and request.prepare().challenge == own
+    }
     (:refused(reason), :flawed(flaw)) => expect reason == flaw.reason()
     else => panic("the link and the maker disagree")
   }
