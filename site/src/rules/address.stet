@@ -97,8 +97,8 @@ pub fn visit_of(address: Str, by_default: season.Number) -> Visit {
   }
 
   :play(request) = route else return Visit { route }
-  sorties = read_sorties(request.prepare().challenge, spelled.utf8_lossy()) catch misspelling {
-    return Visit { route: :refused(misspelling.reason) }
+  sorties = read_sorties(request.prepare().challenge, spelled.utf8_lossy()) catch fault {
+    return Visit { route: :refused(fault.reason) }
   }
 
   Visit { route, source: :link(sorties) }
@@ -148,7 +148,7 @@ fn value_of(params: [url.ByteParam], name: Str) -> List<u8>? {
 }
 
 fn made_route(flocks: Str, title_bytes: [u8]) -> Route {
-  lineup = read_flocks(flocks) catch misspelling { return :refused(misspelling.reason) }
+  lineup = read_flocks(flocks) catch fault { return :refused(fault.reason) }
   typed = title_bytes.utf8() else return :refused("The link's title can't be read.")
   title = Title.of(typed) else return :refused("A title can have at most {max_title} characters.")
   match lineup.judge() {

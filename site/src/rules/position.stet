@@ -3,7 +3,7 @@ import ./airfield { Airfield }
 import ./puzzle { Puzzle }
 import ./round { Round, is_unfinished }
 import ./solver { Plan, is_plan, played }
-import ./spelling { Misspelling, last_word, read_species, species_word }
+import ./wording { cut_short, last_word, read_species, species_word }
 
 spec fn words_of(start: Airfield, plan: [Int]) -> [[u8]] {
   require is_plan(start, plan)
@@ -44,6 +44,14 @@ pub fn spell_sorties(attempt: Round) -> Text? {
   words.join("_")
 }
 
+pub table SortieFault | reason: Str {
+  unfinished          | cut_short
+  no_sorties          | "The link to a position has no sorties in it."
+  unknown_quarry      | "A sortie in the link doesn't name a species."
+  absent_quarry       | "The link flushes a species that isn't in this morning."
+  cleared             | "The link's sorties clear the runway, which leaves nothing to play."
+}
+
 pub fn read_sorties(challenge: Puzzle, text: Str) -> Plan {
   spec start = challenge.start
 
@@ -60,7 +68,7 @@ pub fn read_sorties(challenge: Puzzle, text: Str) -> Plan {
     if is_spelled(start, meant, text) { words == words_of(start, meant) }
   }
 
-  if words.last() != last_word { fail Misspelling.unfinished }
+  if words.last() != last_word { fail SortieFault.unfinished }
   var plan = Plan()
   for i, word in words[..words.size - 1] {
     invariant plan.size == i and is_plan(start, plan)
@@ -68,15 +76,15 @@ pub fn read_sorties(challenge: Puzzle, text: Str) -> Plan {
       if has_no_species_twice(start) and is_spelled(start, meant, text) { plan == meant[..i] }
     }
 
-    species = read_species(word) else fail Misspelling.unknown_quarry
+    species = read_species(word) else fail SortieFault.unknown_quarry
     flock = challenge.start.flocks.find_where(one => one.species == species)
-      else fail Misspelling.absent_quarry
+      else fail SortieFault.absent_quarry
     plan.push(flock)
   }
 
   prove words == words_of(start, plan)
-  if plan.is_empty() { fail Misspelling.no_sorties }
-  if Round.pick_up(challenge, plan).flown.is_empty() { fail Misspelling.cleared }
+  if plan.is_empty() { fail SortieFault.no_sorties }
+  if Round.pick_up(challenge, plan).flown.is_empty() { fail SortieFault.cleared }
   plan
 }
 
@@ -108,17 +116,9 @@ pub proof fn no_sorties_begin_others(start: Airfield, short: [Int], whole: [Int]
   claim rest.is_empty() or spelling_of(start, short) + rest != spelling_of(start, whole)
 
   sorties_split_back(start, whole)
-  if spelling_of(start, short) + rest == spelling_of(start, whole) {
-    sorties = words_of(start, short)[..short.size].join("_")
-    ending = last_word.bytes + rest
-    prove spelling_of(start, short) == sorties + "_" + last_word
-    prove spelling_of(start, whole) == sorties + "_" + ending
-    parts_join(sorties, '_', ending)
-    at = sorties.parts('_').size
-    prove words_of(start, whole)[at] == ending.parts('_')[0]
-    prove ending.parts('_')[0][0] == 'e'
-
-    // No species begins as the last word does, so the whole has no further sortie.
-    prove at == whole.size
-  }
+  wording.nothing_follows_the_end(
+    words_of(start, short)[..short.size],
+    words_of(start, whole)[..whole.size],
+    rest,
+  )
 }

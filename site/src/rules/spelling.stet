@@ -1,21 +1,11 @@
 // How a made morning's flocks are spelled, as in `herring.8.2.a.dunes_common.7.1.f.clover_end`.
 //
 // Links, feathers and sorties are all kept by this spelling, so no change here may alter it.
-import ./flocks { Flock, GullCount, Species }
+import ./flocks { Flock, GullCount }
 import ./lineup { Lineup, has_fair_list, is_within_limits }
 import ./places { Place }
 import ./setup { Entry }
-
-pub table species_word(species: Species) -> Str {
-  :black_back => "black-backs"
-  :herring    => "herring"
-  :iceland    => "iceland"
-  :common     => "common"
-  :laughing   => "laughing"
-  :ring_bill  => "ring-bills"
-  :kittiwake  => "kittiwakes"
-  :little     => "little"
-}
+import ./wording { cut_short, last_word, read_species, species_word }
 
 table place_word(place: Place) -> Str {
   :runway_a => "a"
@@ -36,9 +26,6 @@ table place_word(place: Place) -> Str {
   :jetty    => "jetty"
   :rocks    => "rocks"
 }
-
-// Without this, a link that was cut after a flock or a place would open another morning.
-pub const last_word = "end"
 
 spec fn words_of(entry: Entry) -> [[u8]] {
   [
@@ -77,24 +64,14 @@ pub fn spell(lineup: Lineup) -> Text {
   parts.join("_")
 }
 
-pub table Misspelling | reason: Str {
-  unfinished          | "The link is cut short, or has something after its end."
-  missing_words       | "A flock in the link has parts missing."
-  unknown_species     | "The link has a species that doesn't come here."
-  unknown_place       | "The link has a place that isn't on this airfield."
-  bad_size            | "A flock has to have 1 to 12 gulls."
-  bad_list            | "A flock has to list two to four different places, and start at one of them."
-  bad_roster          | "A morning has to have one to eight flocks, of different species."
-  no_sorties          | "The link to a position has no sorties in it."
-  unknown_quarry      | "A sortie in the link doesn't name a species."
-  absent_quarry       | "The link flushes a species that isn't in this morning."
-  cleared             | "The link's sorties clear the runway, which leaves nothing to play."
-}
-
-pub fn read_species(word: Str) -> Species? {
-  claim every one: Species { (result == one) == (species_word(one) == word) }
-
-  Species.all.first_where(one => species_word(one) == word)
+pub table FlockFault | reason: Str {
+  unfinished         | cut_short
+  missing_words      | "A flock in the link has parts missing."
+  unknown_species    | "The link has a species that doesn't come here."
+  unknown_place      | "The link has a place that isn't on this airfield."
+  bad_size           | "A flock has to have 1 to 12 gulls."
+  bad_list           | "A flock has to list two to four different places, and start at one of them."
+  bad_roster         | "A morning has to have one to eight flocks, of different species."
 }
 
 fn read_place(word: Str) -> Place? {
@@ -131,13 +108,13 @@ fn read_flock(text: Str) -> Entry {
   }
 
   words = text.split('.').list()
-  if words.size < 4 { fail Misspelling.missing_words }
-  species = read_species(words[0]) else fail Misspelling.unknown_species
-  size = read_count(words[1]) else fail Misspelling.bad_size
-  position = read_count(words[2]) else fail Misspelling.bad_list
-  favorites = read_places(words[3..]) else fail Misspelling.unknown_place
+  if words.size < 4 { fail FlockFault.missing_words }
+  species = read_species(words[0]) else fail FlockFault.unknown_species
+  size = read_count(words[1]) else fail FlockFault.bad_size
+  position = read_count(words[2]) else fail FlockFault.bad_list
+  favorites = read_places(words[3..]) else fail FlockFault.unknown_place
   entry = Entry { flock: Flock { species, size, favorites }, rank: position - 1 }
-  if not has_fair_list(entry) { fail Misspelling.bad_list }
+  if not has_fair_list(entry) { fail FlockFault.bad_list }
   entry
 }
 
@@ -169,7 +146,7 @@ pub fn read_flocks(text: Str) -> Lineup {
     if is_within_limits(meant) { spelling_splits_back(meant) }
   }
 
-  if parts.last() != last_word { fail Misspelling.unfinished }
+  if parts.last() != last_word { fail FlockFault.unfinished }
   var entries = List<Entry>()
   for i, part in parts[..parts.size - 1] {
     invariant entries.size == i and every j in 0..i { parts[j] == flock_spelling(entries[j]) }
@@ -184,7 +161,7 @@ pub fn read_flocks(text: Str) -> Lineup {
 
   prove parts == parts_of(entries)
   proof parts_rejoin(text, parts_of(entries), "_")
-  Lineup.of(entries) else fail Misspelling.bad_roster
+  Lineup.of(entries) else fail FlockFault.bad_roster
 }
 
 proof fn splits_back(words: [[u8]], mark: u8) {
@@ -249,26 +226,10 @@ pub proof fn no_spelling_begins_another(short: [Entry], whole: [Entry], rest: [u
   require is_within_limits(short) and is_within_limits(whole)
   claim rest.is_empty() or spelling_of(short) + rest != spelling_of(whole)
 
-  spelling_splits_back(short)
   spelling_splits_back(whole)
-  if spelling_of(short) + rest == spelling_of(whole) {
-    flocks = short.map(flock_spelling).join("_")
-    ending = last_word.bytes + rest
-    prove parts_of(short)[..short.size] == short.map(flock_spelling)
-    prove spelling_of(short) == flocks + "_" + last_word
-    prove spelling_of(whole) == flocks + "_" + ending
-    parts_join(flocks, '_', ending)
-    prove flocks.parts('_').size == short.size
-    prove parts_of(whole)[short.size] == ending.parts('_')[0]
-    prove ending.parts('_')[0][0] == 'e'
-
-    // No species begins as the last word does, so the whole has no further flock.
-    prove every entry in whole { flock_spelling(entry)[0] != 'e' } by {
-      prove flock_spelling(entry).parts('.')[0] == species_word(entry.flock.species)
-    }
-
-    prove whole.size == short.size
-    prove ending.parts('_') == [last_word.bytes]
-    parts_rejoin(ending, ending.parts('_'), "_")
+  prove every entry in whole { flock_spelling(entry)[0] != 'e' } by {
+    prove flock_spelling(entry).parts('.')[0] == species_word(entry.flock.species)
   }
+
+  wording.nothing_follows_the_end(short.map(flock_spelling), whole.map(flock_spelling), rest)
 }

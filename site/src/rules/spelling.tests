@@ -1,3 +1,5 @@
+import ./flocks { Species }
+
 const tea = "kittiwakes.9.2.b.clover.dunes_herring.8.2.a.dunes.cafe_common.7.1.f.clover_end"
 
 test "flocks are read in any order, and spelled in roster order" {
