@@ -17,7 +17,13 @@ const left = point(-80, -10)
 const right = point(80, -10)
 const below = point(0, 70)
 
-// The stops that have room for a head and the end of its shaft, among the signs and other flocks.
+// The stops that each place has room for. They're those of the five that pass the test "at any
+// stop" in arrows.tests, where the arrow has to stay in the picture, with its head nearest its own
+// place and clear of every sign and flock on a phone. Clover's and Hay's upper stops pass too, but
+// are left out, since the runway's signs would hide the end of their shafts.
+//
+// If a place moves or a sign grows, give all five to that place and its neighbors, and take out
+// each that the test refuses. Then look at those that are left on a phone.
 table stops(place: Place) -> List<Point> {
   :runway_a                  => [upper_left, left, below]
   :runway_b or :runway_e     => [upper_right, below]
@@ -35,10 +41,20 @@ const shortest_shaft = 60.0
 // A head and a shaft touch if they're this close.
 const clearance = 28.0
 
+// An oval that roughly covers the largest flock. Its gulls stand up to 47 to either side of the
+// middle (geometry.formation), and their bodies are above their feet, so it sits a little high.
+// These are a fit to the drawing, and only decide where an arrow starts.
+const gulls_reach = point(56, 34)
+const gulls_rise = 4.0
+
+// On a phone, a flock's badge reaches 22.5 with its outline (birds.stet), and this leaves a gap.
+const badge_reach = 24.0
+
 // Whether a point is far enough from a flock's middle to miss its gulls and its badge.
 fn misses(at: Point, middle: Point) -> Bool {
-  point((at.x - middle.x) / 56.0, (at.y - middle.y + 4.0) / 34.0).distance_to(point(0, 0)) > 1.0
-    and at.distance_to(middle.plus(geometry.badge)) > 24.0
+  in_oval = point((at.x - middle.x) / gulls_reach.x, (at.y - middle.y + gulls_rise) / gulls_reach.y)
+  in_oval.distance_to(point(0, 0)) > 1.0
+    and at.distance_to(middle.plus(geometry.badge)) > badge_reach
 }
 
 // The points of a line, from where it's clear of the flock that's leaving.

@@ -9,7 +9,8 @@ svg { display: block; width: 100%; user-select: none; --lettering: 1; }
 .sign.listed rect { fill: var(--flock); stroke: var(--ink); stroke-width: 2; }
 .sign.listed text { fill: var(--ink); }
 
-/* As the picture shrinks, its words and numbers grow to stay legible. */
+/* As the picture shrinks, its words and numbers grow to stay legible. The arrows leave room
+   for the largest of these, so keep phone_lettering in arrows.tests the same. */
 @container (max-width: 720px) {
   svg { --lettering: 1.25; }
 }
