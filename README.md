@@ -1,166 +1,154 @@
 # The Airfield Falconer
 
-A puzzle in HTML and SVG. Flush a flock of gulls with your falcon, and it bumps a smaller one, which bumps another. Clear the runway in as few sorties as you can, and the morning flight takes off. There's a season of eighteen mornings, and a new morning for every date. You can also make your own, and send it to a friend.
+This is a puzzle that you play in a browser. Gulls are resting on an airfield's runway, and the morning flight can't leave until they've gone. You send your falcon at one flock at a time, which is called a *sortie*. The aim is to settle every flock on the grass, the roofs or the shore, in as few sorties as you can.
 
-- **Point at a flock,** in the picture or the roster, to see the chain that it would start. **Click** to fly the falcon. With a finger or a stylus, tap once to look and again to fly. On a keyboard, use Tab and Enter.
-- **Hint** (H), **Undo** (U) and **Restart** (R) are free. A double click is one sortie. While birds are in the air, a click or a tap on the picture or the roster only hurries them.
-- Par earns three feathers, up to two over par earns two, and any other clearance earns one. The browser keeps your feathers, and any morning that's half played.
-- Each puzzle has an address to share, such as `/?morning=12` or `/?day=2027-01-08`. **Make** or **Change this morning** starts one of your own, and **Copy link** gives its address.
-- **Copy position** gives a link to just where you've got to, for a friend or for another device.
+Each puzzle is called a *morning*. There's a season of eighteen, and a new one for every date. You can also make your own, and send it to a friend.
 
-It's written in Stet, whose pages are experimental, and it has been tried only in Chromium. It needs Node 22.15 or later to build, and the tests need Chromium. The scripts in test/ need Python 3 too.
+## How flocks move
 
-    stet run --watch    # serves the page
-    stet test           # runs the tests
-    stet prove          # proves the claims
-    stet release        # writes the site to site/dist
+Every flock has a short list of favorite places, and each place holds one flock at most.
 
-## Made mornings
+1. The flock that you flush looks further down its list, and takes the next place that's empty or held by a smaller flock. It passes over a flock of its own size.
+2. If a smaller flock was there, it's bumped, and does the same in turn. The place that the falcon emptied is free for the rest of that chain.
+3. A flock that runs out of places goes home, to the first place on its list, and looks on from there the next time. No other flock lists that place, so it's always free. But most homes are on the runway, which is what makes this a puzzle.
 
-- **Make** opens your draft, at `/?make`. It starts as a copy of morning 1, is kept after each change, and is the same in every tab. One that can't be read starts again as morning 1.
-- A morning has a title of up to 40 characters, and one to eight flocks of different species. Each has 1 to 12 gulls, a list of two to four different places, and a start on that list. The maker offers nothing outside those limits, and cuts a title that's too long. A character is a Unicode code point, and a title of only spaces is blank, which shows as "A made morning".
-- The maker shows the draft's par, or else the first reason that it has none: a flock lists another's home, two flocks start at one place, the runway is already clear, or it can't be cleared. Play and Copy link need a par. If the browser won't copy the link, it's shown to be copied by hand.
-- A flock's start follows its place up the list, and goes home if that place is taken off. Once all eight species are out, choosing another flock's swaps the two.
-- The maker's flocks stay in the order they were added, so that none moves while it's being changed. In play, the roster runs largest first, with ties in the order of morning 18's species.
-- **Change this morning** copies a puzzle's start and title into the draft. It asks first if the draft differs from what was last copied into it, unless the draft already is that morning.
-- **The same flocks and starts are the same puzzle,** whatever their order or title, and any other difference makes another. A copy of a season's or a date's morning is a separate puzzle, and never counts toward the 54.
-- **Mornings lists the made mornings that this browser has opened,** latest first, with the title that each was last opened under. Removing one keeps its feathers and sorties, and opening it lists it again. An entry that can't be read is left out until then. With storage full, a morning opens without being listed, and the notice waits for its first sortie.
+You may flush any flock, and the sortie counts even if the flock finds no room and lands where it was. No flock is ever lost, split or harmed.
 
-## Addresses
+*Par* is the fewest sorties that can clear the runway. Par earns three feathers, up to two over par earns two, and any other clearance earns one.
 
-    /?title=Tea+time&flocks=herring.8.2.a.dunes.cafe_common.7.1.f.clover_end
+## Run it, and clear a morning
 
-- Each flock gives its species, its size, its start's position on its list, and the list. They may come in any order, but only in just that spelling, so `Herring`, `08` and anything after `_end` are refused. A blank title is left out of a link.
-- `flocks` outranks `day`, which outranks `morning`, which outranks `make`. If a name is repeated, its first value counts. Other names are ignored, and so is a title beside `day` or `morning`.
-- If the one that counts is empty, malformed, cut short, outside the limits or has no par, the page says why, opens no puzzle, saves nothing and offers a link to `/`. So it does for a title that's too long, isn't UTF-8 or has no puzzle with it.
-- A date is captioned in the browser's own style, but one in the year 0000 as its address spells it.
-- `/` keeps its address, and opens the first morning with the fewest feathers. So it's the one to bookmark, and not the one to share.
+You need Stet, and Node 22.15 or later. Run this in the project's folder:
 
-## Links to a position
+    stet run
 
-    /?morning=4&sorties=common_kittiwakes_end
+Then open http://127.0.0.1:8080/?morning=4. The *roster* beside the picture lists three flocks, which start at the places in bold.
 
-- **Copy position** works while there's a sortie to undo and the runway isn't clear. It gives the puzzle's own address, and then the species that each counted sortie flushed, first to last. From `/`, it names the morning.
-- The link opens at that position, whatever this browser has kept, with no birds in the air and no hint. A line says so until the next sortie, Undo or Restart. Its sorties count toward the feathers, Undo goes back through them, and Restart goes to the morning's start.
-- **Looking at a link leaves your own sorties as they were.** The first sortie, Undo or Restart is kept in their place, as it would be from any tab. It also takes `sorties` out of the address, so that a reload picks up from there, and doesn't go back to the link's position.
-- **That move asks first if it would replace your own game:** that is, if sorties that could be picked up are kept for the puzzle at that moment, and they differ from the link's, even by being fewer. Declining, Escape, Back and Forward change nothing that's kept, and the first two leave the board and its hint as they were. Agreeing replaces whatever is kept by then.
-- **Going from a link's position to an address without `sorties` shows your own game,** as it's kept then, or the morning's start if you have none. That goes for Mornings, Today, Back and Forward. Going Back or Forward to an address that has `sorties` shows its position again.
-- The address is refused if `sorties` is empty, malformed or cut short, names a species that isn't in that morning, or clears the runway at any point. So is `sorties` with no `flocks`, `day` or `morning`, even beside `make`. If the puzzle is refused too, that's the reason given.
+| Flock | Gulls | Its list |
+|-|-|-|
+| Herring gulls | 8 | Runway A, **Dunes**, Café |
+| Common gulls | 7 | **Runway F**, Clover |
+| Kittiwakes | 5 | Runway B, **Clover**, Dunes |
 
-## What's kept
+1. Point at the Common gulls, and arrows forecast what a sortie would do. They'd take Clover and bump the Kittiwakes, who can't shift the Herring gulls from Dunes, and so would go home to Runway B. That's no better.
+2. Click the Herring gulls instead. They fly to Café, which leaves Dunes empty.
+3. Once they've landed, click the Common gulls. They take Clover, and the Kittiwakes move on to Dunes.
 
-- **Each unfinished puzzle's sorties are kept,** on their own, whether it's of the season, of a date or made. A sortie is kept as it's launched, and so are Undo and Restart. Restart can't be undone.
-- **Opening the puzzle, by any route but a link to a position, picks up exactly where it was left,** with no birds in the air and no hint. A line says so until the next sortie, Undo or Restart, and doesn't move the roster when it goes. Undo goes back through the kept sorties, and they all count toward the feathers.
-- A cleared puzzle opens fresh. If the clearing sortie is undone, it's unfinished again, and is kept. During your own game, choosing the puzzle that's already open leaves it as it is.
-- Play in one tab never moves another's flocks. The latest sortie, Undo or Restart in any tab decides what's kept for a puzzle, and opening or closing a tab changes nothing. With no sortie to take back, U and R keep nothing, just as their buttons are disabled.
-- If what's kept can't be read or flown, or would clear the runway, that puzzle opens fresh and earns nothing by it. Other puzzles and the feathers aren't affected.
-- If nothing can be saved, play goes on, and a notice says so. Once it's dismissed, it doesn't come back with each sortie. A puzzle whose last change couldn't be saved opens fresh, and not at some earlier position.
-- **Every entry of the logbook that can be read counts,** and survives later saves. One that can't counts as no feathers, and if the text isn't a JSON logbook at all, it starts empty. The page then says that some feathers couldn't be read, until that's dismissed or the logbook is next saved. A dismissal outlasts a reload, but new damage is reported again. The save keeps the damaged text aside, under `falconer-logbook.unread`.
-- **A browser that's killed may lose its last minute** of sorties and feathers.
+The page says "Cleared for takeoff" and "2 sorties. It can't be done in fewer." You've won three feathers.
 
-## The controls
+These commands are for working on the game. The tests need Chromium, and the scripts need Python 3 too.
 
-- The H key moves the focus to the hinted flock's row, so Enter then flies the hint. The Hint button leaves the focus where it is. After U or R, a row that has the focus shows its forecast for the new position.
-- If the forecast that's shown is another flock's, Enter or Space first shows the focused row's, and a second press flies it.
-- A tap on the picture or the roster only hurries the birds if they're in the air as it comes down or as it's lifted. No forecast is left at the landing, even a key's or the mouse's, so flying again takes two more taps. Hint, Undo and Restart still work in mid-flight.
-- A stylus is just like a finger. It doesn't point by hovering, and its forecast stays when it's lifted.
-- Forecast arrows pass under the signs, but no sign hides any of a head. One to an empty place ends in the middle of that place. One to a held place stops beside the flock, on a side that has room, and points at it. A place is held if a flock is on it as the chain starts, even one that the chain moves.
-- After a clearing sortie, "Runway clear" waits until the birds have landed. A forecast still says it beforehand.
-- With forced colors, as in a high-contrast theme, an earned feather is solid, and any other is a faint outline.
-- On a phone on its side, the whole picture stays in sight, and the rest scrolls beside it.
-
-## Where the brief is silent
-
-- **Home is the first place on a flock's list, and no other flock lists it.** So a flock can always go home without sharing a place or pushing out a larger flock. Most homes are on the runway, which is what makes it a puzzle.
-- A flock only looks further down its list. It starts from the top again once it has been home.
-- Flocks of the same size don't displace each other.
-- The place that the falcon has emptied is free for the rest of that chain.
-- The falcon may flush any flock. A sortie counts even if the flock finds no room and lands where it was.
+    stet run --watch       # serves the page, and follows your edits
+    stet test --scripts    # runs the tests, and the scripts in test/
+    stet prove             # proves the claims
+    stet release           # writes the site to site/dist
 
 ## What's proved
 
-**The rules.** These hold for any airfield where no flock lists another's home, and not just those in the game.
+Stet checks these for every input. They're about the game's own record of play, and not about what the page shows or the browser stores.
 
-- Each place holds at most one flock.
-- No flock is lost, split or harmed: after a sortie there are the same flocks, with the same sizes and lists, each at a place on its list.
-- The flushed flock, and each that's displaced, takes the next listed place that's empty or held by a smaller flock, and goes home if there's none.
-- No other flock moves unless a larger one has landed on it, and every chain ends.
-- The runway counts as clear exactly when every flock is on the grass, a roof or the shore. The runway's count is the number of flocks on it, and is zero exactly when it's clear.
-
-**The puzzles.** That the solver's search finishes, and soon, is only tested.
-
-- The solver's plan, which gives par and the hints, clears the runway, and no plan does it in fewer sorties.
-- There are no dead ends. The falcon can take the flocks from any arrangement to any other, so there's a hint from every position until the runway is clear.
-- Every date's morning can be cleared, with a par of three to six, and making it never panics.
-
-**Addresses** are mostly only tested. The next two lists prove how flocks and sorties are spelled and read. They don't prove that a link is put together rightly, that it opens the puzzle that it names, or that a good one is never refused.
-
-**Made mornings.**
-
-- A draft and a made morning always keep to the limits on flocks, gulls, lists and starts.
-- A morning has a par exactly when no flock lists another's home, no two start at one place, one starts on the runway, and there's room for all of them off it. Otherwise its reason is the first that applies, and is true of the flocks and the place that it names. The reason's wording is only tested.
-- Whatever an address says, a made morning that opens has a flock on the runway, and its par is for its own flocks and starts. The claims above about the rules and par hold for it.
-- Flocks that are spelled for a link are read back as the same flocks, in whatever order they come. No other text is read, so flocks that are cut short are refused.
-- The same flocks and starts give the same roster, largest first, and the same spelling. Any other difference gives another spelling.
-- Changing the title changes no flock, and changing the flocks doesn't change the title. What each change does is only tested.
-
-**Links to a position.** Whether the board shows a link's position or your own game is only tested.
-
-- Unless it's refused, an address with `sorties` is read as the same puzzle as it would be without them, and as just the sorties that it spells. No sorties are read from any other address.
-- A link's position is just what flying its sorties from the morning's start gives, and has earned no feathers.
-- Sorties are only read if they're spelled exactly, there's at least one, each species is in the morning, and they never clear the runway. So sorties that are cut short are refused.
-- A move from a link counts as losing your game exactly when the sorties that it's given as kept are an unfinished game, and aren't the link's.
-- A position can be spelled for a link if it has a sortie and its runway isn't clear, and not otherwise. It's read back as the same position with the same sorties, so long as no two flocks are of one species. That's proved of made mornings, and only tested for the season and a month of dates.
-
-**A round of play,** which is one attempt at a puzzle. These are about the game's own record of it, and of your feathers in the logbook. What the page then shows, and what the browser stores and gives back, is only tested.
-
-- The flocks are always just where the counted sorties would leave them, if those were flown from the start.
-- A sortie adds one to the count, and does nothing once the runway is clear. Undo puts everything back as it was before the last sortie, and Restart goes back to the start.
-- A flock's forecast is the chain that a sortie at it flies, and ends with the flocks in the same places.
-- A round earns feathers only if its sorties clear the runway: three at par, two for up to two over, and otherwise one.
-- Logging a round keeps the better score, and leaves every other puzzle's feathers as they were. It changes nothing if the runway isn't clear.
-- Picking up a round's kept sorties gives exactly that round, or a fresh one if it had cleared the runway. Any other sorties are flown whole, or not at all if they can't be flown or would clear the runway. So opening a puzzle that has a flock on its runway earns nothing.
-- No two puzzles, made or not, are saved under the same name.
-- When entries are rescued from a damaged logbook, each puzzle keeps its best score. Finding those entries is only tested.
-- A new logbook has no feathers, and the morning that a logbook offers is the first with the fewest.
-
-**The picture's measurements.** That the picture is drawn by them is only tested.
-
-- Each gull of a flock is given a spot to stand on.
-- No two places share any ground, and all of it is in the picture. The runway's places are wholly on the runway, and the others wholly off it.
-
-**Which part of the page may do what.** The compiler checks these for every handler and task.
-
-- Only the code for a press of a flock's button can fly a sortie in the player's round, apart from the code that picks a round up. Which events count as a press, and that a round is picked up only as its puzzle or a link opens, is only tested.
-- On the board, Undo and Restart can only be called from the row of buttons, the keys and the clearance's panel. That nothing else replaces the round with a new one is only tested.
-- Change this morning only replaces the draft if the player agrees, or if it finds no edits that would be lost. Finding them is only tested.
-- A move is only kept once the page has found that it loses no game of yours, or you've agreed. That it looks at what's kept at that moment, and knows when it's at a link's position, is only tested.
-- Only the code for logging a round, keeping its sorties, changing or replacing the draft, listing or removing a made morning, dismissing the warning about feathers and switching the sound can save anything. What it saves is only tested.
+- **Flocks move as told above,** on any airfield where no flock lists another's home. No others move, every chain ends, and no flock shares a place or is lost, split or harmed. The runway's count is right, and it's clear exactly when no flock is on it.
+- **Par and the hints are right.** The solver's plan clears the runway, and none is shorter. There are no dead ends, so there's a hint until the runway is clear. Every date's morning can be made and cleared, with a par of three to six.
+- **The flocks are always where the counted sorties leave them.** A forecast is what the sortie then does, Undo puts everything back, and Restart goes to the start. Picking up a round's kept sorties gives that very round, or a fresh one if it was cleared. Any other sorties are flown whole or not at all.
+- **Feathers are only earned by a clearance,** and as told above. Logging a round or rescuing an entry keeps the better score, and touches no other puzzle's. No two puzzles share a saved name, and the morning that's offered is the first with the fewest feathers.
+- **A made morning keeps to the limits on its flocks.** It has a par exactly when none of the maker's four reasons against it is true, and otherwise gets the first that is. One that opens from an address has the par of its own flocks and starts.
+- **A link's flocks and sorties are read back as they were spelled,** provided that no two flocks are of one species. Nothing else is read, so a list that's cut short is refused. The same flocks and starts always have the same roster and spelling, and no others have that spelling.
+- **A link's sorties never change which puzzle opens.** Its position is just what they give, and has earned nothing. A move from it counts as losing your game exactly when the sorties that are taken as kept are a different, unfinished game.
+- **The picture's measurements have room for every gull.** No two places share any ground. Each is in the picture, and wholly on the runway or wholly off it.
+- **Only the right code can act.** Only a flock's button flies a sortie in your round, apart from picking it up. Only the board's own buttons and keys call Undo and Restart, and only eight named functions save anything. A move is only kept, and a draft only replaced, after a check has found nothing to lose or you've agreed.
 
 ## What's only tested
 
-- That each control does its own job and no other, and that a clearance is logged under the puzzle that's open, with or without reduced motion. Generated games on one morning are compared with a plain model, after each step. The mouse, touch and keys have tests too, as do taps, Undo and Restart in mid-flight. A script has Chromium act as a stylus, but no real one has been tried.
-- That on the keyboard, the forecast is for the row that has the focus. Generated games compare it with the model after each key.
-- That each sortie, Undo and Restart is kept under the open puzzle's name, and read back as it opens. Generated games in two tabs, with reloads and full storage, are compared with the model. Damaged sorties, the notice of a failed save and a page that Back wakes from the browser's cache have tests too.
-- That the birds in the air are those of the last sortie, and that a hint is for the present position. Both are checked after each event of every page test.
-- That the board has a link's position exactly while the address has its sorties. That's checked after each event too. Generated routes through Back, Forward, Mornings, reloads and links are compared with a model of your own game.
-- Everything that's drawn or said: the picture, the forecast, the roster, the counts, the hints' words and the feathers. The tests count each flock's gulls in every morning of the season, and in every frame of two sorties. They also measure where Chromium draws a flock at each place. An arrow's head is worked out between every two places, held and empty, and checked against every sign at a phone's size. A few forecasts are measured in Chromium.
-- That a forecast, a hint or the going of the picked-up line doesn't move the roster, that whatever has the focus is in sight, that the buttons can be read, and that earned feathers stand out from the rest, in plain and forced colors.
-- Which notes are played, that none is when sound is off, and where the plane starts and ends its climb.
-- Saving and loading the logbook, the names that it's saved under, and that a save keeps another tab's feathers. Generated logbooks mix good entries with damaged ones.
-- That all eighteen mornings can be cleared. Their pars are compared with those from a separate program. It's checked again as a morning opens, and the page would panic if one couldn't be.
-- That an address always gives the same puzzle. The tests hold fingerprints of the season and of five months of dates. If one fails, shared links and saved feathers would now mean other puzzles.
-- Which part of an address counts, what's said when it's refused, and that nothing is then saved. Generated titles and drafts are written as links, and opened again.
-- What Copy position copies and when, the line about the link, that looking at a link keeps nothing, that a declined move changes nothing, and that play from it is kept and takes `sorties` out of the address. Generated rounds are written as links and opened again, and the two tabs' games open each other's positions. A script opens a link of 8,000 sorties, asks about as many that are kept, and goes back to those, each within two seconds. The page sets no limit, but a host may refuse an address that long.
-- The maker's fields and picture, and that its par is the present draft's. Keeping the draft and the list of made mornings, with two tabs, damage and full storage.
-- That the largest mornings open, and get their par, within two seconds. A script times the ticket's hardest and the worst that a search could find, and each takes under half a second on a desktop. No real phone has been tried.
-- That a date's par is more than the number of flocks on its runway. The tests try a month of dates, and a few distant ones.
+- **Everything that's drawn or said.** The tests read the page back, count its gulls and measure its layout. They check arrows against the signs between every two places, and the contrast of buttons and feathers. They check which notes are played, but nothing listens to them.
+- **What each click, tap and key does.** Generated games on morning 4 are compared with a plain model after every step.
+- **Which game is on the board, and when you're asked.** That includes finding what's kept at that moment, and finding a draft's edits. Generated games in two tabs, and routes through Back, Forward, Mornings and links, are compared with the model.
+- **That the birds in the air, the hint and a link's position are never out of date.** This is checked after each event of every page test.
+- **What's saved and read back,** with several tabs, damaged entries and full storage.
+- **Whole addresses:** how a link is put together, which part of it counts, that a good one opens the puzzle that it names, and the words of each refusal.
+- **What each of the maker's fields does.**
+- **The season and the dates.** The eighteen pars match a separate program's, and the page checks that a morning can be cleared as it opens. Fingerprints of the season and of five months of dates catch a change that would give old links and feathers another puzzle. For a month of dates, par is more than the flocks on the runway, and neither there nor in the season does a species come twice.
+- **That the solver finishes, and soon.** A script opens the largest mornings, and a link of 8,000 sorties, within two seconds each.
 
-No test listens to what the browser makes of the notes.
+Stet's pages are experimental. The game has been tried only in Chromium, and never on a real phone or with a real stylus.
+
+## The rules in full
+
+### The controls
+
+- **Point** at a flock, in the picture or the roster, to see its forecast, and **click** to fly the falcon. A double click is one sortie.
+- **With a finger or a stylus,** tap once to look and again to fly. A stylus doesn't point by hovering, and its forecast stays when it's lifted.
+- **On a keyboard,** Tab to a row, and press Enter or Space. If the forecast that's shown is another flock's, the first press shows this row's, and a second flies it.
+- **Hint (H), Undo (U) and Restart (R)** are free, and work in mid-flight. Restart can't be undone. The H key moves the focus to the hinted row, so that Enter flies the hint, but the Hint button leaves the focus where it is. After U or R, a row that has the focus shows its new forecast.
+- **While birds are in the air, a click or a tap on the picture or the roster only hurries them.** That goes for a tap if they're in the air as it comes down or as it's lifted. It leaves no forecast at the landing, even a key's or the mouse's, so flying again takes two more taps.
+
+### What's shown
+
+- Forecast arrows pass under the signs, but no sign hides any of a head. One to an empty place ends in its middle. One to a held place stops beside the flock, on a side that has room, and points at it. A place is held if a flock is on it as the chain starts, even one that the chain moves.
+- After a clearing sortie, "Runway clear" waits until the birds have landed. A forecast still says it beforehand.
+- With forced colors, as in a high-contrast theme, an earned feather is solid, and any other is a faint outline.
+- On a phone on its side, the whole picture stays in sight, and the rest scrolls beside it.
+- A date is captioned in the browser's own style, but one in the year 0000 as its address spells it.
+
+### Your own game
+
+- **The browser keeps each unfinished puzzle's sorties** on their own, whether it's of the season, of a date or made. A sortie is kept as it's launched, and so are Undo and Restart. With no sortie to take back, those two keep nothing, and their buttons are disabled.
+- **Any address without `sorties` picks up your game** as it's kept then, or shows the morning's start if you have none. That includes leaving a link's position by Mornings, Today, Back or Forward. But during your own game, choosing the puzzle that's already open leaves it as it is.
+- **A position that's picked up, or comes from a link,** opens with no birds in the air and no hint. A line says where it came from until the next sortie, Undo or Restart, and doesn't move the roster when it goes. Its sorties count toward the feathers, Undo goes back through them, and Restart goes to the morning's start.
+- A cleared puzzle opens fresh. If the clearing sortie is undone, it's unfinished again, and is kept.
+- Play in one tab never moves another's flocks. The latest sortie, Undo or Restart in any tab decides what's kept, and opening or closing a tab changes nothing.
+
+### When storage fails
+
+- If a puzzle's kept sorties can't be read or flown, or would clear the runway, it opens fresh and earns nothing by them. Other puzzles and the feathers aren't affected.
+- If nothing can be saved, play goes on, and a notice says so. Once it's dismissed, it doesn't come back with each sortie. A puzzle whose last change couldn't be saved opens fresh, and not at some earlier position.
+- The browser keeps your feathers in a logbook. Every entry that can be read counts, and survives later saves. One that can't counts as no feathers, and if the text isn't a JSON logbook at all, it starts empty.
+- The page then says that some feathers couldn't be read, until that's dismissed or the logbook is next saved. A dismissal outlasts a reload, but new damage is reported again. The save keeps the damaged text aside, under `falconer-logbook.unread`.
+- A browser that's killed may lose its last minute of sorties and feathers.
+
+### Addresses
+
+Each puzzle has an address to share.
+
+    /?morning=12
+    /?day=2027-01-08
+    /?title=Tea+time&flocks=herring.8.2.a.dunes.cafe_common.7.1.f.clover_end
+
+- `/` keeps its address, and opens the first morning with the fewest feathers. So it's the one to bookmark, and not the one to share.
+- In `flocks`, each flock gives its species, its size, its start's position on its list, and the list. They may come in any order, but only in just that spelling, so `Herring`, `08` and anything after `_end` are refused. A blank title is left out of a link.
+- `flocks` outranks `day`, which outranks `morning`, which outranks `make`. If a name is repeated, its first value counts. Other names are ignored, and so is a title beside `day` or `morning`.
+- An address is refused if the name that counts is empty, malformed, cut short, outside the limits or has no par. So it is if its title is too long, isn't UTF-8 or has no puzzle with it. The page then says why, opens no puzzle, saves nothing and offers a link to `/`.
+
+### Links to a position
+
+    /?morning=4&sorties=common_kittiwakes_end
+
+- **Copy position** gives such a link, for a friend or another device, while there's a sortie to undo and the runway isn't clear. It has the puzzle's own address, which from `/` names the morning, and then the species that each counted sortie flushed, first to last. The page sets no limit on its length, but a host may.
+- **An address with `sorties` always shows that position,** even by Back or Forward, and looking at it leaves your own game as it was. Your first sortie, Undo or Restart there makes it your game, which is kept as usual. It also takes `sorties` out of the address, so that a reload picks up from there.
+- **That move asks first if it would replace your own game:** that is, if sorties that could be picked up are kept for the puzzle at that moment, and they differ from the link's, even by being fewer. Agreeing replaces whatever is kept by then. Declining, Escape, Back and Forward change nothing that's kept, and the first two leave the board and its hint as they were.
+- The address is refused if `sorties` is empty, malformed or cut short, names a species that isn't in that morning, or clears the runway at any point. So is `sorties` with no `flocks`, `day` or `morning`, even beside `make`. If the puzzle is refused too, that's the reason given.
+
+### Made mornings
+
+- **Make** opens your draft, at `/?make`. It starts as a copy of morning 1, is kept after each change, and is the same in every tab. One that can't be read starts again as morning 1.
+- **Change this morning** copies a puzzle's start and title into the draft. It asks first if the draft differs from what was last copied into it, unless the draft already is that morning.
+- A morning has one to eight flocks of different species. Each has 1 to 12 gulls, a list of two to four different places, and a start on that list. The maker offers nothing outside those limits.
+- A title has up to 40 Unicode code points, and the maker cuts one that's longer. One of only spaces is blank, which shows as "A made morning".
+- The maker shows the draft's par, or else the first reason that it has none: a flock lists another's home, two flocks start at one place, the runway is already clear, or it can't be cleared.
+- **Play** opens the morning and **Copy link** gives its address, and both need a par. If the browser won't copy a link, it's shown to be copied by hand.
+- A flock's start follows its place up the list, and goes home if that place is taken off. Once all eight species are out, choosing another flock's swaps the two. Changing the title changes no flock, nor the other way round.
+- The maker's flocks stay in the order they were added, so that none moves while it's being changed. In play, the roster runs largest first, with ties in the order of morning 18's species.
+- **The same flocks and starts are the same puzzle,** whatever their order or title, and any other difference makes another. A copy of a season's or a date's morning is a separate puzzle, and never counts toward the season's 54 feathers.
+- **Mornings** lists the made mornings that this browser has opened, latest first, with the title that each was last opened under. Removing one keeps its feathers and sorties, and opening it lists it again. An entry that can't be read is left out until then. With storage full, a morning opens without being listed, and the notice waits for its first sortie.
 
 ## The code
 
-In site/src, rules/ has the rules, the solver and the puzzles, with no vars or views. Start at rules/airfield.stet, and then rules/round.stet. A made morning goes from rules/address.stet through spelling.stet to lineup.stet, and a link's sorties go through position.stet. scene/ draws the picture, play/ has a puzzle's state and controls, and maker/ has the draft's. The files beside them are the rest of the page.
+The page is in site/src, and starts at app.stet.
+
+- **rules/** has the rules, the solver and the puzzles, with no vars or views. Start at airfield.stet, and then round.stet. choice.stet says which puzzle is meant, and source.stet whether the game is your own or a link's. address.stet reads both from an address, and works the puzzle out. A link's flocks go through spelling.stet to lineup.stet, its sorties go through position.stet, and wording.stet has what those two share.
+- **play/** has the board. session.stet holds its game and makes the moves, with aim.stet for the flock that's aimed at, flight.stet for the birds' clock and kept.stet for storage. target.stet says what a click, a tap or a key does to a flock.
+- **scene/** draws the picture, and **maker/** has the draft's state and controls. The files beside these folders are the rest of the page.
+
+Most tests are beside their code, and helpers.tests has what the page tests share. In play/, links.tests has the links to a position, and model.tests has the plain model that session.tests, aim.tests, tabs.tests and links.tests play against. The scripts in test/ drive Chromium for what a page test can't do.
 
 The page uses Stet's look, icons, dialog and shortcuts. It leaves out six parts that might have fitted:
 

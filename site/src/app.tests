@@ -1,5 +1,5 @@
 import test_tabs { css, open_tab, wait }
-import ./helpers { score }
+import ./helpers { after_herring, at_start, fly, position, score }
 
 with test_tabs
 
@@ -50,4 +50,18 @@ test "Undo takes back one sortie, and Restart takes back all of them" {
 test "clicking about at random never breaks the page" {
   set_time_limit(120s)
   open_tab("/?morning={each(1, 8, 18)}").run_random_steps(40)
+}
+
+test "README.md's example plays as it says" {
+  tab = open_tab("/?morning=4")
+  expect position(tab) == at_start and tab.texts(css(".size-badge")) == ["8", "7", "5"]
+  tab.hover("Flush the Common gulls")
+  expect tab.texts(css(".chain li"))
+    == ["7 Common gulls to Clover", "bumps 5 Kittiwakes home to Runway B"]
+  fly(tab, ["Herring gulls"])
+  expect position(tab) == after_herring
+  fly(tab, ["Common gulls"])
+  expect position(tab) == "2: Café, Clover, Dunes" and tab.count(css(".award .earned")) == 3
+  expect tab.is_visible("Cleared for takeoff")
+  expect tab.is_visible("2 sorties. It can't be done in fewer.")
 }
