@@ -88,11 +88,6 @@ pub fn read_sorties(challenge: Puzzle, text: Str) -> Plan {
   plan
 }
 
-proof fn sorties_split_back(start: Airfield, plan: [Int]) {
-  require is_plan(start, plan)
-  claim spelling_of(start, plan).parts('_') == words_of(start, plan)
-}
-
 // The page opens a link by picking up the sorties that were read.
 pub proof fn a_link_shows_what_its_sorties_give(challenge: Puzzle, text: Str) {
   claim if read_sorties(challenge, text) returns plan {
@@ -115,7 +110,6 @@ pub proof fn no_sorties_begin_others(start: Airfield, short: [Int], whole: [Int]
   require is_plan(start, short) and is_plan(start, whole) and not short.is_empty()
   claim rest.is_empty() or spelling_of(start, short) + rest != spelling_of(start, whole)
 
-  sorties_split_back(start, whole)
   wording.nothing_follows_the_end(
     words_of(start, short)[..short.size],
     words_of(start, whole)[..whole.size],

@@ -227,9 +227,5 @@ pub proof fn no_spelling_begins_another(short: [Entry], whole: [Entry], rest: [u
   claim rest.is_empty() or spelling_of(short) + rest != spelling_of(whole)
 
   spelling_splits_back(whole)
-  prove every entry in whole { flock_spelling(entry)[0] != 'e' } by {
-    prove flock_spelling(entry).parts('.')[0] == species_word(entry.flock.species)
-  }
-
   wording.nothing_follows_the_end(short.map(flock_spelling), whole.map(flock_spelling), rest)
 }

@@ -37,17 +37,13 @@ pub proof fn nothing_follows_the_end(short: [[u8]], whole: [[u8]], rest: [u8]) {
   if ended(short) + rest == ended(whole) {
     items = short.join("_")
     ending = last_word.bytes + rest
-    prove (short + [last_word.bytes])[..short.size] == short
     prove ended(short) == items + "_" + last_word
     prove ended(whole) == items + "_" + ending
     parts_join(items, '_', ending)
     at = items.parts('_').size
     prove (whole + [last_word.bytes])[at] == ending.parts('_')[0]
-    prove ending.parts('_')[0][0] == 'e'
 
     // No item begins as the last word does, so the whole has no further one.
     prove at == whole.size
-    prove ending.parts('_') == [last_word.bytes]
-    parts_rejoin(ending, ending.parts('_'), "_")
   }
 }
